@@ -1,0 +1,38 @@
+# Notes
+
+## Open questions
+The brief is silent on these, so each has the answer that the game gives today.
+- **May a grain be timed to pop after the last round?** No, since it would never pop. In the last round every grain pops now.
+- **Must all twelve grains be planted?** No. Grains that stay in the packet never pop, and cost nothing. "Every grain pops" is read as every grain on the tongue.
+- **May rivals see how many grains someone planted?** Not before the game ends, since each player should know only their own share. Predictions are shown once their round has popped, so that everyone can check the points.
+- **What if someone stops playing?** A round has a clock, which starts when the first person locks in. Whoever misses it plants nothing and scores nothing in that round, and their earlier grains still pop. Nobody can end a game early, not even its host.
+
+## Rules that must always hold
+Who may see what:
+- A visitor who isn't signed in sees no game.
+- Anyone who is signed in and has a game's code can see its waiting room and take a seat, until it starts. From then on only its players can see it. Staff and admins look after accounts, and see no more of a game than anyone else.
+- Nobody sees a rival's timers, or how many grains a rival has planted, before the game ends. Then its players see them all.
+- Nobody sees a round's totals, or a rival's prediction for it, while anyone can still lock in for that round.
+
+Who may do what:
+- Only you can take a seat in your name, and only you can make your move.
+- Only the host starts or cancels a game, adds a robot or removes someone else.
+- Once a game has started, its players, its length and its clock never change, and it can't be cancelled.
+
+The game:
+- Nobody plants more than three grains in a round, or more than twelve in a game.
+- You make one move in a round, before its clock runs out. It can't be changed or taken back.
+- Every grain on the tongue pops exactly once, in the round that was chosen for it.
+- A round pops only when everyone has locked in or its clock has run out. Its totals are the true counts, and never change.
+- Everyone who is tied for the closest prediction gets one point, and nobody else does.
+- A robot knows only what a person in its seat would.
+
+## Other rules
+- A game has 2 to 8 players, robots included, and lasts 3 to 12 rounds.
+- A prediction runs from 0 to the most that could pop as far as everyone knows: what's still fizzing, and three more for each player.
+- Too high and too low are equally far off.
+- Everyone who is tied for the most points wins the game.
+- A round that nobody has locked in for waits for ever. Robots lock in along with the first person.
+- A code's case, spaces and hyphens don't matter.
+- The host can't leave a waiting room, but can cancel the game. Someone who is removed can come back with the code.
+- Any player of a finished game can open its one rematch, and hosts it. It has the same name, length, clock and robots, and the other people choose whether to join.
