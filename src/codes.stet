@@ -1,0 +1,12 @@
+// A game is known by a code that's short enough to call across a room.
+import random { Rng }
+
+// These leave out the characters that look alike: 0 and O, and 1, I and L.
+const alphabet = "23456789ABCDEFGHJKMNPQRSTUVWXYZ"
+const code_size = 6
+
+pub fn draw(edit rng: Rng) -> Text {
+  var code = ""
+  for _ in 0..code_size { code.push(alphabet[rng.below(alphabet.size)]) }
+  code
+}
