@@ -1,9 +1,10 @@
 import server/access_test { Customer }
-import server/scenarios { anonymous }
+import server/scenarios { TestClient, anonymous }
 import server/two_worlds
 import ../share/setup { Setup }
 import ./account { joined, signed_in }
 import ./main { play }
+import ./party { gathered, started }
 import ./people { invited }
 import ./lobby
 
@@ -14,6 +15,9 @@ test "each route keeps users apart" with scenarios {
   access_test.run(play, set_up_users, [
     :shared("/_calls/account/join"),
     :shared("/_calls/reset/*"),
+    // A waiting room is for whoever has its code. lobby.tests shows that this ends at the start.
+    :shared("/_calls/lobby/find /_calls/lobby/room /_calls/lobby/sit_down"),
+    :grants_access("/_calls/lobby/sit_down"),
   ])
 }
 
@@ -24,6 +28,7 @@ test "only staff can tell what a member's email address is" with scenarios {
   set_time_limit(5m)
   two_worlds.run(play, worlds => {
     (admin, (bo, _)) = (signed_in("admin"), invited("bo"))
+    visit_a_game(joined("cy"), bo)
     _ = worlds.secretly_either(
       owner: admin,
       outsiders: [bo, anonymous()],
@@ -44,14 +49,29 @@ const only_for_admins = """
 fn set_up_users(name: Str) -> Customer {
   (user, signed_out, admin) = (joined(name), joined("old-{name}"), signed_in("admin"))
   expect signed_out.post("/_calls/sign_out", "").status() == 204
-  _ = user.send(Server.lobby.open(Setup { title: "{name}'s game", rounds: 3, pace: :slow }))
+  friend = joined("pal-{name}")
+  set_up_games(name, user, friend)
   ((clerk, _), (leaver, leaver_id)) =
     (invited("clerk-{name}", :staff), invited("left-{name}", :staff))
   Customer {
-    people: [user],
+    people: [user, friend],
     staff: [copy admin, copy clerk],  // They may see every user's data.
     staff_only: ["/_calls/people/*"],
     refused: [(signed_out, "/_calls/account/my_name"), (clerk, only_for_admins)],
     leavers: [(leaver, admin.new_call(Server.people.set_disabled(leaver_id, true)))],
   }
+}
+
+// Leaves one game waiting and one under way.
+fn set_up_games(name: Str, host: TestClient, friend: TestClient) {
+  setup = Setup { title: "{name}'s game", rounds: 3, pace: :slow }
+  codes = List.filled_by(2, _ => host.send(Server.lobby.open(setup)))
+  for code in codes { friend.send(Server.lobby.sit_down(code)) }
+  host.send(Server.lobby.start(codes[0]))
+}
+
+// Has `outsider` make the calls that take a second person, which two_worlds can't make up.
+fn visit_a_game(friend: TestClient, outsider: TestClient) {
+  outsider.send(Server.lobby.leave(gathered([friend, outsider])))
+  _ = started([outsider, friend])
 }

@@ -10,3 +10,8 @@ pub fn draw(edit rng: Rng) -> Text {
   for _ in 0..code_size { code.push(alphabet[rng.below(alphabet.size)]) }
   code
 }
+
+// Returns the code that someone meant by what they typed.
+pub fn tidy(typed: Str) -> Text { typed.upper_ascii().replace(" ", "").replace("-", "") }
+
+expect tidy(" k7q-m2X ") == "K7QM2X"

@@ -1,7 +1,9 @@
+import tasks
 import test_tabs { css }
-import server/scenarios { anonymous }
+import server/scenarios { TestClient, anonymous }
 import ./account { joined }
 import ./main { play }
+import ./party { gathered, refusal, started }
 
 with scenarios
 
@@ -18,5 +20,83 @@ test "a visitor can't open a game" {
   play(() => {
     setup = Setup { title: "Friday fizz", rounds: 3, pace: :brisk }
     expect anonymous().send(Server.lobby.open(setup)) fails e and e.kind is :signed_out
+  })
+}
+
+fn names(client: TestClient, code: Str) -> List<Text> {
+  client.send(Server.lobby.room(code)).guests.map(guest => guest.name)
+}
+
+fn id_of(client: TestClient, code: Str, seat: Int) -> Text {
+  copy client.send(Server.lobby.room(code)).guests[seat].id
+}
+
+test "a friend finds a game by its code, and gets one seat however often they ask" {
+  play(() => {
+    (ann, bo) = (joined("ann"), joined("bo"))
+    code = gathered([ann])
+    expect bo.send(Server.lobby.find(" {code[..3]}-{code[3..]}".lower_ascii())) == code
+    bo.send(Server.lobby.sit_down(code))
+    bo.send(Server.lobby.sit_down(code))
+    expect names(ann, code) == ["ann", "bo"]
+    bo.send(Server.lobby.leave(code))
+    expect names(ann, code) == ["ann"]
+  })
+}
+
+test "only the host starts, cancels or removes, and the host can't leave" {
+  play(() => {
+    (ann, bo, cy) = (joined("ann"), joined("bo"), joined("cy"))
+    code = gathered([ann, bo, cy])
+    removing_cy = Server.lobby.remove(code, id_of(ann, code, 2))
+    for call in [Server.lobby.start(code), Server.lobby.cancel(code), copy removing_cy] {
+      expect refusal(bo, call) == "Only the host can do that."
+    }
+
+    for call in [Server.lobby.leave(code), Server.lobby.remove(code, id_of(ann, code, 0))] {
+      expect refusal(ann, call) == "The host can't leave, but can cancel the game."
+    }
+
+    ann.send(removing_cy)
+    expect names(ann, code) == ["ann", "bo"]
+    ann.send(Server.lobby.cancel(code))
+    expect bo.send(Server.lobby.room(code)) fails e and e.kind is :not_found
+  })
+}
+
+test "a host can't start alone" {
+  play(() => {
+    ann = joined("ann")
+    expect refusal(ann, Server.lobby.start(gathered([ann]))) == "A game needs at least 2 players."
+  })
+}
+
+test "once a game has started, nobody comes or goes, and a stranger can't find it" {
+  play(() => {
+    (ann, bo, cy) = (joined("ann"), joined("bo"), joined("cy"))
+    code = started([ann, bo])
+    removing_bo = Server.lobby.remove(code, id_of(ann, code, 1))
+    for call in [Server.lobby.start(code), Server.lobby.cancel(code), removing_bo] {
+      expect refusal(ann, call) == "This game has already started."
+    }
+
+    expect refusal(bo, Server.lobby.leave(code)) == "This game has already started."
+    not_there = refusal(cy, Server.lobby.room("NOSUCH"))
+    expect not_there == "There's no game with that code, or it has started without you."
+    expect refusal(cy, Server.lobby.room(code)) == not_there
+    expect refusal(cy, Server.lobby.find(code)) == not_there
+    expect refusal(cy, Server.lobby.sit_down(code)) == not_there
+  })
+}
+
+test "nine friends race for seven seats, and two are told that it's full" {
+  play(() => {
+    code = gathered([joined("ann")])
+    friends = List.filled_by(9, number => joined("friend{number}"))
+    simulate(only: [], () => {
+      answers = tasks.map_index(9, i => refusal(friends[i], Server.lobby.sit_down(code)))
+      expect answers.count(answer => answer is none) == 7
+      expect answers.count(answer => answer == "All 8 seats are taken.") == 2
+    })
   })
 }

@@ -4,6 +4,7 @@ import server/members
 import server/saved_state
 import server/store
 import ./game { Game }
+import ./game_rules
 import ./roles { Role }
 
 // A form shows the message that follows each `where`.
@@ -46,7 +47,26 @@ pub State is saved_state.Stored {
       only_own_name or tx.role >= Role.staff.rank(),
     )
 
-    hosts_own = games.all_new_values(before.games, game => game.host_id, id => id == tx.user_id)
-    tx.guard_rule("nobody opens a game in someone else's name", hosts_own)
+    by_host = games.all_changes(
+      before.games,
+      (_, was, now) => game_rules.is_host_in_charge(was, now, tx.user_id),
+    )
+    tx.guard_rule("only its host opens, starts or cancels a game", by_host)
+
+    willingly = games.all_changes(
+      before.games,
+      (_, was, now) => game_rules.is_seated_willingly(was, now, tx.user_id),
+    )
+    tx.guard_rule("only you can take a seat in your name", willingly)
+
+    fairly = games.all_changes(
+      before.games,
+      (_, was, now) => game_rules.is_unseated_fairly(was, now, tx.user_id),
+    )
+    tx.guard_rule("only the host removes someone else", fairly)
+
+    as_started =
+      games.all_changes(before.games, (_, was, now) => game_rules.stays_as_started(was, now))
+    tx.guard_rule("a game that has started keeps its players, its length and its clock", as_started)
   }
 }

@@ -1,25 +1,71 @@
 // These tests break each rule in `State.rules` on purpose. The mutations never do, so nothing else
 // would notice if a rule were weakened or removed.
 import ../share/setup { Setup }
+import ./game { Seat }
 
-// Returns whether the rules let `user_id` make this edit.
-fn is_allowed(user_id: Str, role: Int = 0, make_edit: fn(edit State)) -> Bool {
-  before = State {}
-  var after = copy before, tx = saved_state.fake_tx(user_id, Moment.epoch(), role)
-  make_edit(edit after)
+fn is_allowed(user_id: Str, before: State, after: State, role: Int = 0) -> Bool {
+  var tx = saved_state.fake_tx(user_id, Moment.epoch(), role)
   saved_state.run_rules(before, after, edit tx)
-  tx.broken_rule is none  // It's an Error, whose text() is the rule's message, or else its name.
+  tx.broken_rule is none
 }
 
 test "only staff can set someone else's name" {
-  expect is_allowed("ann", current => current.names.put("ann", "Ann"))
-  expect not is_allowed("bo", current => current.names.put("ann", "Ann"))
-  expect is_allowed("bo", Role.staff.rank(), current => current.names.put("ann", "Ann"))
+  var named = State {}
+  named.names.put("ann", "Ann")
+  expect is_allowed("ann", State {}, named)
+  expect not is_allowed("bo", State {}, named)
+  expect is_allowed("bo", State {}, named, role: Role.staff.rank())
 }
 
-test "nobody opens a game in someone else's name" {
-  setup = Setup { title: "Friday fizz", rounds: 3, pace: :brisk }
-  anns = Game { setup, host_id: "ann", opened: Moment.epoch(), player_ids: ["ann"] }
-  expect is_allowed("ann", current => current.games.put("ABC234", anns))
-  expect not is_allowed("bo", current => current.games.put("ABC234", anns))
+// Returns whether `user_id` may turn the game `was` into `now`.
+fn may_change(user_id: Str, was: Game?, now: Game?) -> Bool {
+  is_allowed(user_id, state_with(was), state_with(now))
+}
+
+fn state_with(saved: Game?) -> State {
+  var state = State {}
+  if saved is some(game) { state.games.put("ABC234", game) }
+  state
+}
+
+// The first player is the host.
+fn waiting(player_ids: [Str]) -> Game {
+  Game {
+    setup: Setup { title: "Friday fizz", rounds: 3, pace: :brisk },
+    host_id: player_ids[0],
+    opened: Moment.epoch(),
+    seats: player_ids.map(id => Seat { player_id: id, name: id }),
+  }
+}
+
+fn playing(player_ids: [Str]) -> Game { Game { ..waiting(player_ids), is_started: true } }
+
+test "only its host opens, starts or cancels a game" {
+  (user_id, game) = (each("ann", "bo"), waiting(["ann", "bo"]))
+  opened = Game { ..waiting([user_id]), host_id: "ann" }
+  expect may_change(user_id, none, opened) == (user_id == "ann")
+  expect may_change(user_id, game, playing(["ann", "bo"])) == (user_id == "ann")
+  expect may_change(user_id, game, none) == (user_id == "ann")
+  expect not may_change(user_id, game, Game { ..game, host_id: "bo" })
+}
+
+test "only you can take a seat in your name" {
+  expect may_change("bo", waiting(["ann"]), waiting(["ann", "bo"]))
+  expect not may_change("ann", each(none, some(waiting(["ann"]))), waiting(["ann", "bo"]))
+}
+
+test "only the host removes someone else" {
+  user_id = each("ann", "bo", "cy")
+  expect may_change(user_id, waiting(["ann", "bo", "cy"]), waiting(["ann", "bo"]))
+    == (user_id != "bo")
+}
+
+test "a game that has started keeps its players, its length and its clock" {
+  game = playing(["ann", "bo", "cy"])
+  expect not may_change("di", game, playing(["ann", "bo", "cy", "di"]))
+  expect not may_change("ann", game, playing(["ann", "bo"]))
+  expect not may_change("ann", game, waiting(["ann", "bo", "cy"]))
+  expect not may_change("ann", game, Game { ..game, setup: Setup { ..game.setup, rounds: 4 } })
+  expect not may_change("ann", game, Game { ..game, setup: Setup { ..game.setup, pace: :slow } })
+  expect not may_change("ann", game, none)
 }

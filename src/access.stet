@@ -1,0 +1,34 @@
+// Who may see and do what. Queries and mutations get their rows from these functions, and don't
+// test the user themselves.
+import calls
+import server/backend { User }
+import ./game { Game }
+import ./state { State }
+
+const no_such_game = "There's no game with that code, or it has started without you."
+
+// A waiting room is open to whoever has its code. Once the game starts, it's only for its players.
+pub fn waiting_room(db: State, user: User, code: Str) -> Game {
+  claim succeeds
+    == (db.games.row(code) is some(game) and (not game.is_started or game.has_player(user.id)))
+
+  found = db.games.get(code) else fail calls.not_found(no_such_game)
+  if found.is_started and not found.has_player(user.id) { fail calls.not_found(no_such_game) }
+  found
+}
+
+pub fn game(db: State, user: User, code: Str) -> Game {
+  claim succeeds == (db.games.row(code) is some(game) and game.has_player(user.id))
+
+  found = db.games.get(code) else fail calls.not_found(no_such_game)
+  if not found.has_player(user.id) { fail calls.not_found(no_such_game) }
+  found
+}
+
+pub fn is_host(user: User, saved: Game) -> Bool { saved.host_id == user.id }
+
+pub fn hosted_game(db: State, user: User, code: Str) -> Game {
+  found = game(db, user, code)
+  if not is_host(user, found) { fail calls.forbidden("Only the host can do that.") }
+  found
+}

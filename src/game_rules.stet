@@ -1,0 +1,36 @@
+// How a saved game may change. `State.rules` asks these about every change, with the game as it was
+// and as it now is. That's none before the game is opened, and after it's cancelled.
+import ./game { Game }
+
+pub fn is_host_in_charge(was: Game?, now: Game?, user_id: Str) -> Bool {
+  match (was, now) {
+    (none, none) => true
+    (none, some(game)) | (some(game), none) => game.host_id == user_id
+    (some(before), some(after)) => {
+      after.host_id == before.host_id
+        and (after.is_started == before.is_started or before.host_id == user_id)
+    }
+  }
+}
+
+pub fn is_seated_willingly(was: Game?, now: Game?, user_id: Str) -> Bool {
+  after = now else return true
+  after.seats.all(
+    seat => seat.player_id == user_id or (was is some(before) and before.seats.has(seat))
+  )
+}
+
+pub fn is_unseated_fairly(was: Game?, now: Game?, user_id: Str) -> Bool {
+  (some(before), some(after)) = (was, now) else return true
+  before.host_id == user_id
+    or before.seats.all(seat => seat.player_id == user_id or after.seats.has(seat))
+}
+
+pub fn stays_as_started(was: Game?, now: Game?) -> Bool {
+  before = was else return true
+  if not before.is_started { return true }
+  now is some(after)
+    and after.is_started
+    and after.seats == before.seats
+    and after.setup == before.setup
+}

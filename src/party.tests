@@ -1,0 +1,24 @@
+// Helpers for scenes in which several friends share a game.
+import calls { ExportCall }
+import server/scenarios { TestClient }
+import ../share/setup { Length, Pace, Setup }
+import ./lobby
+
+// Opens a game whose host is the first of `players`, seats the rest, and returns its code.
+pub fn gathered(players: [TestClient], rounds: Length = 3, pace: Pace = :easy) -> Text {
+  code = players[0].send(Server.lobby.open(Setup { title: "Friday fizz", rounds, pace }))
+  for player in players[1..] { player.send(Server.lobby.sit_down(code)) }
+  code
+}
+
+pub fn started(players: [TestClient], rounds: Length = 3, pace: Pace = :easy) -> Text {
+  code = gathered(players, rounds, pace)
+  players[0].send(Server.lobby.start(code))
+  code
+}
+
+// Returns what the server tells `client` when it refuses `call`, or none if it doesn't.
+pub fn refusal<T: Owned>(client: TestClient, call: ExportCall<T>) -> Text? {
+  _ = client.send(call) catch error { return error.message }
+  none
+}
