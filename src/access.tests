@@ -67,6 +67,8 @@ fn set_up_games(name: Str, host: TestClient, friend: TestClient) {
   setup = Setup { title: "{name}'s game", rounds: 3, pace: :slow }
   codes = List.filled_by(2, _ => host.send(Server.lobby.open(setup)))
   for code in codes { friend.send(Server.lobby.sit_down(code)) }
+  friend.send(Server.lobby.leave(codes[1]))
+  friend.send(Server.lobby.sit_down(codes[1]))
   host.send(Server.lobby.start(codes[0]))
 }
 

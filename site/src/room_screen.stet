@@ -1,0 +1,105 @@
+// A game's waiting room, which is also the invitation for someone who has no seat yet.
+import avatar { Avatar }
+import browser
+import icons { Icon }
+import router
+import widgets/dialog
+import widgets/toasts
+import ../../share/setup { max_players, min_players }
+import ../../src/lobby { Guest, Room }
+import ./layout { Shell }
+
+view RoomScreen(code: Text) at "/join/{code}" in Shell {
+  live room = await Server.lobby.room(code)
+
+  <title>{@room.setup.title}</title>
+  <header>
+    <hgroup>
+      <h1>{@room.setup.title}</h1>
+      <p>"{@room.setup.rounds} rounds, with {@room.setup.pace.label} on the clock"</p>
+    </hgroup>
+  </header>
+  <div class="columns">
+    <Invitation code={code}/>
+    <div class="card stack">
+      <h2>"Players " <small class="muted">"{@room.guests.size} of {max_players}"</small></h2>
+      <ul class="list guests">
+        for guest in @room.guests { <GuestRow room={@room} guest={guest}/> }
+      </ul>
+      if @room.is_host { <HostButtons room={@room}/> } else { <GuestButtons room={@room}/> }
+    </div>
+  </div>
+}
+
+view Invitation(code: Str) {
+  fn copy_link() {
+    if await Clipboard.write("{window.location.origin}/join/{code}") {
+      toasts.show("Link copied. Send it to your friends.", kind: :success)
+    } else {
+      toasts.show("The link couldn't be copied. Share this page's address instead.", kind: :error)
+    }
+  }
+
+  <div class="stage invitation">
+    <p>"Friends join with this code"</p>
+    <p class="code">{code}</p>
+    <button on.click={await copy_link()}><Icon name={icons.link}/>"Copy the link"</button>
+  </div>
+}
+
+view GuestRow(room: Room, guest: Guest) {
+  <li>
+    <Avatar name={guest.name}/>
+    <div class="name">{guest.name}</div>
+    if guest.is_you { <span class="badge">"You"</span> }
+    if guest.is_host {
+      <span class="badge primary">"Host"</span>
+    } else if room.is_host {
+      <button
+        class="ghost small"
+        aria-label="Remove {guest.name}"
+        on.click={await Server.lobby.remove(room.code, guest.id)}
+      >
+        "Remove"
+      </button>
+    }
+  </li>
+}
+
+view HostButtons(room: Room) {
+  live is_short = room.guests.size < min_players
+
+  fn cancel() {
+    question = "Cancel {room.setup.title}?"
+    if await dialog.confirm(
+      question,
+      accept: "Cancel it",
+      decline: "Keep it",
+      is_destructive: true,
+    ) {
+      await Server.lobby.cancel(room.code)
+      router.replace("/")
+    }
+  }
+
+  if @is_short { <p class="muted">"You need at least one rival."</p> }
+  <div class="row">
+    <button class="primary" disabled={@is_short} on.click={await Server.lobby.start(room.code)}>
+      "Start the game"
+    </button>
+    <button class="ghost end" on.click={await cancel()}>"Cancel the game"</button>
+  </div>
+}
+
+view GuestButtons(room: Room) {
+  if room.is_seated {
+    <div class="row">
+      <p class="muted" role="status">"You're in. The host will start the game."</p>
+      <button class="ghost end" on.click={await Server.lobby.leave(room.code)}>"Leave"</button>
+    </div>
+  } else if room.guests.size >= max_players {
+    <p class="alert">"All {max_players} seats are taken."</p>
+  } else {
+    <button class="primary" on.click={await Server.lobby.sit_down(room.code)}>"Take a seat"</button>
+  }
+}

@@ -1,0 +1,66 @@
+// The waiting room, through the page.
+import test_tabs { css, open_tab }
+import server/scenarios { becomes_true, wait }
+import ../account { join_by_form, joined }
+import ../lobby
+import ../main { play }
+import ../party { gathered }
+
+with scenarios, test_tabs
+
+test "a host opens a game, and sees a friend arrive by its code" {
+  play(() => {
+    (ann, bo) = (joined("ann").open_tab("/"), joined("bo").open_tab("/"))
+    ann.type("Name of the game", "Sleepover")
+    ann.type("Rounds", "8")
+    ann.type("Clock", "1 day")
+    ann.click("Open a game")
+    expect ann.is_visible("8 rounds, with 1 day on the clock") and ann.is_disabled("Start the game")
+
+    bo.type("Game code", ann.texts(css(".code"))[0].lower_ascii())
+    bo.click("Find the game")
+    bo.click("Take a seat")
+    expect bo.is_visible("You're in. The host will start the game.")
+    expect not bo.is_visible("Start the game") and not bo.is_visible("Remove")
+    expect becomes_true(2s, () => ann.texts(css(".guests .name")) == ["ann", "bo"])
+    expect ann.is_visible("2 of 8") and not ann.is_disabled("Start the game")
+  })
+}
+
+test "a blank name and a wrong code are explained" {
+  play(() => {
+    tab = joined("ann").open_tab("/")
+    tab.type("Name of the game", " ")
+    tab.click("Open a game")
+    expect tab.is_visible("Enter a name of up to 40 characters.")
+    tab.type("Game code", "NOSUCH")
+    tab.click("Find the game")
+    expect tab.is_visible("There's no game with that code, or it has started without you.")
+  })
+}
+
+test "a newcomer follows a link, creates an account, and lands in the waiting room" {
+  play(() => {
+    tab = open_tab("/join/{gathered([joined("ann")])}")
+    expect not tab.is_visible("Friday fizz")
+    join_by_form(tab, "bo")
+    tab.click("Take a seat")
+    tab.click("Leave")
+    expect tab.texts(css(".guests .name")) == ["ann"]
+  })
+}
+
+test "the host removes a guest, and then cancels the game" {
+  play(() => {
+    (ann, bo) = (joined("ann"), joined("bo"))
+    address = "/join/{gathered([ann, bo])}"
+    (host, guest) = (ann.open_tab(address), bo.open_tab(address))
+    host.click("Remove bo")
+    expect becomes_true(2s, () => guest.is_visible("Take a seat"))
+    wait(1s)
+    host.click("Cancel the game")
+    host.click("Cancel it")
+    expect host.address() == "/" and host.is_visible("Your games")
+    expect becomes_true(2s, () => guest.has_text(css("body"), "There's no game with that code"))
+  })
+}
