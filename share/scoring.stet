@@ -1,0 +1,57 @@
+// What a round shows everyone once it has popped, and who gets its points.
+import ./candy { Count, Move, Prediction }
+
+pub data Guess { player_id: Text, prediction: Prediction }
+
+// Someone who missed the round has no guess.
+pub data Tally { added: Count, popped: Count, guesses: List<Guess> }
+
+pub spec fn true_added(moves: [Move], round: Int) -> Int {
+  moves.sum(move => move.timers.count(_ => move.round == round))
+}
+
+pub spec fn true_popped(moves: [Move], round: Int) -> Int {
+  moves.sum(move => move.timers.count(timer => move.round + timer.delay == round))
+}
+
+pub fn tally(moves: [Move], round: Int) -> Tally {
+  claim result.added == true_added(moves, round) and result.popped == true_popped(moves, round)
+
+  // The guesses are just the predictions that were made for this round.
+  claim every move in moves {
+    if move.round == round {
+      result.guesses.has(Guess { player_id: move.player_id, prediction: move.prediction })
+    }
+  }
+
+  claim result.guesses.size == moves.count(move => move.round == round)
+
+  Tally {
+    added: candy.planted_in(moves, round),
+    popped: candy.popping_in(moves, round),
+    guesses: moves
+      .filter(move => move.round == round)
+      .map(move => Guess { player_id: move.player_id, prediction: move.prediction }),
+  }
+}
+
+pub fn Tally.miss(self, guess: Guess) -> Int { (guess.prediction - @popped).abs() }
+
+pub fn Tally.gives_point_to(self, player_id: Str) -> Bool {
+  // A player scores exactly when they made a prediction, and nobody's was nearer.
+  claim result == any own in @guesses {
+    own.player_id == player_id and every other in @guesses {
+      (own.prediction - @popped).abs() <= (other.prediction - @popped).abs()
+    }
+  }
+
+  least = @guesses.map(guess => @miss(guess)).min() else return false
+  @guesses.any(guess => guess.player_id == player_id and @miss(guess) == least)
+}
+
+pub fn points(tallies: [Tally], player_id: Str) -> Int {
+  tallies.count(round => round.gives_point_to(player_id))
+}
+
+// How many grains are on the tongue after these rounds.
+pub fn fizzing(tallies: [Tally]) -> Int { tallies.sum(round => round.added - round.popped) }
