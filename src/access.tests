@@ -4,7 +4,7 @@ import server/two_worlds
 import ../share/setup { Setup }
 import ./account { joined, signed_in }
 import ./main { play }
-import ./party { gathered, started }
+import ./party { gathered, lock, started }
 import ./people { invited }
 import ./lobby
 
@@ -70,10 +70,11 @@ fn set_up_games(name: Str, host: TestClient, friend: TestClient) {
   friend.send(Server.lobby.leave(codes[1]))
   friend.send(Server.lobby.sit_down(codes[1]))
   host.send(Server.lobby.start(codes[0]))
+  host.send(lock(codes[0], 1, [:next_round], 1))
 }
 
 // Has `outsider` make the calls that take a second person, which two_worlds can't make up.
 fn visit_a_game(friend: TestClient, outsider: TestClient) {
   outsider.send(Server.lobby.leave(gathered([friend, outsider])))
-  _ = started([outsider, friend])
+  outsider.send(lock(started([outsider, friend]), 1, [], 0))
 }

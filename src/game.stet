@@ -1,4 +1,6 @@
 // The part of a game that all of its players may see.
+import ../share/candy { max_per_round }
+import ../share/scoring { Tally }
 import ../share/setup { Setup, max_players, min_players }
 
 pub data Seat { player_id: Text, name: Text }
@@ -9,10 +11,25 @@ pub data Game {
   opened: Moment,
   seats: List<Seat>,
   is_started: Bool = false,
-} where seats.size <= max_players and (seats.size >= min_players or not is_started)
+  tallies: List<Tally> = [],    // One for each round that has popped.
+  locked_ids: List<Text> = [],  // Who has moved in the round that's open.
+}
+  where seats.size <= max_players
+    and (seats.size >= min_players or not is_started)
+    and tallies.size <= setup.rounds
 
 pub fn Game.has_player(self, player_id: Str) -> Bool {
   @seats.any(seat => seat.player_id == player_id)
 }
 
 pub fn Game.is_full(self) -> Bool { @seats.size >= max_players }
+
+// The round that's open, counting from 1.
+pub fn Game.round(self) -> Int { @tallies.size + 1 }
+
+pub fn Game.is_over(self) -> Bool { @tallies.size == @setup.rounds }
+
+// This uses only what every player knows, so it gives nothing away.
+pub fn Game.most_that_could_pop(self) -> Int {
+  scoring.fizzing(@tallies) + max_per_round * @seats.size
+}

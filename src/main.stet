@@ -10,11 +10,16 @@ import server/compression
 import server/config
 import server/earlier_pages
 import server/http
+import server/private_rows
 import server/saved_state
 import ../share/grains_add_up
 import ./people
+import ./referee
 import ./routes
 import ./state { database }
+
+// Only these can look at the moves that are saved.
+claim never uses private_rows.read_as except [referee.lock_in, state.State.rules]
 
 fn main() {
   system.private_file_modes()  // so that this machine's other users can't read what it saves

@@ -1,8 +1,10 @@
 // Helpers for scenes in which several friends share a game.
 import calls { ExportCall }
 import server/scenarios { TestClient }
+import ../share/candy { Timers }
 import ../share/setup { Length, Pace, Setup }
 import ./lobby
+import ./play
 
 // Opens a game whose host is the first of `players`, seats the rest, and returns its code.
 pub fn gathered(players: [TestClient], rounds: Length = 3, pace: Pace = :easy) -> Text {
@@ -15,6 +17,10 @@ pub fn started(players: [TestClient], rounds: Length = 3, pace: Pace = :easy) ->
   code = gathered(players, rounds, pace)
   players[0].send(Server.lobby.start(code))
   code
+}
+
+pub fn lock(code: Str, round: Int, timers: Timers, prediction: Int) -> ExportCall<()> {
+  Server.play.lock_in(code, round, timers, prediction)
 }
 
 // Returns what the server tells `client` when it refuses `call`, or none if it doesn't.

@@ -1,11 +1,15 @@
 // What the server saves, and the rules that it follows. Rows are held in memory, and each change is
 // synced to a log on disk before the reply is sent.
 import server/members
+import server/private_rows { Private }
 import server/saved_state
 import server/store
+import ../share/candy { Move }
 import ./game { Game }
 import ./game_rules
 import ./roles { Role }
+import ./round_rules
+import ./tongue { Tongue }
 
 // A form shows the message that follows each `where`.
 pub type UserName = Text
@@ -15,9 +19,20 @@ pub type State {
   // By user id. Show these to others, and not email addresses.
   pub names: store.Table<Text, UserName> = store.Table(),
   pub games: store.Table<Text, Game> = store.Table(),  // by code
+
+  // By code, and owned by the game. main.stet lists the functions that may look inside.
+  pub tongues: store.Table<Text, Private<Tongue>> = store.Table(),
 }
 
 pub State is store.Tables
+
+pub fn State.secret_moves(self, code: Str) -> List<Move> { moves_in(@tongues.get(code)) }
+
+fn moves_in(row: Private<Tongue>?) -> List<Move> {
+  stored = row else return []
+  tongue = stored.read(private_rows.read_as(stored.owner)) else panic("an owner can read its row")
+  copy tongue
+}
 
 pub const database = saved_state.Database<State>.new()
 
@@ -39,7 +54,7 @@ pub State is saved_state.Stored {
   // This runs after every change, whichever mutation, job or sign-up made it. If a rule is broken,
   // nothing is saved. state.tests breaks each one on purpose.
   fn rules(before: State, after: State, edit tx: saved_state.Tx) {
-    State { names, games } = after
+    State { names, games, tongues } = after
 
     only_own_name = names.all_changes(before.names, (member_id, _, _) => member_id == tx.user_id)
     tx.guard_rule(
@@ -68,5 +83,23 @@ pub State is saved_state.Stored {
     as_started =
       games.all_changes(before.games, (_, was, now) => game_rules.stays_as_started(was, now))
     tx.guard_rule("a game that has started keeps its players, its length and its clock", as_started)
+
+    are_final = tongues.all_changes(
+      before.tongues,
+      (_, was, now) => round_rules.keeps_moves(moves_in(was), moves_in(now)),
+    )
+    tx.guard_rule("a move is never changed or taken back", are_final)
+
+    are_fair = tongues.all_changes(before.tongues, (code, was, now) => {
+      round_rules.adds_fair_moves(moves_in(was), moves_in(now), before.games.get(code), tx.user_id)
+    })
+
+    tx.guard_rule("you make only your own move, in the open round, and it pops in time", are_fair)
+
+    are_true = games.all_changes(
+      before.games,
+      (code, was, now) => round_rules.pops_truly(was, now, after.secret_moves(code)),
+    )
+    tx.guard_rule("a round pops only when it's due, and its totals are true and final", are_true)
   }
 }

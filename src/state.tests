@@ -1,5 +1,7 @@
 // These tests break each rule in `State.rules` on purpose. The mutations never do, so nothing else
 // would notice if a rule were weakened or removed.
+import ../share/candy { Timers }
+import ../share/scoring { Tally }
 import ../share/setup { Setup }
 import ./game { Seat }
 
@@ -22,9 +24,13 @@ fn may_change(user_id: Str, was: Game?, now: Game?) -> Bool {
   is_allowed(user_id, state_with(was), state_with(now))
 }
 
-fn state_with(saved: Game?) -> State {
+fn state_with(saved: Game?, moves: [Move] = []) -> State {
   var state = State {}
   if saved is some(game) { state.games.put("ABC234", game) }
+  if not moves.is_empty() {
+    state.tongues.put("ABC234", Private<Tongue>("ABC234", moves))
+  }
+
   state
 }
 
@@ -68,4 +74,60 @@ test "a game that has started keeps its players, its length and its clock" {
   expect not may_change("ann", game, Game { ..game, setup: Setup { ..game.setup, rounds: 4 } })
   expect not may_change("ann", game, Game { ..game, setup: Setup { ..game.setup, pace: :slow } })
   expect not may_change("ann", game, none)
+}
+
+fn move(player_id: Str, round: Int = 1, timers: Timers = [:now]) -> Move {
+  Move { player_id, round, timers, prediction: 1 }
+}
+
+// Returns whether `user_id` may turn a game's moves from `was` into `now`.
+fn may_move(user_id: Str, game: Game, was: [Move], now: [Move]) -> Bool {
+  is_allowed(user_id, state_with(game, was), state_with(game, now))
+}
+
+test "a move is never changed or taken back" {
+  game = playing(["ann", "bo"])
+  expect not may_move("ann", game, [move("ann")], [])
+  expect not may_move("ann", game, [move("ann")], [move("ann", timers: [:next_round])])
+  expect not may_move("ann", game, [move("ann")], [Move { ..move("ann"), prediction: 2 }])
+}
+
+test "you make only your own move, in the open round, and it pops in time" {
+  game = playing(["ann", "bo"])
+  expect may_move("ann", game, [], [move("ann", timers: [:round_after])])
+  expect not may_move("bo", game, [], [move("ann")])
+  expect not may_move("cy", game, [], [move("cy")])
+  expect not may_move("ann", game, [], [move("ann", round: 2)])
+  expect not may_move("ann", waiting(["ann", "bo"]), [], [move("ann")])
+
+  later = Game { ..game, tallies: [scoring.tally([], 1)] }
+  expect not may_move("ann", later, [], [move("ann", round: 1)])
+  expect not may_move("ann", later, [], [move("ann", round: 2, timers: [:round_after])])
+}
+
+test "a tongue can't hold a second move for a round, or a thirteenth grain" {
+  full = List.filled_by(4, i => move("ann", round: i + 1, timers: [:now, :now, :now]))
+  expect Tongue.of(full + [move("bo", round: 5)]) is not none
+  expect Tongue.of(full + [move("ann", round: 5)]) is none
+  expect Tongue.of([move("ann"), move("ann", timers: [])]) is none
+}
+
+test "a round pops only when it's due, and its totals are true and final" {
+  (game, both) = (playing(["ann", "bo"]), [move("ann"), move("bo")])
+  truth = scoring.tally(both, 1)
+  popped = Game { ..game, tallies: [truth] }
+  expect is_allowed("bo", state_with(game, both), state_with(popped, both))
+  expect not is_allowed("bo", state_with(popped, both), state_with(game, both))
+
+  for wrong in [
+    Tally { ..truth, popped: 1 },
+    Tally { ..truth, added: 3 },
+    Tally { ..truth, guesses: [] },
+  ] {
+    falsified = state_with(Game { ..game, tallies: [wrong] }, both)
+    expect not is_allowed("bo", state_with(each(game, popped), both), falsified)
+  }
+
+  early = Game { ..game, tallies: [scoring.tally(both[..1], 1)] }
+  expect not is_allowed("ann", state_with(game, both[..1]), state_with(early, both[..1]))
 }

@@ -1,0 +1,32 @@
+// How a game's moves and totals may change. `State.rules` asks these about every change.
+import ../share/candy { Move, has_moved }
+import ../share/scoring
+import ./game { Game }
+
+pub fn keeps_moves(before: [Move], after: [Move]) -> Bool {
+  before.size <= after.size and after[..before.size] == before
+}
+
+// Whether each move that has been added is `user_id`'s own, and fits the game as it was.
+pub fn adds_fair_moves(before: [Move], after: [Move], was: Game?, user_id: Str) -> Bool {
+  if after.size <= before.size { return true }
+  game = was else return false
+  after[before.size..].all(move => {
+    game.is_started
+      and move.player_id == user_id
+      and game.has_player(move.player_id)
+      and move.round == game.round()
+      and move.round <= game.setup.rounds
+      and move.is_spent_by(game.setup.rounds)
+  })
+}
+
+// Whether the totals are as they were, or else have gained the true ones for a round that was due.
+pub fn pops_truly(was: Game?, now: Game?, moves: [Move]) -> Bool {
+  after = now else return true
+  before = was else return after.tallies.is_empty()
+  if after.tallies == before.tallies { return true }
+  round = before.round()
+  before.seats.all(seat => has_moved(moves, seat.player_id, round))
+    and after.tallies == before.tallies + [scoring.tally(moves, round)]
+}
