@@ -1,4 +1,5 @@
 // The part of a game that all of its players may see.
+import server/store
 import ../share/candy { max_per_round }
 import ../share/scoring { Tally }
 import ../share/setup { Setup, max_players, min_players }
@@ -13,6 +14,7 @@ pub data Game {
   is_started: Bool = false,
   tallies: List<Tally> = [],    // One for each round that has popped.
   locked_ids: List<Text> = [],  // Who has moved in the round that's open.
+  deadline: Moment? = none,     // It's set by that round's first move.
 }
   where seats.size <= max_players
     and (seats.size >= min_players or not is_started)
@@ -32,4 +34,12 @@ pub fn Game.is_over(self) -> Bool { @tallies.size == @setup.rounds }
 // This uses only what every player knows, so it gives nothing away.
 pub fn Game.most_that_could_pop(self) -> Int {
   scoring.fizzing(@tallies) + max_per_round * @seats.size
+}
+
+pub fn Game.is_out_of_time(self, now: Moment) -> Bool { @deadline is some(end) and now >= end }
+
+pub data GameIndexes { deadline: store.Due }
+
+pub GameIndexes is store.Indexes<Text, Game> {
+  fn add_keys(edit self, _code: Text, game: Game) { @deadline.add(game.deadline) }
 }

@@ -19,7 +19,11 @@ import ./routes
 import ./state { database }
 
 // Only these can look at the moves that are saved.
-claim never uses private_rows.read_as except [referee.lock_in, state.State.rules]
+claim never uses private_rows.read_as except [
+  referee.lock_in,
+  referee.watch_clocks,
+  state.State.rules,
+]
 
 fn main() {
   system.private_file_modes()  // so that this machine's other users can't read what it saves

@@ -1,5 +1,5 @@
 // Making a move.
-import server/backend { User }
+import server/backend { Tx, User }
 import ../share/candy { Move, Prediction, RoundNumber, Timers }
 import ./access
 import ./referee
@@ -9,11 +9,13 @@ import ./state { State }
 export mutation lock_in(
   user: User,
   edit db: State,
+  edit tx: Tx,
   code: Text,
   round: RoundNumber,
   timers: Timers,
   prediction: Prediction,
 ) {
   game = access.game(db, user, code)
-  referee.lock_in(edit db, code, game, Move { player_id: user.id, round, timers, prediction })
+  move = Move { player_id: user.id, round, timers, prediction }
+  referee.lock_in(edit db, code, game, move, tx.now)
 }

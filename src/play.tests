@@ -1,6 +1,6 @@
 // Moves that are sent straight to the server, as anyone could.
 import tasks
-import server/scenarios { anonymous, kill, start }
+import server/scenarios { anonymous, kill, start, wait }
 import ../share/candy { Timer }
 import ./account { joined, signed_in }
 import ./main { play }
@@ -108,5 +108,34 @@ test "a move that's sent again after a restart isn't refused as a second one" {
     start([])
     same_call.send(lock(code, 1, [:now], 1))
     expect refusal(ann, lock(code, 1, [:now], 1)) is not none
+  })
+}
+
+test "the clock starts with a round's first move, and a second doesn't restart it" {
+  play(() => {
+    (ann, bo, cy) = (joined("ann"), joined("bo"), joined("cy"))
+    code = started([ann, bo, cy], pace: :brisk)
+    wait(1h)
+    ann.send(lock(code, 1, [], 0))
+    wait(58s)
+    bo.send(lock(code, 1, [], 0))
+    wait(3s)
+    expect refusal(cy, lock(code, 1, [], 0)) == "Round 1 has already popped."
+    wait(1h)
+    cy.send(lock(code, 2, [], 0))
+  })
+}
+
+test "a clock that runs out while the server is down pops its round once" {
+  play(() => {
+    (ann, bo) = (joined("ann"), joined("bo"))
+    code = started([ann, bo], pace: :brisk)
+    ann.send(lock(code, 1, [], 0))
+    kill()
+    wait(1h)
+    start([])
+    expect refusal(bo, lock(code, 1, [], 0)) is not none
+    wait(5s)
+    bo.send(lock(code, 2, [], 0))
   })
 }

@@ -1,18 +1,22 @@
-// The referee takes each move, and pops the round once they're all in. It reads everyone's secrets,
-// so its entry points return nothing, and all that it tells the players is in the saved Game.
+// The referee takes each move, and pops the round once they're all in or time is up. It reads
+// everyone's secrets, so its entry points return nothing, and all that it tells the players is in
+// the saved Game.
 import calls
+import server/jobs
 import server/private_rows { Private }
+import server/saved_state { Tx }
 import ../share/candy { Move, grains_left, has_moved }
 import ../share/scoring
 import ./game { Game }
-import ./state { State }
+import ./state { State, database }
 import ./tongue { Tongue }
 
-pub fn lock_in(edit db: State, code: Str, take saved: Game, move: Move) {
+pub fn lock_in(edit db: State, code: Str, take saved: Game, move: Move, now: Moment) {
   var game = saved, moves = db.secret_moves(code)
-  check_move(game, moves, move)
+  check_move(game, moves, move, now)
   moves.push(move)
   game.locked_ids.push(move.player_id)
+  if game.deadline is none { game.deadline = now + game.setup.pace.time_to_move }
   if game.seats.all(seat => has_moved(moves, seat.player_id, game.round())) {
     pop_round(edit game, moves)
   }
@@ -21,18 +25,32 @@ pub fn lock_in(edit db: State, code: Str, take saved: Game, move: Move) {
   db.games.put(code, game)
 }
 
+// Pops each round whose clock runs out, for as long as the server runs.
+pub fn watch_clocks() {
+  jobs.when_due(database, db => db.games.times(it => it.deadline), call_time)
+}
+
+fn call_time(edit db: State, edit tx: Tx, code: Str) {
+  var game = db.games.get(code) else panic("a game that's due is there")
+  if not game.is_out_of_time(tx.now) { return }
+  pop_round(edit game, db.secret_moves(code))
+  db.games.put(code, game)
+}
+
 fn pop_round(edit game: Game, moves: [Move]) {
   game.tallies.push(scoring.tally(moves, game.round()))
   game.locked_ids.clear()
+  game.deadline = none
 }
 
 // The rules about saved data would all hold if every move were refused, so this claims exactly when
 // one is accepted.
-fn check_move(game: Game, moves: [Move], move: Move) {
+fn check_move(game: Game, moves: [Move], move: Move, now: Moment) {
   claim succeeds
     == (game.is_started
       and move.round == game.tallies.size + 1
       and move.round <= game.setup.rounds
+      and not (game.deadline is some(deadline) and deadline <= now)
       and not has_moved(moves, move.player_id, move.round)
       and move.timers.size <= grains_left(moves, move.player_id)
       and move.is_spent_by(game.setup.rounds)
@@ -45,6 +63,8 @@ fn check_move(game: Game, moves: [Move], move: Move) {
   if has_moved(moves, move.player_id, move.round) {
     fail calls.invalid("You've already locked in for this round, and that can't be changed.")
   }
+
+  if game.is_out_of_time(now) { fail calls.invalid("Time ran out for round {move.round}.") }
 
   left = grains_left(moves, move.player_id)
   if move.timers.size > left {

@@ -8,11 +8,18 @@ pub fn keeps_moves(before: [Move], after: [Move]) -> Bool {
 }
 
 // Whether each move that has been added is `user_id`'s own, and fits the game as it was.
-pub fn adds_fair_moves(before: [Move], after: [Move], was: Game?, user_id: Str) -> Bool {
+pub fn adds_fair_moves(
+  before: [Move],
+  after: [Move],
+  was: Game?,
+  user_id: Str,
+  time: Moment,
+) -> Bool {
   if after.size <= before.size { return true }
   game = was else return false
   after[before.size..].all(move => {
     game.is_started
+      and not game.is_out_of_time(time)
       and move.player_id == user_id
       and game.has_player(move.player_id)
       and move.round == game.round()
@@ -22,11 +29,20 @@ pub fn adds_fair_moves(before: [Move], after: [Move], was: Game?, user_id: Str) 
 }
 
 // Whether the totals are as they were, or else have gained the true ones for a round that was due.
-pub fn pops_truly(was: Game?, now: Game?, moves: [Move]) -> Bool {
+pub fn pops_truly(was: Game?, now: Game?, moves: [Move], time: Moment) -> Bool {
   after = now else return true
   before = was else return after.tallies.is_empty()
   if after.tallies == before.tallies { return true }
   round = before.round()
-  before.seats.all(seat => has_moved(moves, seat.player_id, round))
+  are_all_in = before.seats.all(seat => has_moved(moves, seat.player_id, round))
+  (are_all_in or before.is_out_of_time(time))
     and after.tallies == before.tallies + [scoring.tally(moves, round)]
+}
+
+pub fn keeps_clock(was: Game?, now: Game?, time: Moment) -> Bool {
+  after = now else return true
+  before = was else return after.deadline is none
+  if after.tallies != before.tallies { return after.deadline is none }
+  after.deadline == before.deadline
+    or (before.deadline is none and after.deadline == time + before.setup.pace.time_to_move)
 }

@@ -6,6 +6,7 @@ import ./account_mail
 import ./lobby
 import ./people
 import ./play
+import ./referee
 import ./reset
 import ./state { database }
 
@@ -24,6 +25,7 @@ pub fn add(edit router: backend.Router) {
   play.add_routes(edit router)
   reset.add_routes(edit router)
   backend.add_sign_out(edit router, database)
+  router.background(() => referee.watch_clocks())
   router.background(() => account_mail.send_codes(database))
   router.background(() => account_mail.send_links(database))
 }

@@ -5,7 +5,7 @@ import server/private_rows { Private }
 import server/saved_state
 import server/store
 import ../share/candy { Move }
-import ./game { Game }
+import ./game { Game, GameIndexes }
 import ./game_rules
 import ./roles { Role }
 import ./round_rules
@@ -18,7 +18,7 @@ pub type UserName = Text
 pub type State {
   // By user id. Show these to others, and not email addresses.
   pub names: store.Table<Text, UserName> = store.Table(),
-  pub games: store.Table<Text, Game> = store.Table(),  // by code
+  pub games: store.Table<Text, Game, store.InMemory, GameIndexes> = store.Table(),  // by code
 
   // By code, and owned by the game. main.stet lists the functions that may look inside.
   pub tongues: store.Table<Text, Private<Tongue>> = store.Table(),
@@ -91,15 +91,25 @@ pub State is saved_state.Stored {
     tx.guard_rule("a move is never changed or taken back", are_final)
 
     are_fair = tongues.all_changes(before.tongues, (code, was, now) => {
-      round_rules.adds_fair_moves(moves_in(was), moves_in(now), before.games.get(code), tx.user_id)
+      round_rules.adds_fair_moves(
+        moves_in(was),
+        moves_in(now),
+        before.games.get(code),
+        tx.user_id,
+        tx.now,
+      )
     })
 
     tx.guard_rule("you make only your own move, in the open round, and it pops in time", are_fair)
 
     are_true = games.all_changes(
       before.games,
-      (code, was, now) => round_rules.pops_truly(was, now, after.secret_moves(code)),
+      (code, was, now) => round_rules.pops_truly(was, now, after.secret_moves(code), tx.now),
     )
     tx.guard_rule("a round pops only when it's due, and its totals are true and final", are_true)
+
+    is_full_time =
+      games.all_changes(before.games, (_, was, now) => round_rules.keeps_clock(was, now, tx.now))
+    tx.guard_rule("a round's clock gives the full time, and is never moved", is_full_time)
   }
 }

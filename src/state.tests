@@ -131,3 +131,22 @@ test "a round pops only when it's due, and its totals are true and final" {
   early = Game { ..game, tallies: [scoring.tally(both[..1], 1)] }
   expect not is_allowed("ann", state_with(game, both[..1]), state_with(early, both[..1]))
 }
+
+// These changes are all made at the epoch.
+test "a deadline stops moves and lets the round pop, from its first instant" {
+  time_left = each(0ms, 1ms)
+  game = Game { ..playing(["ann", "bo"]), deadline: Moment.epoch() + time_left }
+  moves = [move("ann")]
+  expect may_move("bo", game, moves, moves + [move("bo")]) == (time_left > 0ms)
+
+  popped = Game { ..game, tallies: [scoring.tally(moves, 1)], deadline: none }
+  expect is_allowed("", state_with(game, moves), state_with(popped, moves)) == (time_left == 0ms)
+}
+
+test "a round's clock gives the full time, and is never moved" {
+  game = playing(["ann", "bo"])
+  running = Game { ..game, deadline: Moment.epoch() + 1m }
+  expect may_change("ann", game, running)
+  expect not may_change("ann", each(game, running), Game { ..game, deadline: Moment.epoch() + 59s })
+  expect not may_change("ann", running, game)
+}
