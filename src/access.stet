@@ -2,6 +2,7 @@
 // test the user themselves.
 import calls
 import server/backend { User }
+import ../share/candy { Move }
 import ./game { Game }
 import ./state { State }
 
@@ -31,4 +32,20 @@ pub fn hosted_game(db: State, user: User, code: Str) -> Game {
   found = game(db, user, code)
   if not is_host(user, found) { fail calls.forbidden("Only the host can do that.") }
   found
+}
+
+// The only way that a saved move reaches a reply.
+pub fn moves_shown_to(db: State, user: User, code: Str) -> List<Move> {
+  // A rival's move is only shown to a player of that game, once its last round has popped.
+  claim if succeeds {
+    every move in result {
+      move.player_id == user.id
+        or (db.games.row(code) is some(saved)
+          and saved.has_player(user.id)
+          and saved.tallies.size == saved.setup.rounds)
+    }
+  }
+
+  is_over = game(db, user, code).is_over()
+  db.secret_moves(code).filter(move => is_over or move.player_id == user.id)
 }

@@ -31,6 +31,14 @@ pub fn Game.round(self) -> Int { @tallies.size + 1 }
 
 pub fn Game.is_over(self) -> Bool { @tallies.size == @setup.rounds }
 
+pub fn Game.points(self, player_id: Str) -> Int { scoring.points(@tallies, player_id) }
+
+// Players who are tied share a place, and everyone in first place at the end is a winner.
+pub fn Game.place(self, player_id: Str) -> Int {
+  own = @points(player_id)
+  1 + @seats.count(seat => @points(seat.player_id) > own)
+}
+
 // This uses only what every player knows, so it gives nothing away.
 pub fn Game.most_that_could_pop(self) -> Int {
   scoring.fizzing(@tallies) + max_per_round * @seats.size

@@ -13,6 +13,7 @@ import server/http
 import server/private_rows
 import server/saved_state
 import ../share/grains_add_up
+import ./access
 import ./people
 import ./referee
 import ./routes
@@ -20,6 +21,7 @@ import ./state { database }
 
 // Only these can look at the moves that are saved.
 claim never uses private_rows.read_as except [
+  access.moves_shown_to,
   referee.lock_in,
   referee.watch_clocks,
   state.State.rules,

@@ -1,0 +1,99 @@
+// A game that has started, as one of its players may see it.
+import calls
+import server/backend { User }
+import ../share/candy { Move, Timer }
+import ../share/scoring { Tally }
+import ../share/setup { Setup }
+import ./access
+import ./game { Game, Seat }
+import ./state { State }
+
+// Players who are tied share a `place`, which counts from 1.
+pub data Player { key id: Text, name: Text, points: Int, place: Int, has_locked: Bool }
+
+// `prediction` is none for a player who missed the round.
+pub data Outcome { key player_id: Text, name: Text, prediction: Int?, has_point: Bool }
+
+// `fizzing` is what was left on the tongue afterward.
+pub data PoppedRound {
+  key number: Int,
+  added: Int,
+  popped: Int,
+  fizzing: Int,
+  outcomes: List<Outcome>,
+}
+
+pub data Grain { player_id: Text, timer: Timer, planted_in: Int, pops_in: Int }
+
+pub data Board {
+  code: Text,
+  setup: Setup,
+  your_id: Text,
+  players: List<Player>,  // In the order of their seats.
+  history: List<PoppedRound>,
+  is_over: Bool,
+  deadline: Moment?,
+  most_that_could_pop: Int,
+  grains: List<Grain>,  // Just your own, until the game is over.
+  grains_left: Int,
+  your_prediction: Int?,  // For the open round, once you've locked in.
+}
+
+export query show(user: User, db: State, code: Text) -> Board {
+  game = access.game(db, user, code)
+  if not game.is_started { fail calls.invalid("This game hasn't started yet.") }
+  moves = access.moves_shown_to(db, user, code)
+  your_move = moves.first_where(move => move.player_id == user.id and move.round == game.round())
+  Board {
+    code,
+    setup: game.setup,
+    your_id: user.id,
+    players: game.seats.map(seat => player(game, seat)),
+    history: List.filled_by(game.tallies.size, i => popped_round(game, i)),
+    is_over: game.is_over(),
+    deadline: game.deadline,
+    most_that_could_pop: game.most_that_could_pop(),
+    grains: moves.flat_map(grains_of),
+    grains_left: candy.grains_left(moves, user.id),
+    your_prediction: your_move?.prediction,
+  }
+}
+
+fn player(game: Game, seat: Seat) -> Player {
+  Player {
+    id: seat.player_id,
+    name: seat.name,
+    points: game.points(seat.player_id),
+    place: game.place(seat.player_id),
+    has_locked: game.locked_ids.has(seat.player_id),
+  }
+}
+
+fn grains_of(move: Move) -> List<Grain> {
+  move.timers.map(timer => Grain {
+    player_id: move.player_id,
+    timer,
+    planted_in: move.round,
+    pops_in: timer.pops_in(move.round),
+  })
+}
+
+fn popped_round(game: Game, index: Int) -> PoppedRound {
+  tally = game.tallies[index]
+  PoppedRound {
+    number: index + 1,
+    added: tally.added,
+    popped: tally.popped,
+    fizzing: scoring.fizzing(game.tallies[..index + 1]),
+    outcomes: game.seats.map(seat => outcome(tally, seat)),
+  }
+}
+
+fn outcome(tally: Tally, seat: Seat) -> Outcome {
+  Outcome {
+    player_id: seat.player_id,
+    name: seat.name,
+    prediction: tally.guesses.first_where(guess => guess.player_id == seat.player_id)?.prediction,
+    has_point: tally.gives_point_to(seat.player_id),
+  }
+}

@@ -1,0 +1,115 @@
+import random
+import tasks
+import server/scenarios { anonymous, kill, start, wait }
+import ../share/candy { Timer }
+import ./account { joined, signed_in }
+import ./main { play }
+import ./party { gathered, lock, refusal, started }
+
+with scenarios
+
+test "you see only your own grains until the game ends, and then everyone's" {
+  play(() => {
+    (ann, bo) = (joined("ann"), joined("bo"))
+    code = started([ann, bo])
+    for round in 1..=3 {
+      ann.send(lock(code, round, [:now], 1))
+      board = bo.send(Server.board.show(code))
+      expect board.history.size == round - 1 and board.grains.size == round - 1
+      expect board.grains.all(grain => grain.player_id == board.your_id)
+      expect board.players.map(it => it.has_locked) == [true, false]
+        and board.your_prediction is none
+      bo.send(lock(code, round, [:now], 0))
+    }
+
+    expect bo.send(Server.board.show(code)).grains.size == 6
+    for stranger in [joined("cy"), signed_in("admin")] {
+      expect stranger.send(Server.board.show(code)) fails e and e.kind is :not_found
+    }
+
+    expect anonymous().send(Server.board.show(code)) fails e and e.kind is :signed_out
+    expect refusal(ann, Server.board.show(gathered([ann]))) == "This game hasn't started yet."
+  })
+}
+
+test "four players lock in at once, and the round pops once with all their grains" {
+  play(() => {
+    players = ["ann", "bo", "cy", "di"].map(name => joined(name))
+    code = started(players)
+    simulate(only: [], () => {
+      _ = tasks.map_index(4, i => players[i].send(lock(code, 1, [:now, :next_round], i + 2)))
+      [round] =
+        players[0].send(Server.board.show(code)).history else panic("one should have popped")
+      expect (round.added, round.popped) == (8, 4)
+      expect round.outcomes.map(it => it.has_point) == [false, false, true, false]
+    })
+  })
+}
+
+test "a round's last move counts once, even if the server crashes or its disk fails" {
+  play(() => {
+    (ann, bo) = (joined("ann"), joined("bo"))
+    code = started([ann, bo], pace: :slow)
+    ann.send(lock(code, 1, [:now], 1))
+    same_call = bo.with_header("idempotency-key", "last-move")
+    _ = simulate(() => same_call.post_call(lock(code, 1, [:now, :next_round], 2)))
+    same_call.send(lock(code, 1, [:now, :next_round], 2))
+    board = bo.send(Server.board.show(code))
+    expect board.history.map(it => (it.added, it.popped)) == [(3, 2)] and board.grains_left == 10
+    expect board.players.map(it => it.points) == [0, 1]
+  })
+}
+
+// The model keeps a plain list of the grains on the tongue, and counts each one down.
+test "whole games, with missed rounds and restarts, match a simple model" {
+  set_time_limit(2m)
+  var rng = random.new(each(0..12))
+  (size, rounds) = (rng.between(2, 5), rng.between(3, 12))
+  play(() => {
+    players = List.filled_by(size, i => joined("player{i}"))
+    code = started(players, rounds, pace: :brisk)
+    var fuses = List<Int>(), packets = List.filled(size, 12), points = List.filled(size, 0)
+    for round in 1..=rounds {
+      (before, most) = (fuses.size, fuses.size + 3 * size)
+      expect players[0].send(Server.board.show(code)).most_that_could_pop == most
+      var predictions = Map<Int, Int>()
+      for i, client in players {
+        if i != round % size and rng.chance(0.2) { continue }
+        delays = List.filled_by(
+          rng.below(min(3, packets[i]) + 1),
+          _ => rng.below(min(2, rounds - round) + 1),
+        )
+        predictions[i] = rng.below(most / 2 + 1)
+        client.send(lock(code, round, delays.map(delay => Timer.all[delay]), predictions[i]))
+        fuses.extend(delays)
+        packets[i] -= delays.size
+      }
+
+      if rng.chance(0.1) {
+        kill()
+        start([])
+      }
+
+      wait(61s)
+      (added, popped) = (fuses.size - before, fuses.count(fuse => fuse == 0))
+      fuses = fuses.filter(fuse => fuse > 0).map(fuse => fuse - 1)
+      for i, prediction in predictions {
+        miss = (prediction - popped).abs()
+        if predictions.all((_, other) => (other - popped).abs() >= miss) { points[i] += 1 }
+      }
+
+      board = players[0].send(Server.board.show(code))
+      shown = board.history[round - 1]
+      expect (shown.added, shown.popped, shown.fizzing) == (added, popped, fuses.size)
+      expect shown.outcomes.map(it => it.prediction)
+        == List.filled_by(size, i => predictions.get(i))
+      expect board.players.map(it => it.points) == points
+      expect board.players.map(it => it.place)
+        == points.map(own => 1 + points.count(it => it > own))
+      expect board.grains_left == packets[0]
+      expect board.is_over == (round == rounds)
+    }
+
+    expect fuses.is_empty()
+  })
+}
