@@ -10,6 +10,11 @@
   --lemon: #ffd93b;
 }
 
+/* Each timer has its own color of candy. */
+.now { --candy: var(--lemon) }
+.next_round { --candy: #4fe0d2 }
+.round_after { --candy: #b9a2ff }
+
 h1, h2, .brand { font-family: var(--font-heading); font-weight: 800 }
 h1 { overflow-wrap: anywhere }
 main.flow:not(.narrow) { max-width: 68rem }
@@ -33,6 +38,21 @@ main.flow:not(.narrow) { max-width: 68rem }
   font: 800 clamp(2.25rem, 6vw, 3.5rem) / 1 var(--font-heading);
   letter-spacing: .12em;
   color: var(--lemon);
+}
+
+/* A round */
+.play-area { display: grid; grid-template-columns: repeat(auto-fit, minmax(min(21rem, 100%), 1fr)); gap: 1.25rem }
+.tongue-panel { display: grid; gap: 1rem; align-content: center }
+.legend { display: flex; flex-wrap: wrap; justify-content: center; align-content: start; gap: .35rem 1.25rem; min-height: 3.75rem; margin: 0; padding: 0; list-style: none }
+.legend li { display: flex; align-items: center; gap: .4rem }
+.big-number { font: 800 4.5rem / 1 var(--font-heading); color: var(--primary-text) }
+.locked-in { display: grid; gap: .6rem; place-content: center; justify-items: center; text-align: center; overflow-wrap: anywhere }
+.locked-in > svg { width: 2rem; height: 2rem; color: var(--primary-text) }
+
+/* On a phone the legend goes beside the tongue, so that the move starts on the first screenful. */
+@media (max-width: 44rem) {
+  .tongue-panel { grid-template-columns: 1fr 1fr; align-items: center; gap: .5rem; padding: .75rem }
+  .legend { justify-content: start; align-content: center; font-size: .85rem; line-height: 1.2 }
 }
 
 /* Signing in */

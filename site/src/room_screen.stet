@@ -12,6 +12,12 @@ import ./layout { Shell }
 view RoomScreen(code: Text) at "/join/{code}" in Shell {
   live room = await Server.lobby.room(code)
 
+  task go_to_the_game {
+    run while @room.is_started
+
+    router.replace("/games/{code}")
+  }
+
   <title>{@room.setup.title}</title>
   <header>
     <hgroup>

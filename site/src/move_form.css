@@ -1,0 +1,36 @@
+.move { gap: 1.25rem }
+fieldset { display: grid; gap: .5rem; margin: 0; padding: 0; border: 0 }
+legend { padding: 0; font: 800 1.15rem var(--font-heading) }
+.move > button { min-height: 3rem; width: 100%; font-size: 1.05rem; font-weight: 700 }
+
+.timers { display: grid; gap: .5rem }
+.timer {
+  display: flex;
+  align-items: center;
+  gap: .6rem;
+  padding: .4rem .5rem .4rem .75rem;
+  border: 2px solid var(--border);
+  border-radius: var(--radius);
+}
+.timer.chosen { border-color: var(--candy); background: color-mix(in srgb, var(--candy) 16%, transparent) }
+.timer.too-late { opacity: .55 }
+.timer > div { display: grid; flex: 1; line-height: 1.25 }
+.timer small { color: var(--muted-foreground) }
+.timer button { border-radius: 50% }
+.timer output { width: 1.25rem; text-align: center; font: 800 1.25rem var(--font-heading) }
+
+.numbers { display: grid; grid-template-columns: repeat(auto-fill, minmax(2.6rem, 1fr)); gap: .35rem }
+.numbers label { position: relative; display: block; margin: 0; padding: 0 }
+.numbers input { position: absolute; inset: 0; width: 100%; height: 100%; margin: 0; opacity: 0; cursor: pointer }
+.numbers span {
+  display: grid;
+  place-items: center;
+  height: 2.6rem;
+  border: 2px solid var(--border);
+  border-radius: 999px;
+  font-weight: 700;
+}
+.numbers .too-low span { border-style: dashed; color: var(--muted-foreground); font-weight: 400 }
+.numbers input:hover + span { border-color: var(--primary) }
+.numbers input:checked + span { border-color: var(--primary); background: var(--primary); color: var(--primary-foreground) }
+.numbers input:focus-visible + span { outline: 2px solid var(--ring); outline-offset: 2px }

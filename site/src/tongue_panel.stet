@@ -1,0 +1,56 @@
+// The tongue as one player knows it, with a legend that gives the same counts in words.
+import ../../share/candy { Timer }
+import ../../src/board { Board }
+import ./mouth { Chip, Mouth, Piece }
+
+pub table timer_label(timer: Timer) -> Str {
+  :now         => "now"
+  :next_round  => "next round"
+  :round_after => "the round after"
+}
+
+pub fn open_round(board: Board) -> Int { board.history.size + 1 }
+
+// How many of your saved grains pop that long after the open round.
+pub fn own_due(board: Board, due: Timer) -> Int {
+  round = open_round(board) + due.delay
+  board.grains.count(grain => grain.player_id == board.your_id and grain.pops_in == round)
+}
+
+// What's fizzing, less your share of it. This round's grains aren't in any total yet.
+pub fn rivals_fizzing(board: Board) -> Int {
+  last = board.history.last() else return 0
+  last.fizzing - board.grains.count(grain => {
+    grain.player_id == board.your_id and grain.planted_in <= last.number < grain.pops_in
+  })
+}
+
+// `draft` is the grains that you've chosen and not yet locked in.
+pub view TonguePanel(board: Board, draft: List<Timer> = [], bursts: Int = 0) {
+  live own = Timer.all.map(due => (due, own_due(board, due) + draft.count(it => it == due)))
+  live hidden = rivals_fizzing(board)
+  live pieces = List.filled(bursts, Piece.burst)
+    + List.filled(@hidden, Piece.hidden)
+    + @own.flat_map(((due, count)) => List.filled(count, own_piece(board, due)))
+
+  <div class="stage tongue-panel">
+    <Mouth pieces={@pieces} label="The shared tongue"/>
+    <ul class="legend">
+      if bursts > 0 {
+        <li><Chip piece={:burst}/><span>"{bursts} just popped"</span></li>
+      }
+      if @hidden > 0 {
+        <li><Chip piece={:hidden}/><span>"{@hidden} still fizzing from rivals"</span></li>
+      }
+      for (due, count) in @own if count > 0 key due {
+        <li>
+          <Chip piece={own_piece(board, due)}/>
+          <span>"{count} of yours for round {open_round(board) + due.delay}"</span>
+        </li>
+      }
+      if @pieces.is_empty() { <li>"Nothing is fizzing, as far as you know."</li> }
+    </ul>
+  </div>
+}
+
+pub fn own_piece(board: Board, due: Timer) -> Piece { :own(due, open_round(board) + due.delay) }
