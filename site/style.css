@@ -4,6 +4,7 @@
 @palette { color: #d81b72 }
 
 :root {
+  --font-size: 15px;
   --radius: 14px;
   --font-heading: ui-rounded, "Arial Rounded MT Bold", "Trebuchet MS", var(--font-sans);
   --plum: #2c0f3a;
@@ -16,6 +17,9 @@
 .round_after { --candy: #b9a2ff }
 
 h1, h2, .brand { font-family: var(--font-heading); font-weight: 800 }
+body { background: color-mix(in srgb, var(--primary) 4%, var(--background)) }
+button.large, .button.large { width: 100%; min-height: 3rem; font-size: 1.05rem; font-weight: 700 }
+.list > li { align-items: center; gap: .6rem }
 h1 { overflow-wrap: anywhere }
 main.flow:not(.narrow) { max-width: 68rem }
 
@@ -33,6 +37,9 @@ main.flow:not(.narrow) { max-width: 68rem }
   padding: 1.5rem;
 }
 
+.stage p { margin: 0 }
+.stage button { background: #fff; color: var(--plum) }
+
 .invitation { display: grid; gap: 1rem; place-content: center; justify-items: center; min-height: 16rem }
 .invitation .code {
   font: 800 clamp(2.25rem, 6vw, 3.5rem) / 1 var(--font-heading);
@@ -47,6 +54,27 @@ main.flow:not(.narrow) { max-width: 68rem }
 .legend li { display: flex; align-items: center; gap: .4rem }
 .big-number { font: 800 4.5rem / 1 var(--font-heading); color: var(--primary-text) }
 .locked-in { display: grid; gap: .6rem; place-content: center; justify-items: center; text-align: center; overflow-wrap: anywhere }
+.locked-in > * { margin: 0 }
+.reveal > [role=status] { text-align: center }
+.reveal > [role=status] > * { margin: 0 }
+.reveal h2 { font-size: 1.75rem }
+.reveal .verdict { font-weight: 700 }
+.reveal > button { margin-top: auto }
+.outcomes > li { flex-wrap: nowrap; padding-block: .4rem }
+.said { color: var(--muted-foreground); white-space: nowrap }
+.scored { color: var(--primary-text); font-weight: 800 }
+.countdown {
+  display: flex;
+  align-items: center;
+  gap: .4rem;
+  padding: .4rem .9rem;
+  border-radius: 999px;
+  background: var(--plum);
+  color: #fff;
+  font-weight: 700;
+  font-variant-numeric: tabular-nums;
+}
+.countdown.urgent { background: #c4122f }
 .locked-in > svg { width: 2rem; height: 2rem; color: var(--primary-text) }
 
 /* On a phone the legend goes beside the tongue, so that the move starts on the first screenful. */

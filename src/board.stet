@@ -1,5 +1,6 @@
 // A game that has started, as one of its players may see it.
 import calls
+import fields
 import server/backend { User }
 import ../share/candy { Move, Timer }
 import ../share/scoring { Tally }
@@ -22,6 +23,8 @@ pub data PoppedRound {
   fizzing: Int,
   outcomes: List<Outcome>,
 }
+
+pub PoppedRound is fields.Fields
 
 pub data Grain { player_id: Text, timer: Timer, planted_in: Int, pops_in: Int }
 

@@ -1,5 +1,5 @@
 // Making a move.
-import server/backend { Tx, User }
+import server/backend { Now, Tx, User }
 import ../share/candy { Move, Prediction, RoundNumber, Timers }
 import ./access
 import ./referee
@@ -19,3 +19,6 @@ export mutation lock_in(
   move = Move { player_id: user.id, round, timers, prediction }
   referee.lock_in(edit db, code, game, move, tx.now)
 }
+
+// A countdown goes by this, since a device's clock may be wrong.
+export query time(_user: User, now: Now) -> Moment { now }

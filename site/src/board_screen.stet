@@ -1,35 +1,55 @@
 // A game that has started.
 import icons { Icon }
 import ../../src/board { Board }
+import ./countdown { Countdown }
+import ./history { History }
 import ./layout { Shell }
 import ./move_form { YourTurn }
+import ./reveal { Reveal }
+import ./scores { Scores }
 import ./tongue_panel { TonguePanel, open_round }
 
 view BoardScreen(code: Text) at "/games/{code}" in Shell {
   live board = await Server.board.show(code)
 
+  // The latest round stays on the screen until the player goes on from it.
+  var rounds_seen = if @board.is_over { @board.history.size } else { 0 }
+  live unseen = if @board.history.size > @rounds_seen { @board.history.last() } else { none }
+
   <title>{@board.setup.title}</title>
+  <BoardHeader board={@board}/>
+  if not @board.is_over { <Scores board={@board}/> }
+  <div class="play-area">
+    if @board.your_prediction is some(prediction) {
+      <LockedIn board={@board} prediction={prediction}/>
+    } else if @unseen is some(round) {
+      <Reveal
+        key={round.number}
+        board={@board}
+        round={round}
+        on.done={@rounds_seen = round.number}
+      />
+    } else if not @board.is_over {
+      <YourTurn key={open_round(@board)} board={@board}/>
+    }
+  </div>
+  <History board={@board}/>
+}
+
+view BoardHeader(board: Board) {
   <header>
     <hgroup>
-      <h1>{@board.setup.title}</h1>
+      <h1>{board.setup.title}</h1>
       <p>
-        if @board.is_over {
+        if board.is_over {
           "Game over"
         } else {
-          "Round {open_round(@board)} of {@board.setup.rounds}"
+          "Round {open_round(board)} of {board.setup.rounds}"
         }
       </p>
     </hgroup>
+    if board.deadline is some(deadline) { <Countdown deadline={deadline}/> }
   </header>
-  if not @board.is_over {
-    <div class="play-area">
-      if @board.your_prediction is some(prediction) {
-        <LockedIn board={@board} prediction={prediction}/>
-      } else {
-        <YourTurn key={open_round(@board)} board={@board}/>
-      }
-    </div>
-  }
 }
 
 view LockedIn(board: Board, prediction: Int) {

@@ -1,7 +1,7 @@
 .move { gap: 1.25rem }
-fieldset { display: grid; gap: .5rem; margin: 0; padding: 0; border: 0 }
+fieldset { display: grid; gap: .6rem; margin: 0; padding: 0; border: 0 }
+p { margin: 0 }
 legend { padding: 0; font: 800 1.15rem var(--font-heading) }
-.move > button { min-height: 3rem; width: 100%; font-size: 1.05rem; font-weight: 700 }
 
 .timers { display: grid; gap: .5rem }
 .timer {

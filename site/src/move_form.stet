@@ -42,7 +42,7 @@ pub view YourTurn(board: Board) {
       <p class="muted">"Count everyone's. Your own share is {@certain}."</p>
       <NumberPicker chosen={edit @prediction} least={@certain} most={board.most_that_could_pop}/>
     </fieldset>
-    <button class="primary" disabled={@prediction is none}>
+    <button class="primary large" disabled={@prediction is none}>
       <Icon name={icons.lock}/>"Lock it in"
     </button>
   </form>

@@ -1,0 +1,18 @@
+.scores { display: grid; grid-template-columns: repeat(auto-fill, minmax(10.5rem, 1fr)); gap: .5rem; padding: 0; list-style: none }
+li {
+  display: flex;
+  align-items: center;
+  gap: .5rem;
+  margin: 0;
+  padding: .35rem .75rem .35rem .4rem;
+  border: 1px solid var(--border);
+  border-radius: 999px;
+  background: var(--card);
+}
+li.you { border-color: var(--primary) }
+li > div { display: grid; flex: 1; min-width: 0; line-height: 1.2 }
+.name { font-weight: 600 }
+small { display: flex; align-items: center; gap: .2rem; white-space: nowrap }
+small:not(.success) { color: var(--muted-foreground) }
+small :global(svg) { width: .85em; height: .85em }
+strong { font: 800 1.35rem var(--font-heading) }

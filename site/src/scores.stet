@@ -1,0 +1,23 @@
+// Everyone's points, and who the round is waiting for.
+import avatar { Avatar }
+import icons { Icon }
+import ../../src/board { Board }
+
+pub view Scores(board: Board) {
+  <ul class="scores" aria-label="Scores">
+    for player in board.players {
+      <li class.you={player.id == board.your_id}>
+        <Avatar name={player.name}/>
+        <div>
+          <span class="name">{player.name}</span>
+          <small class.success={player.has_locked}>
+            if player.has_locked { <Icon name={icons.lock}/>"Locked in" } else { "Thinking" }
+          </small>
+        </div>
+        <strong aria-label={player.points.with_noun("point", "points")} role="img">
+          "{player.points}"
+        </strong>
+      </li>
+    }
+  </ul>
+}
