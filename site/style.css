@@ -83,6 +83,18 @@ main.flow:not(.narrow) { max-width: 68rem }
   .legend { justify-content: start; align-content: center; font-size: .85rem; line-height: 1.2 }
 }
 
+/* The end of a game */
+.winners { display: grid; gap: 1rem; place-content: center; justify-items: center; min-height: 18rem; text-align: center }
+.winners > svg { width: 5rem; height: 5rem; color: var(--lemon) }
+.winners h2 { margin: 0; font-size: 2.25rem; line-height: 1.15; overflow-wrap: anywhere }
+.standings > li { flex-wrap: nowrap }
+.standings > li > div { min-width: 0 }
+.standings strong { white-space: nowrap }
+.place { display: grid; place-items: center; flex: none; width: 1.75rem; height: 1.75rem; border-radius: 50%; font-weight: 800 }
+.place.first { background: var(--lemon); color: var(--plum) }
+.planted { display: inline-flex; vertical-align: middle }
+.planted > span { display: flex }
+
 /* Signing in */
 .sign-in { width: 100%; max-width: 24rem; margin-inline: auto }
 .signed-out { visibility: hidden }

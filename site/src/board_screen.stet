@@ -2,9 +2,11 @@
 import icons { Icon }
 import ../../src/board { Board }
 import ./countdown { Countdown }
+import ./finale { Finale }
 import ./history { History }
 import ./layout { Shell }
 import ./move_form { YourTurn }
+import ./plantings { Plantings }
 import ./reveal { Reveal }
 import ./scores { Scores }
 import ./tongue_panel { TonguePanel, open_round }
@@ -29,10 +31,13 @@ view BoardScreen(code: Text) at "/games/{code}" in Shell {
         round={round}
         on.done={@rounds_seen = round.number}
       />
-    } else if not @board.is_over {
+    } else if @board.is_over {
+      <Finale board={@board}/>
+    } else {
       <YourTurn key={open_round(@board)} board={@board}/>
     }
   </div>
+  if @board.is_over { <Plantings board={@board}/> }
   <History board={@board}/>
 }
 

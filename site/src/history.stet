@@ -1,23 +1,25 @@
 // The totals and predictions of every round so far, newest first.
-import extra/data_table
+import extra/data_table { Column }
 import ../../src/board { Board, Outcome }
 
-pub view History(board: Board) {
-  live columns = [
+fn total_columns() -> List<Column> {
+  [
     data_table.column("number", "Round", sortable: false),
     data_table.column("added", "Added", sortable: false),
     data_table.column("popped", "Popped", sortable: false),
     data_table.column("fizzing", "Fizzing", sortable: false),
-  ].list()
-    + board.players.map(
-      player => data_table.column(
-        player.id,
-        player.name,
-        width: 112,
-        numeric: true,
-        has_data: false,
-      )
-    )
+  ]
+}
+
+// Each column's field is the player's id.
+pub fn player_columns(board: Board) -> List<Column> {
+  board.players.map(
+    player => data_table.column(player.id, player.name, width: 112, numeric: true, has_data: false)
+  )
+}
+
+pub view History(board: Board) {
+  live columns = total_columns() + player_columns(board)
   live table = data_table.table(board.history.reversed(), round => "{round.number}", @columns)
 
   <section class="history">

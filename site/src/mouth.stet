@@ -1,8 +1,8 @@
 // The drawing of the shared tongue.
 import ../../share/candy { Timer }
 
-// Your own grains say which round they pop in, and their `due` counts from the round that's open.
-pub type Piece = own(due: Timer, pops_in: Int) | hidden | burst
+// A grain whose timer is known shows the round that it pops in, and `due` gives it its color.
+pub type Piece = timed(due: Timer, pops_in: Int) | hidden | burst
 
 pub view Mouth(pieces: List<Piece>, label: Str) {
   <svg class="mouth" viewBox="0 0 360 340" role="img" aria-label={label}>
@@ -35,7 +35,7 @@ const star = "M0-12 3-6 9-9 6-3 12 0 6 3 9 9 3 6 0 12-3 6-9 9-6 3-12 0-6-3-9-9-3
 
 view PieceShape(piece: Piece) {
   match piece {
-    :own(due, pops_in) => <g class="grain {due.name}">
+    :timed(due, pops_in) => <g class="grain {due.name}">
       <path d={crystal}/><text>"{pops_in}"</text>
     </g>
     :hidden => <g class="grain unknown"><path d={crystal}/><text>"?"</text></g>

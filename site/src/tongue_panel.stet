@@ -53,4 +53,4 @@ pub view TonguePanel(board: Board, draft: List<Timer> = [], bursts: Int = 0) {
   </div>
 }
 
-pub fn own_piece(board: Board, due: Timer) -> Piece { :own(due, open_round(board) + due.delay) }
+pub fn own_piece(board: Board, due: Timer) -> Piece { :timed(due, open_round(board) + due.delay) }

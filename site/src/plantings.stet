@@ -1,0 +1,42 @@
+// Everyone's timers, which are only known once the game is over.
+import extra/data_table
+import ../../src/board { Board }
+import ./history { player_columns }
+import ./mouth { Chip }
+
+pub view Plantings(board: Board) {
+  live columns =
+    [data_table.column("number", "Round", sortable: false)].list() + player_columns(board)
+  live table = data_table.table(board.history, round => "{round.number}", @columns)
+
+  <section class="plantings">
+    <h2>"Who planted what"</h2>
+    <p class="muted">
+      "Each grain is in the round that it was planted, and shows the round that it popped."
+    </p>
+    <data_table.Table table={@table} label="Who planted what" cards={false} class="pin-first">
+      view cell(round, field) {
+        if field == "number" {
+          "{round.number}"
+        } else {
+          <Planted board={board} player_id={field} round={round.number}/>
+        }
+      }
+    </data_table.Table>
+  </section>
+}
+
+view Planted(board: Board, player_id: Str, round: Int) {
+  live grains = board.grains
+    .filter(grain => grain.player_id == player_id and grain.planted_in == round)
+    .sorted_by(grain => grain.pops_in)
+
+  <span class="planted">
+    if @grains.is_empty() { <span class="muted">"none"</span> }
+    for i, grain in @grains key i {
+      <span role="img" aria-label="A grain for round {grain.pops_in}">
+        <Chip piece={:timed(grain.timer, grain.pops_in)}/>
+      </span>
+    }
+  </span>
+}

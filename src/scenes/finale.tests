@@ -1,0 +1,58 @@
+// The end of a game, through the page.
+import test_tabs { css }
+import server/scenarios { TestClient, becomes_true, wait }
+import ../account { joined }
+import ../main { play }
+import ../party { lock, started }
+
+with scenarios, test_tabs
+
+// The rounds pop 1, 2 and 4 grains. Bo scores in the first two, and Cy in the second. Ann has still
+// to make the last move, when the others have said 0 and 6.
+fn nearly_over(ann: TestClient, bo: TestClient, cy: TestClient) -> Text {
+  code = started([ann, bo, cy])
+  ann.send(lock(code, 1, [:round_after, :now], 3))
+  bo.send(lock(code, 1, [:next_round], 1))
+  cy.send(lock(code, 1, [], 0))
+  ann.send(lock(code, 2, [], 5))
+  bo.send(lock(code, 2, [:next_round, :next_round], 1))
+  cy.send(lock(code, 2, [:now], 3))
+  bo.send(lock(code, 3, [], 0))
+  cy.send(lock(code, 3, [:now], 6))
+  code
+}
+
+test "the last round pops, and only then come the winner and everyone's timers" {
+  play(() => {
+    (ann, bo, cy) = (joined("ann"), joined("bo"), joined("cy"))
+    code = nearly_over(ann, bo, cy)
+    tab = cy.open_tab("/games/{code}")
+    expect not tab.is_visible("Who planted what")
+
+    ann.send(lock(code, 3, [], 4))
+    expect becomes_true(2s, () => tab.is_visible("4 popped"))
+    wait(1s)
+    tab.click("See who won")
+    expect tab.is_visible("bo wins!") and tab.is_visible("7 grains popped in 3 rounds.")
+    expect tab.texts(css(".standings .name")) == ["bo", "ann", "cy"]
+    expect tab.texts(css(".place")) == ["1", "2", "2"]
+    expect tab.texts(css(".standings strong")) == ["2 points", "1 point", "1 point"]
+    expect tab.texts(css(".standings small"))
+      == ["3 planted, 1 spot on", "2 planted, 1 spot on", "2 planted, 0 spot on"]
+    expect tab.texts(css(".planted")).map(cell => cell.replace(" ", ""))
+      == ["13", "2", "none", "none", "33", "2", "none", "none", "3"]
+    expect bo.open_tab("/games/{code}").is_visible("You win!")
+  })
+}
+
+test "players who tie for the most points share the win" {
+  play(() => {
+    (ann, bo, cy) = (joined("ann"), joined("bo"), joined("cy"))
+    code = nearly_over(ann, bo, cy)
+    ann.send(lock(code, 3, [], 0))
+    expect ann.open_tab("/games/{code}").is_visible("bo and cy share the win!")
+    tab = cy.open_tab("/games/{code}")
+    expect tab.is_visible("You share the win with bo!")
+    expect tab.texts(css(".place")) == ["1", "1", "3"]
+  })
+}
