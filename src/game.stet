@@ -6,6 +6,11 @@ import ../share/setup { Setup, max_players, min_players }
 
 pub data Seat { player_id: Text, name: Text }
 
+// No account's id begins with this.
+pub const robot_prefix = "robot-"
+
+pub fn is_robot(player_id: Str) -> Bool { player_id.starts_with(robot_prefix) }
+
 pub data Game {
   setup: Setup,
   host_id: Text,

@@ -1,6 +1,6 @@
 // How a saved game may change. `State.rules` asks these about every change, with the game as it was
 // and as it now is. That's none before the game is opened, and after it's cancelled.
-import ./game { Game }
+import ./game { Game, is_robot }
 
 pub fn is_host_in_charge(was: Game?, now: Game?, user_id: Str) -> Bool {
   match (was, now) {
@@ -15,9 +15,11 @@ pub fn is_host_in_charge(was: Game?, now: Game?, user_id: Str) -> Bool {
 
 pub fn is_seated_willingly(was: Game?, now: Game?, user_id: Str) -> Bool {
   after = now else return true
-  after.seats.all(
-    seat => seat.player_id == user_id or (was is some(before) and before.seats.has(seat))
-  )
+  after.seats.all(seat => {
+    seat.player_id == user_id
+      or (is_robot(seat.player_id) and after.host_id == user_id)
+      or (was is some(before) and before.seats.has(seat))
+  })
 }
 
 pub fn is_unseated_fairly(was: Game?, now: Game?, user_id: Str) -> Bool {

@@ -7,6 +7,7 @@ import ./account
 import ./chance
 import ./codes
 import ./game { Game, Seat }
+import ./robots
 import ./state { State }
 
 pub data Guest { key id: Text, name: Text, is_host: Bool, is_you: Bool }
@@ -55,7 +56,15 @@ export query room(user: User, db: State, code: Text) -> Room {
 export mutation sit_down(user: User, edit db: State, code: Text) {
   game = access.waiting_room(db, user, code)
   if game.has_player(user.id) { return }
+  check_has_room(game)
   db.games.put(code, with_seat(game, seat_for(db, user)))
+}
+
+export mutation add_robot(user: User, edit db: State, code: Text) {
+  game = access.hosted_game(db, user, code)
+  check_has_room(game)
+  seat = robots.spare_seat(game) else panic("there's a robot for every free seat")
+  db.games.put(code, with_seat(game, seat))
 }
 
 export mutation leave(user: User, edit db: State, code: Text) {
@@ -93,11 +102,7 @@ fn seat_for(db: State, user: User) -> Seat {
   Seat { player_id: user.id, name: account.name_of(db, user.id) }
 }
 
-fn with_seat(game: Game, seat: Seat) -> Game {
-  check_not_started(game)
-  if game.is_full() { fail calls.invalid("All {max_players} seats are taken.") }
-  Game { ..game, seats: game.seats + [seat] }
-}
+fn with_seat(game: Game, seat: Seat) -> Game { Game { ..game, seats: game.seats + [seat] } }
 
 fn without_seat(game: Game, player_id: Str) -> Game {
   check_not_started(game)
@@ -106,6 +111,11 @@ fn without_seat(game: Game, player_id: Str) -> Game {
   }
 
   Game { ..game, seats: game.seats.filter(seat => seat.player_id != player_id) }
+}
+
+fn check_has_room(game: Game) {
+  check_not_started(game)
+  if game.is_full() { fail calls.invalid("All {max_players} seats are taken.") }
 }
 
 fn check_not_started(game: Game) {

@@ -17,7 +17,7 @@ export mutation lock_in(
 ) {
   game = access.game(db, user, code)
   move = Move { player_id: user.id, round, timers, prediction }
-  referee.lock_in(edit db, code, game, move, tx.now)
+  referee.lock_in(edit db, edit tx, code, game, move)
 }
 
 // A countdown goes by this, since a device's clock may be wrong.

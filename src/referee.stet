@@ -2,21 +2,27 @@
 // everyone's secrets, so its entry points return nothing, and all that it tells the players is in
 // the saved Game.
 import calls
+import random { Rng }
 import server/jobs
 import server/private_rows { Private }
 import server/saved_state { Tx }
 import ../share/candy { Move, grains_left, has_moved }
 import ../share/scoring
-import ./game { Game }
+import ./chance
+import ./game { Game, is_robot }
+import ./robots
 import ./state { State, database }
 import ./tongue { Tongue }
 
-pub fn lock_in(edit db: State, code: Str, take saved: Game, move: Move, now: Moment) {
+pub fn lock_in(edit db: State, edit tx: Tx, code: Str, take saved: Game, move: Move) {
   var game = saved, moves = db.secret_moves(code)
-  check_move(game, moves, move, now)
+  check_move(game, moves, move, tx.now)
   moves.push(move)
-  game.locked_ids.push(move.player_id)
-  if game.deadline is none { game.deadline = now + game.setup.pace.time_to_move }
+  var rng = chance.new_rng(edit tx)
+  move_robots(game, edit moves, edit rng, tx.now)
+
+  game.locked_ids = moves.filter(it => it.round == move.round).map(it => it.player_id)
+  if game.deadline is none { game.deadline = tx.now + game.setup.pace.time_to_move }
   if game.seats.all(seat => has_moved(moves, seat.player_id, game.round())) {
     pop_round(edit game, moves)
   }
@@ -35,6 +41,17 @@ fn call_time(edit db: State, edit tx: Tx, code: Str) {
   if not game.is_out_of_time(tx.now) { return }
   pop_round(edit game, db.secret_moves(code))
   db.games.put(code, game)
+}
+
+// Robots move along with the first person, so that they never start the clock.
+fn move_robots(game: Game, edit moves: List<Move>, edit rng: Rng, now: Moment) {
+  for seat in game.seats {
+    id = seat.player_id
+    if not is_robot(id) or has_moved(moves, id, game.round()) { continue }
+    move = robots.choose_move(game, id, moves.filter(it => it.player_id == id), edit rng)
+    check_move(game, moves, move, now)
+    moves.push(move)
+  }
 }
 
 fn pop_round(edit game: Game, moves: [Move]) {

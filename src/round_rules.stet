@@ -1,13 +1,14 @@
 // How a game's moves and totals may change. `State.rules` asks these about every change.
 import ../share/candy { Move, has_moved }
 import ../share/scoring
-import ./game { Game }
+import ./game { Game, is_robot }
 
 pub fn keeps_moves(before: [Move], after: [Move]) -> Bool {
   before.size <= after.size and after[..before.size] == before
 }
 
-// Whether each move that has been added is `user_id`'s own, and fits the game as it was.
+// Whether each move that has been added is `user_id`'s own or a robot's, and fits the game as it
+// was.
 pub fn adds_fair_moves(
   before: [Move],
   after: [Move],
@@ -20,7 +21,7 @@ pub fn adds_fair_moves(
   after[before.size..].all(move => {
     game.is_started
       and not game.is_out_of_time(time)
-      and move.player_id == user_id
+      and (move.player_id == user_id or is_robot(move.player_id))
       and game.has_player(move.player_id)
       and move.round == game.round()
       and move.round <= game.setup.rounds

@@ -60,6 +60,13 @@ test "only you can take a seat in your name" {
   expect not may_change("ann", each(none, some(waiting(["ann"]))), waiting(["ann", "bo"]))
 }
 
+test "only the host seats a robot, and it only moves in a game that it's in" {
+  (user_id, with_robot) = (each("ann", "bo"), ["ann", "bo", "robot-Zap"])
+  expect may_change(user_id, waiting(["ann", "bo"]), waiting(with_robot)) == (user_id == "ann")
+  expect may_move(user_id, playing(with_robot), [], [move("robot-Zap")])
+  expect not may_move(user_id, playing(["ann", "bo"]), [], [move("robot-Zap")])
+}
+
 test "only the host removes someone else" {
   user_id = each("ann", "bo", "cy")
   expect may_change(user_id, waiting(["ann", "bo", "cy"]), waiting(["ann", "bo"]))

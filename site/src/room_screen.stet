@@ -88,7 +88,14 @@ view HostButtons(room: Room) {
     }
   }
 
-  if @is_short { <p class="muted">"You need at least one rival."</p> }
+  if room.guests.size < max_players {
+    <button on.click={await Server.lobby.add_robot(room.code)}>
+      <Icon name={icons.bot}/>"Add a robot"
+    </button>
+  }
+  if @is_short {
+    <p class="muted">"You need a rival. Invite a friend, or practice with a robot."</p>
+  }
   <div class="row">
     <button class="primary" disabled={@is_short} on.click={await Server.lobby.start(room.code)}>
       "Start the game"

@@ -64,3 +64,16 @@ test "the host removes a guest, and then cancels the game" {
     expect becomes_true(2s, () => guest.has_text(css("body"), "There's no game with that code"))
   })
 }
+
+test "someone who is alone adds a robot, and plays a round against it" {
+  play(() => {
+    ann = joined("ann")
+    tab = ann.open_tab("/join/{gathered([ann])}")
+    tab.click("Add a robot")
+    expect tab.texts(css(".guests .name")) == ["ann", "Fizzbot"]
+    tab.click("Start the game")
+    tab.click("Predict 1")
+    tab.click("Lock it in")
+    expect tab.is_visible("On to round 2") and tab.count(css(".said")) == 2
+  })
+}

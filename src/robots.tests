@@ -1,0 +1,87 @@
+import server/scenarios
+import ../share/setup { Setup }
+import ./account { joined }
+import ./board
+import ./lobby
+import ./main { play }
+import ./party { gathered, lock, refusal }
+
+// Plays a whole game among robots, and returns it with all its moves.
+fn robots_play(size: Int, rounds: Int, edit rng: Rng) -> (Game, List<Move>) {
+  var moves = List<Move>()
+  var game = Game {
+    setup: Setup { title: "Robots", rounds, pace: :brisk },
+    host_id: "0",
+    opened: Moment.epoch(),
+    seats: List.filled_by(size, i => Seat { player_id: "{i}", name: "{i}" }),
+    is_started: true,
+  }
+
+  for round in 1..=rounds {
+    for i in 0..size {
+      move = choose_move(game, "{i}", moves.filter(it => it.player_id == "{i}"), edit rng)
+      expect move.prediction <= game.most_that_could_pop()
+      moves.push(move)
+    }
+
+    game.tallies.push(scoring.tally(moves, round))
+  }
+
+  (game, moves)
+}
+
+test "robots keep to the rules in a game of any size" (seed: u32) {
+  var rng = random.new(seed)
+  (size, rounds) = (rng.between(2, 8), rng.between(3, 12))
+  (game, moves) = robots_play(size, rounds, edit rng)
+  expect moves.all(
+    move => move.is_spent_by(rounds) and candy.grains_left(moves, move.player_id) >= 0
+  )
+  expect scoring.fizzing(game.tallies) == 0
+}
+
+test "among four robots, a prediction is within two grains on average" {
+  var rng = random.new(1), misses = List<Int>()
+  for _ in 0..100 {
+    for round in robots_play(4, 6, edit rng).0.tallies {
+      misses.extend(round.guesses.map(guess => round.miss(guess)))
+    }
+  }
+
+  expect misses.sum() <= 2 * misses.size
+}
+
+test "only the host adds robots, until the seats are full or the game starts" with scenarios {
+  play(() => {
+    (ann, bo) = (joined("ann"), joined("bo"))
+    code = gathered([ann, bo])
+    adding = Server.lobby.add_robot(code)
+    expect refusal(bo, adding) == "Only the host can do that."
+    bo.send(Server.lobby.leave(code))
+    for _ in 0..7 { ann.send(adding) }
+    expect refusal(ann, adding) == "All 8 seats are taken."
+
+    ann.send(Server.lobby.remove(code, ann.send(Server.lobby.room(code)).guests[1].id))
+    ann.send(Server.lobby.start(code))
+    expect refusal(ann, adding) == "This game has already started."
+  })
+}
+
+test "robots lock in with the first person, and their grains are secret too" with scenarios {
+  play(() => {
+    (ann, bo) = (joined("ann"), joined("bo"))
+    code = gathered([ann, bo])
+    ann.send(Server.lobby.add_robot(code))
+    ann.send(Server.lobby.start(code))
+    for round in 1..=3 {
+      bo.send(lock(code, round, [], 0))
+      board = ann.send(Server.board.show(code))
+      expect board.players.map(it => it.has_locked) == [false, true, true]
+      expect board.grains.is_empty()
+      ann.send(lock(code, round, [], 0))
+    }
+
+    board = ann.send(Server.board.show(code))
+    expect board.grains.size == board.history.sum(it => it.popped) >= 6
+  })
+}
