@@ -18,7 +18,7 @@
 
 h1, h2, .brand { font-family: var(--font-heading); font-weight: 800 }
 body { background: color-mix(in srgb, var(--primary) 4%, var(--background)) }
-button.large, .button.large { width: 100%; min-height: 3rem; font-size: 1.05rem; font-weight: 700 }
+button.large, .button.large { width: 100%; height: auto; min-height: 3rem; white-space: normal; overflow-wrap: anywhere; font-size: 1.05rem; font-weight: 700 }
 .list > li { align-items: center; gap: .6rem }
 h1 { overflow-wrap: anywhere }
 main.flow:not(.narrow) { max-width: 68rem }
@@ -59,7 +59,7 @@ main.flow:not(.narrow) { max-width: 68rem }
 .reveal > [role=status] > * { margin: 0 }
 .reveal h2 { font-size: 1.75rem }
 .reveal .verdict { font-weight: 700 }
-.reveal > button { margin-top: auto }
+.stack > .large { margin-top: auto }
 .outcomes > li { flex-wrap: nowrap; padding-block: .4rem }
 .said { color: var(--muted-foreground); white-space: nowrap }
 .scored { color: var(--primary-text); font-weight: 800 }

@@ -9,13 +9,16 @@ import ./state { State }
 const no_such_game = "There's no game with that code, or it has started without you."
 
 // A waiting room is open to whoever has its code. Once the game starts, it's only for its players.
-pub fn waiting_room(db: State, user: User, code: Str) -> Game {
-  claim succeeds
+pub fn find_waiting_room(db: State, user: User, code: Str) -> Game? {
+  claim (result is not none)
     == (db.games.row(code) is some(game) and (not game.is_started or game.has_player(user.id)))
 
-  found = db.games.get(code) else fail calls.not_found(no_such_game)
-  if found.is_started and not found.has_player(user.id) { fail calls.not_found(no_such_game) }
-  found
+  found = try db.games.get(code)
+  if found.is_started and not found.has_player(user.id) { none } else { found }
+}
+
+pub fn waiting_room(db: State, user: User, code: Str) -> Game {
+  find_waiting_room(db, user, code) else fail calls.not_found(no_such_game)
 }
 
 pub fn game(db: State, user: User, code: Str) -> Game {

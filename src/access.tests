@@ -4,7 +4,7 @@ import server/two_worlds
 import ../share/setup { Setup }
 import ./account { joined, signed_in }
 import ./main { play }
-import ./party { gathered, lock, started }
+import ./party { finished, gathered, lock, started }
 import ./people { invited }
 import ./lobby
 
@@ -62,7 +62,7 @@ fn set_up_users(name: Str) -> Customer {
   }
 }
 
-// Leaves one game waiting and one under way.
+// Leaves a game at each stage.
 fn set_up_games(name: Str, host: TestClient, friend: TestClient) {
   setup = Setup { title: "{name}'s game", rounds: 3, pace: :slow }
   codes = List.filled_by(2, _ => host.send(Server.lobby.open(setup)))
@@ -71,10 +71,12 @@ fn set_up_games(name: Str, host: TestClient, friend: TestClient) {
   friend.send(Server.lobby.sit_down(codes[1]))
   host.send(Server.lobby.start(codes[0]))
   host.send(lock(codes[0], 1, [:next_round], 1))
+  _ = host.send(Server.lobby.rematch(finished([host, friend])))
 }
 
 // Has `outsider` make the calls that take a second person, which two_worlds can't make up.
 fn visit_a_game(friend: TestClient, outsider: TestClient) {
   outsider.send(Server.lobby.leave(gathered([friend, outsider])))
   outsider.send(lock(started([outsider, friend]), 1, [], 0))
+  _ = outsider.send(Server.lobby.rematch(finished([outsider, friend])))
 }

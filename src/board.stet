@@ -6,6 +6,7 @@ import ../share/candy { Move, Timer }
 import ../share/scoring { Tally }
 import ../share/setup { Setup }
 import ./access
+import ./account
 import ./game { Game, Seat }
 import ./state { State }
 
@@ -28,6 +29,9 @@ pub PoppedRound is fields.Fields
 
 pub data Grain { player_id: Text, timer: Timer, planted_in: Int, pops_in: Int }
 
+// A rematch is `missed` if it has started without you.
+pub type Rematch = not_opened | waiting(host_name: Text) | joined | missed
+
 pub data Board {
   code: Text,
   setup: Setup,
@@ -40,6 +44,7 @@ pub data Board {
   grains: List<Grain>,  // Just your own, until the game is over.
   grains_left: Int,
   your_prediction: Int?,  // For the open round, once you've locked in.
+  rematch: Rematch,
 }
 
 export query show(user: User, db: State, code: Text) -> Board {
@@ -59,7 +64,15 @@ export query show(user: User, db: State, code: Text) -> Board {
     grains: moves.flat_map(grains_of),
     grains_left: candy.grains_left(moves, user.id),
     your_prediction: your_move?.prediction,
+    rematch: rematch(db, user, game),
   }
+}
+
+fn rematch(db: State, user: User, game: Game) -> Rematch {
+  code = game.rematch_code else return :not_opened
+  if not db.games.has(code) { return :not_opened }
+  next = access.find_waiting_room(db, user, code) else return :missed
+  if next.has_player(user.id) { :joined } else { :waiting(account.name_of(db, next.host_id)) }
 }
 
 fn player(game: Game, seat: Seat) -> Player {

@@ -20,6 +20,7 @@ pub data Game {
   tallies: List<Tally> = [],    // One for each round that has popped.
   locked_ids: List<Text> = [],  // Who has moved in the round that's open.
   deadline: Moment? = none,     // It's set by that round's first move.
+  rematch_code: Text? = none,
 }
   where seats.size <= max_players
     and (seats.size >= min_players or not is_started)

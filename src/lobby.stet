@@ -6,7 +6,7 @@ import ./access
 import ./account
 import ./chance
 import ./codes
-import ./game { Game, Seat }
+import ./game { Game, Seat, is_robot }
 import ./robots
 import ./state { State }
 
@@ -53,12 +53,7 @@ export query room(user: User, db: State, code: Text) -> Room {
   }
 }
 
-export mutation sit_down(user: User, edit db: State, code: Text) {
-  game = access.waiting_room(db, user, code)
-  if game.has_player(user.id) { return }
-  check_has_room(game)
-  db.games.put(code, with_seat(game, seat_for(db, user)))
-}
+export mutation sit_down(user: User, edit db: State, code: Text) { take_seat(edit db, user, code) }
 
 export mutation add_robot(user: User, edit db: State, code: Text) {
   game = access.hosted_game(db, user, code)
@@ -88,6 +83,32 @@ export mutation start(user: User, edit db: State, code: Text) {
   }
 
   db.games.put(code, Game { ..game, is_started: true })
+}
+
+// Seats the caller in a finished game's rematch, and returns its code. The first to ask hosts it,
+// so friends who press the button together end up in the same game.
+export mutation rematch(user: User, edit db: State, edit tx: Tx, code: Text) -> Text {
+  finished = access.game(db, user, code)
+  if not finished.is_over() { fail calls.invalid("This game isn't over yet.") }
+
+  // If the rematch was cancelled, there can be another.
+  if finished.rematch_code is some(existing) and db.games.has(existing) {
+    take_seat(edit db, user, existing)
+    return existing
+  }
+
+  new_code = unused_code(db, edit tx)
+  seats = [seat_for(db, user)].list() + finished.seats.filter(seat => is_robot(seat.player_id))
+  db.games.insert(new_code, Game { setup: finished.setup, host_id: user.id, opened: tx.now, seats })
+  db.games.put(code, Game { ..finished, rematch_code: new_code })
+  new_code
+}
+
+fn take_seat(edit db: State, user: User, code: Str) {
+  game = access.waiting_room(db, user, code)
+  if game.has_player(user.id) { return }
+  check_has_room(game)
+  db.games.put(code, with_seat(game, seat_for(db, user)))
 }
 
 fn unused_code(db: State, edit tx: Tx) -> Text {

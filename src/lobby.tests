@@ -2,7 +2,7 @@ import tasks
 import server/scenarios { TestClient, anonymous }
 import ./account { joined }
 import ./main { play }
-import ./party { gathered, refusal, started }
+import ./party { finished, gathered, lock, refusal, started }
 
 with scenarios
 
@@ -88,5 +88,41 @@ test "nine friends race for seven seats, and two are told that it's full" {
       expect answers.count(answer => answer is none) == 7
       expect answers.count(answer => answer == "All 8 seats are taken.") == 2
     })
+  })
+}
+
+test "friends who ask for a rematch at the same moment end up in the same one" {
+  play(() => {
+    players = ["ann", "bo", "cy"].map(name => joined(name))
+    code = finished(players)
+    simulate(only: [], () => {
+      answers = tasks.map_index(3, i => players[i].send(Server.lobby.rematch(code)))
+      expect answers[0] != code and answers.all(answer => answer == answers[0])
+      expect names(players[0], answers[0]).sorted() == ["ann", "bo", "cy"]
+    })
+  })
+}
+
+test "a rematch is only for a finished game's players, and keeps its setup and its robots" {
+  play(() => {
+    (ann, bo) = (joined("ann"), joined("bo"))
+    code = gathered([ann, bo], rounds: 4, pace: :slow)
+    ann.send(Server.lobby.add_robot(code))
+    ann.send(Server.lobby.start(code))
+    asking = Server.lobby.rematch(code)
+    for round in 1..=4 {
+      expect refusal(bo, asking) == "This game isn't over yet."
+      ann.send(lock(code, round, [], 0))
+      bo.send(lock(code, round, [], 0))
+    }
+
+    expect joined("cy").send(asking) fails e and e.kind is :not_found
+    ann.send(Server.lobby.cancel(ann.send(asking)))
+    next = bo.send(asking)
+    room = bo.send(Server.lobby.room(next))
+    expect room.is_host and room.setup == Setup { title: "Friday fizz", rounds: 4, pace: :slow }
+    expect names(bo, next) == ["bo", "Fizzbot"]
+    bo.send(Server.lobby.start(next))
+    expect ann.send(asking) fails e and e.kind is :not_found
   })
 }

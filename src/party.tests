@@ -23,6 +23,16 @@ pub fn lock(code: Str, round: Int, timers: Timers, prediction: Int) -> ExportCal
   Server.play.lock_in(code, round, timers, prediction)
 }
 
+// Returns the code of a game of three rounds in which nothing was planted, and everyone tied.
+pub fn finished(players: [TestClient]) -> Text {
+  code = started(players)
+  for round in 1..=3 {
+    for player in players { player.send(lock(code, round, [], 0)) }
+  }
+
+  code
+}
+
 // Returns what the server tells `client` when it refuses `call`, or none if it doesn't.
 pub fn refusal<T: Owned>(client: TestClient, call: ExportCall<T>) -> Text? {
   _ = client.send(call) catch error { return error.message }

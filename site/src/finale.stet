@@ -1,7 +1,9 @@
 // The end of a game: who won, and where everyone finished.
 import avatar { Avatar }
 import icons { Icon }
+import router
 import ../../src/board { Board, Player }
+import ../../src/lobby
 
 pub view Finale(board: Board) {
   live standings = board.players.sorted_by(player => player.place)
@@ -18,7 +20,28 @@ pub view Finale(board: Board) {
     <ol class="list standings">
       for player in @standings { <Standing board={board} player={player}/> }
     </ol>
+    <RematchButton board={board}/>
   </div>
+}
+
+view RematchButton(board: Board) {
+  label: Text = match board.rematch {
+    :not_opened => "Play again"
+    :waiting(host_name) => "Join {host_name}'s rematch"
+    :joined => "Go to the rematch"
+    :missed => "The rematch has started without you"
+  }
+
+  <button
+    class="primary large"
+    disabled={board.rematch is :missed}
+    on.click={
+      code = await Server.lobby.rematch(board.code)
+      router.push("/join/{code}")
+    }
+  >
+    {label}
+  </button>
 }
 
 view Standing(board: Board, player: Player) {

@@ -3,7 +3,7 @@ import test_tabs { css }
 import server/scenarios { TestClient, becomes_true, wait }
 import ../account { joined }
 import ../main { play }
-import ../party { lock, started }
+import ../party { finished, lock, started }
 
 with scenarios, test_tabs
 
@@ -54,5 +54,23 @@ test "players who tie for the most points share the win" {
     tab = cy.open_tab("/games/{code}")
     expect tab.is_visible("You share the win with bo!")
     expect tab.texts(css(".place")) == ["1", "1", "3"]
+  })
+}
+
+test "one player opens a rematch, a second joins it, and a third is too late" {
+  play(() => {
+    (ann, bo, cy) = (joined("ann"), joined("bo"), joined("cy"))
+    address = "/games/{finished([ann, bo, cy])}"
+    (anns, bos, cys) = (ann.open_tab(address), bo.open_tab(address), cy.open_tab(address))
+    bos.click("Play again")
+    wait(2s)
+    anns.click("Join bo's rematch")
+    expect anns.texts(css(".guests .name")) == ["bo", "ann"]
+    wait(2s)
+    bos.click("Start the game")
+    expect becomes_true(2s, () => cys.is_visible("The rematch has started without you"))
+    anns.visit(address)
+    anns.click("Go to the rematch")
+    expect anns.is_visible("Round 1 of 3")
   })
 }
