@@ -47,6 +47,14 @@ main.flow:not(.narrow) { max-width: 68rem }
   color: var(--lemon);
 }
 
+/* Your games */
+.game-cards { display: grid; grid-template-columns: repeat(auto-fill, minmax(min(18rem, 100%), 1fr)); gap: 1rem; padding: 0; list-style: none }
+.game-cards > li { display: grid; margin: 0 }
+.game-card { display: grid; gap: .35rem; color: inherit; text-decoration: none }
+.game-card > * { margin: 0 }
+.game-card:hover, .game-card.your-move { border-color: var(--primary) }
+.ways-in { align-items: start }
+
 /* A round */
 .play-area { display: grid; grid-template-columns: repeat(auto-fit, minmax(min(21rem, 100%), 1fr)); gap: 1.25rem }
 .tongue-panel { display: grid; gap: 1rem; align-content: center }

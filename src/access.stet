@@ -29,6 +29,11 @@ pub fn game(db: State, user: User, code: Str) -> Game {
   found
 }
 
+// Every game that `user` has a seat in, with its code.
+pub fn games_of(db: State, user: User) -> List<(Text, Game)> {
+  db.games.all_with_key(it => it.player, user.id).to_list()
+}
+
 pub fn is_host(user: User, saved: Game) -> Bool { saved.host_id == user.id }
 
 pub fn hosted_game(db: State, user: User, code: Str) -> Game {

@@ -77,6 +77,8 @@ fn set_up_games(name: Str, host: TestClient, friend: TestClient) {
 // Has `outsider` make the calls that take a second person, which two_worlds can't make up.
 fn visit_a_game(friend: TestClient, outsider: TestClient) {
   outsider.send(Server.lobby.leave(gathered([friend, outsider])))
+  room = outsider.send(Server.lobby.room(gathered([outsider, friend])))
+  outsider.send(Server.lobby.remove(room.code, room.guests[1].id))
   outsider.send(lock(started([outsider, friend]), 1, [], 0))
   _ = outsider.send(Server.lobby.rematch(finished([outsider, friend])))
 }

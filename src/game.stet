@@ -52,8 +52,11 @@ pub fn Game.most_that_could_pop(self) -> Int {
 
 pub fn Game.is_out_of_time(self, now: Moment) -> Bool { @deadline is some(end) and now >= end }
 
-pub data GameIndexes { deadline: store.Due }
+pub data GameIndexes { player: store.Index<Text>, deadline: store.Due }
 
 pub GameIndexes is store.Indexes<Text, Game> {
-  fn add_keys(edit self, _code: Text, game: Game) { @deadline.add(game.deadline) }
+  fn add_keys(edit self, _code: Text, game: Game) {
+    for seat in game.seats { @player.add(seat.player_id) }
+    @deadline.add(game.deadline)
+  }
 }

@@ -4,6 +4,7 @@ import server/http
 import ./account
 import ./account_mail
 import ./board
+import ./home
 import ./lobby
 import ./people
 import ./play
@@ -22,6 +23,7 @@ pub fn config() -> http.Config {
 pub fn add(edit router: backend.Router) {
   account.add_routes(edit router)
   board.add_routes(edit router)
+  home.add_routes(edit router)
   lobby.add_routes(edit router)
   people.add_routes(edit router)
   play.add_routes(edit router)

@@ -1,11 +1,57 @@
-// The first screen, where someone opens a game or joins one.
+// The first screen, with someone's games and the ways into another.
+import widgets/relative_time { RelativeTime }
+import ../../src/home { CurrentGame }
 import ./game_forms { CodeForm, NewGameForm }
 import ./layout { Shell }
+import ./past_games { PastGames }
 
 view HomeScreen() at "/" in Shell {
+  live home = await Server.home.show()
+
   <h1>"Your games"</h1>
-  <div class="columns">
+  if @home.current.is_empty() {
+    <p class="muted">
+      "You're not in a game right now. Host one for your friends, or practice against robots."
+    </p>
+  } else {
+    <ul class="game-cards">
+      for game in @home.current { <GameCard game={game}/> }
+    </ul>
+  }
+  <div class="columns ways-in">
     <NewGameForm/>
     <CodeForm/>
   </div>
+  if not @home.past.is_empty() { <PastGames games={@home.past}/> }
+}
+
+view GameCard(game: CurrentGame) {
+  address: Href = if game.status is :gathering { "/join/{game.code}" } else { "/games/{game.code}" }
+
+  <li>
+    <a
+      class="card game-card"
+      class.your-move={game.status is :your_move}
+      href={address}
+      aria-label="Open {game.title}"
+    >
+      <h2 class="name">{game.title}</h2>
+      <p class="name muted rivals">
+        if game.rivals.is_empty() { "Nobody else yet" } else { "With {game.rivals.join(", ")}" }
+      </p>
+      <p class="row">
+        match game.status {
+          :your_move => <span class="badge primary">"Your move"</span>
+          :gathering => <span class="badge">"Waiting room"</span>
+          :waiting_for_others => <span class="badge success">"Locked in"</span>
+        }
+        if game.status is not :gathering {
+          <small class="progress">
+            "Round {game.round} of {game.rounds}"
+            if game.deadline is some(deadline) { ", pops " <RelativeTime at={deadline}/> }
+          </small>
+        }
+      </p>
+    </a>
+  </li>
 }

@@ -1,0 +1,62 @@
+// The list of someone's games, through the page.
+import test_tabs { css }
+import server/scenarios { becomes_true, wait }
+import ../account { joined }
+import ../lobby
+import ../main { play }
+import ../party { finished, gathered, lock, started }
+
+with scenarios, test_tabs
+
+test "a newcomer has no games, whatever others are playing" {
+  play(() => {
+    _ = finished([joined("bo"), joined("cy")])
+    tab = joined("ann").open_tab("/")
+    expect tab.has_text(css("main"), "You're not in a game right now.")
+    expect not tab.is_visible("Finished games")
+  })
+}
+
+test "the games that need your move come first, and one that you left is gone" {
+  play(() => {
+    (ann, bo, cy) = (joined("ann"), joined("bo"), joined("cy"))
+    yours = started([bo, ann, cy], rounds: 5)
+    theirs = started([ann, bo], rounds: 4)
+    ann.send(lock(theirs, 1, [], 0))
+    _ = gathered([ann])
+    ann.send(Server.lobby.leave(gathered([cy, ann])))
+
+    tab = ann.open_tab("/")
+    expect tab.texts(css(".game-card .badge")) == ["Your move", "Waiting room", "Locked in"]
+    expect tab.texts(css(".rivals")) == ["With bo, cy", "Nobody else yet", "With bo"]
+
+    // A little of the five minutes has gone, and the time is rounded down.
+    expect tab.texts(css(".progress")) == ["Round 1 of 5", "Round 1 of 4, pops in 4 minutes"]
+
+    bo.send(lock(theirs, 1, [], 0))
+    expect becomes_true(2s, () => tab.texts(css(".progress")) == ["Round 2 of 4", "Round 1 of 5"])
+    wait(1s)
+    tab.click(css(".game-card", showing: "With bo, cy"))
+    expect tab.address() == "/games/{yours}"
+  })
+}
+
+test "your record counts finished games, newest first, and a shared win as a win" {
+  play(() => {
+    (ann, bo, cy) = (joined("ann"), joined("bo"), joined("cy"))
+    _ = finished([ann, bo, cy])
+    (lost, unfinished) = (started([ann, bo]), started([ann, cy]))
+    for round in 1..=3 {
+      ann.send(lock(lost, round, [], round - 1))
+      bo.send(lock(lost, round, [], 0))
+    }
+
+    for player in [copy ann, cy] { player.send(lock(unfinished, 1, [], 0)) }
+
+    tab = ann.open_tab("/")
+    expect tab.texts(css(".stats dd")) == ["2", "1", "4"]
+    expect tab.texts(css(".past-games td:nth-child(3)")) == ["2 of 2", "1 of 3"]
+    expect tab.texts(css(".past-games td:nth-child(4)")) == ["1", "3"]
+    expect tab.count(css(".game-card")) == 1
+  })
+}
