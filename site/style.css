@@ -104,6 +104,10 @@ main.flow:not(.narrow) { max-width: 68rem }
 .planted > span { display: flex }
 
 /* Signing in */
+.hero { display: grid; gap: .5rem; text-align: center }
+.hero h1 { margin: 0; font-size: clamp(1.9rem, 5vw, 2.75rem); color: var(--lemon) }
+.hero .mouth { max-width: min(19rem, 50vw) }
+.way-in { align-self: center; width: 100%; max-width: 24rem; margin-inline: auto }
 .sign-in { width: 100%; max-width: 24rem; margin-inline: auto }
 .signed-out { visibility: hidden }
 .sign-in-again { width: 26rem; border: 0; background: none; box-shadow: none }

@@ -4,6 +4,7 @@ import ../../src/board { Board }
 import ./countdown { Countdown }
 import ./finale { Finale }
 import ./history { History }
+import ./how_to_play { HowToPlayButton }
 import ./layout { Shell }
 import ./move_form { YourTurn }
 import ./plantings { Plantings }
@@ -54,6 +55,7 @@ view BoardHeader(board: Board) {
       </p>
     </hgroup>
     if board.deadline is some(deadline) { <Countdown deadline={deadline}/> }
+    <HowToPlayButton/>
   </header>
 }
 

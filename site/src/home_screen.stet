@@ -2,6 +2,7 @@
 import widgets/relative_time { RelativeTime }
 import ../../src/home { CurrentGame }
 import ./game_forms { CodeForm, NewGameForm }
+import ./how_to_play { Steps }
 import ./layout { Shell }
 import ./past_games { PastGames }
 
@@ -23,6 +24,7 @@ view HomeScreen() at "/" in Shell {
     <CodeForm/>
   </div>
   if not @home.past.is_empty() { <PastGames games={@home.past}/> }
+  <section><h2>"How to play"</h2><Steps/></section>
 }
 
 view GameCard(game: CurrentGame) {

@@ -7,6 +7,7 @@ import widgets/dialog
 import widgets/toasts
 import ../../share/setup { max_players, min_players }
 import ../../src/lobby { Guest, Room }
+import ./how_to_play { Steps }
 import ./layout { Shell }
 
 view RoomScreen(code: Text) at "/join/{code}" in Shell {
@@ -35,6 +36,7 @@ view RoomScreen(code: Text) at "/join/{code}" in Shell {
       if @room.is_host { <HostButtons room={@room}/> } else { <GuestButtons room={@room}/> }
     </div>
   </div>
+  <section><h2>"How to play"</h2><Steps/></section>
 }
 
 view Invitation(code: Str) {

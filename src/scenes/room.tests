@@ -42,6 +42,7 @@ test "a blank name and a wrong code are explained" {
 test "a newcomer follows a link, creates an account, and lands in the waiting room" {
   play(() => {
     tab = open_tab("/join/{gathered([joined("ann")])}")
+    expect tab.is_visible("You've been invited to a game. Sign in to take your seat.")
     expect not tab.is_visible("Friday fizz")
     join_by_form(tab, "bo")
     tab.click("Take a seat")

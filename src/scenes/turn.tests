@@ -102,3 +102,15 @@ test "a move that arrives after its round has popped is refused, and doesn't lan
     expect board.grains_left == 12 and board.your_prediction is none
   })
 }
+
+test "reading the rules doesn't lose a half-made move" {
+  play(() => {
+    ann = joined("ann")
+    tab = ann.open_tab("/games/{started([ann, joined("bo")])}")
+    tab.click("One more to pop next round")
+    tab.click("How to play")
+    expect tab.is_visible("Closest scores")
+    tab.click("Got it")
+    expect tab.texts(css(".timer output")) == ["0", "1", "0"]
+  })
+}

@@ -1,0 +1,56 @@
+// The rules, as a newcomer needs them.
+import icons { Icon }
+import widgets/dialog
+import ./mouth { Chip }
+
+pub view Steps() {
+  <ol class="steps">
+    <li>
+      <span class="chips">
+        <Chip piece={:timed(:now, 1)}/>
+        <Chip piece={:timed(:next_round, 2)}/>
+        <Chip piece={:timed(:round_after, 3)}/>
+      </span>
+      <h3>"Plant in secret"</h3>
+      <p>
+        "You get twelve grains for the whole game. Each round, put up to three on the tongue, timed to pop now, next round or the round after."
+      </p>
+    </li>
+    <li>
+      <span class="chips">
+        <Chip piece={:hidden}/><Chip piece={:hidden}/><Chip piece={:hidden}/>
+      </span>
+      <h3>"Predict the crackle"</h3>
+      <p>
+        "Say how many grains will pop this round, counting everyone's. You know your own timers, and only the earlier totals for the rest."
+      </p>
+    </li>
+    <li>
+      <span class="chips"><Chip piece={:burst}/><Chip piece={:burst}/><Chip piece={:burst}/></span>
+      <h3>"Closest scores"</h3>
+      <p>
+        "When everyone has locked in, the round pops, and all who tie for closest get a point. After the last round the top score wins, and every timer is shown."
+      </p>
+    </li>
+  </ol>
+}
+
+pub view HowToPlayButton() {
+  var is_open = false
+
+  <button class="ghost" on.click={@is_open = true}>
+    <Icon name={icons.circle_question_mark}/>"How to play"
+  </button>
+  if @is_open {
+    <dialog.Dialog aria-label="How to play" on.close={@is_open = false}>
+      <div class="stack">
+        <h2>"How to play"</h2>
+        <Steps/>
+        <p class="muted">
+          "A round's clock starts when the first person locks in. If you miss it you can't score, but your earlier grains still pop. Grains left in your packet cost nothing."
+        </p>
+        <button class="primary" on.click={@is_open = false}>"Got it"</button>
+      </div>
+    </dialog.Dialog>
+  }
+}
