@@ -7,6 +7,8 @@
   --font-size: 15px;
   --radius: 14px;
   --font-heading: ui-rounded, "Arial Rounded MT Bold", "Trebuchet MS", var(--font-sans);
+  --background: light-dark(#fef6f9, #170f18);
+  --card: light-dark(#fff, #201622);
   --plum: #2c0f3a;
   --lemon: #ffd93b;
 }
@@ -17,11 +19,11 @@
 .round_after { --candy: #b9a2ff }
 
 h1, h2, .brand { font-family: var(--font-heading); font-weight: 800 }
-body { background: color-mix(in srgb, var(--primary) 4%, var(--background)) }
 button.large, .button.large { width: 100%; height: auto; min-height: 3rem; white-space: normal; overflow-wrap: anywhere; font-size: 1.05rem; font-weight: 700 }
 .list > li { align-items: center; gap: .6rem }
 h1 { overflow-wrap: anywhere }
 main.flow:not(.narrow) { max-width: 68rem }
+main.flow > section { border-top: 2px dotted color-mix(in srgb, var(--primary) 40%, transparent) }
 
 .account-link { display: flex; align-items: center; gap: .5rem; color: inherit; text-decoration: none }
 .account-link .wide-only { max-width: 12rem }
@@ -50,12 +52,17 @@ main.flow:not(.narrow) { max-width: 68rem }
 /* Your games */
 .game-cards { display: grid; grid-template-columns: repeat(auto-fill, minmax(min(18rem, 100%), 1fr)); gap: 1rem; padding: 0; list-style: none }
 .game-cards > li { display: grid; margin: 0 }
-.game-card { display: grid; gap: .35rem; color: inherit; text-decoration: none }
+.game-card { display: grid; align-content: start; gap: .35rem; color: inherit; text-decoration: none }
 .game-card > * { margin: 0 }
 .game-card:hover, .game-card.your-move { border-color: var(--primary) }
-.ways-in { align-items: start }
+main.flow > .ways-in { align-items: start; margin-top: 1.75rem }
+.past-games .stats { grid-template-columns: repeat(3, 1fr) }
 
 /* A round */
+.board-header { scroll-margin-top: 6rem }
+.play-area:focus { outline: none }
+main.flow > .board-header { flex-wrap: nowrap }
+main.flow > .board-header > button { flex: none }
 .play-area { display: grid; grid-template-columns: repeat(auto-fit, minmax(min(21rem, 100%), 1fr)); gap: 1.25rem }
 .tongue-panel { display: grid; gap: 1rem; align-content: center }
 .legend { display: flex; flex-wrap: wrap; justify-content: center; align-content: start; gap: .35rem 1.25rem; min-height: 3.75rem; margin: 0; padding: 0; list-style: none }
@@ -75,10 +82,12 @@ main.flow:not(.narrow) { max-width: 68rem }
   display: flex;
   align-items: center;
   gap: .4rem;
+  margin: 0;
   padding: .4rem .9rem;
   border-radius: 999px;
-  background: var(--plum);
+  background: #5b1a6b;
   color: #fff;
+  white-space: nowrap;
   font-weight: 700;
   font-variant-numeric: tabular-nums;
 }
@@ -89,6 +98,9 @@ main.flow:not(.narrow) { max-width: 68rem }
 @media (max-width: 44rem) {
   .tongue-panel { grid-template-columns: 1fr 1fr; align-items: center; gap: .5rem; padding: .75rem }
   .legend { justify-content: start; align-content: center; font-size: .85rem; line-height: 1.2 }
+
+  /* The clock stays in view there, and doesn't push the buttons down when it appears. */
+  .countdown { position: fixed; inset: auto 1rem 1rem auto; z-index: 5 }
 }
 
 /* The end of a game */

@@ -19,10 +19,18 @@ view BoardScreen(code: Text) at "/games/{code}" in Shell {
   var rounds_seen = if @board.is_over { @board.history.size } else { 0 }
   live unseen = if @board.history.size > @rounds_seen { @board.history.last() } else { none }
 
+  // The move's form is long, so on a phone whatever takes its place could be out of view.
+  live moment = (@board.history.size, @rounds_seen, @board.your_prediction)
+  task show_the_top {
+    restart on @moment
+
+    Window.scroll_into_view("board-top")
+  }
+
   <title>{@board.setup.title}</title>
   <BoardHeader board={@board}/>
   if not @board.is_over { <Scores board={@board}/> }
-  <div class="play-area">
+  <div class="play-area" tabindex="-1">
     if @board.your_prediction is some(prediction) {
       <LockedIn board={@board} prediction={prediction}/>
     } else if @unseen is some(round) {
@@ -43,7 +51,7 @@ view BoardScreen(code: Text) at "/games/{code}" in Shell {
 }
 
 view BoardHeader(board: Board) {
-  <header>
+  <header id="board-top" class="board-header">
     <hgroup>
       <h1>{board.setup.title}</h1>
       <p>
@@ -63,7 +71,7 @@ view LockedIn(board: Board, prediction: Int) {
   live awaited = board.players.filter(player => not player.has_locked).map(player => player.name)
 
   <TonguePanel board={board}/>
-  <div class="card locked-in" tabindex="-1">
+  <div class="card locked-in">
     <Icon name={icons.lock}/>
     <h2>"You're locked in"</h2>
     <p>"You predicted"</p>

@@ -10,7 +10,7 @@ pub view Finale(board: Board) {
   live winners = @standings.filter(player => player.place == 1)
   live popped = board.history.sum(round => round.popped)
 
-  <div class="stage winners" tabindex="-1">
+  <div class="stage winners">
     <Icon name={icons.trophy}/>
     <h2>{headline(@winners, board.your_id)}</h2>
     <p>"{@popped.with_noun("grain", "grains")} popped in {board.setup.rounds} rounds."</p>

@@ -13,13 +13,7 @@ pub view NewGameForm() {
     }
   >
     <h2>"Host a game"</h2>
-    <Field
-      label="Name of the game"
-      name="title"
-      placeholder="Friday fizz"
-      required
-      autocomplete="off"
-    />
+    <Field label="Name of the game" name="title" value="Candy night" required autocomplete="off"/>
     <div class="field-pair">
       <label>
         "Rounds"

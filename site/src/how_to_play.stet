@@ -38,8 +38,8 @@ pub view Steps() {
 pub view HowToPlayButton() {
   var is_open = false
 
-  <button class="ghost" on.click={@is_open = true}>
-    <Icon name={icons.circle_question_mark}/>"How to play"
+  <button class="ghost" aria-label="How to play" on.click={@is_open = true}>
+    <Icon name={icons.circle_question_mark}/><span class="wide-only">"How to play"</span>
   </button>
   if @is_open {
     <dialog.Dialog aria-label="How to play" on.close={@is_open = false}>

@@ -58,7 +58,7 @@ view TimerStepper(board: Board, timer: Timer, edit timers: List<Timer>, allowed:
     <div>
       <strong>"Pop {timer_label(timer)}"</strong>
       <small>
-        if @is_too_late { "The game ends before then" } else { "Round {@pops_in}" }
+        if @is_too_late { "After the last round" } else { "Round {@pops_in}" }
       </small>
     </div>
     <button

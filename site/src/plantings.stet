@@ -5,8 +5,8 @@ import ./history { player_columns }
 import ./mouth { Chip }
 
 pub view Plantings(board: Board) {
-  live columns =
-    [data_table.column("number", "Round", sortable: false)].list() + player_columns(board)
+  live columns = [data_table.column("number", "Round", sortable: false, width: 80)].list()
+    + player_columns(board)
   live table = data_table.table(board.history, round => "{round.number}", @columns)
 
   <section class="plantings">

@@ -25,7 +25,7 @@ pub view Reveal(board: Board, round: PoppedRound, on.done) {
         </li>
       }
     </ul>
-    <button class="primary large" autofocus on.click={on.done()}>
+    <button class="primary large" on.click={on.done()}>
       if board.is_over { "See who won" } else { "On to round {round.number + 1}" }
     </button>
   </div>

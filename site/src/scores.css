@@ -16,3 +16,10 @@ small { display: flex; align-items: center; gap: .2rem; white-space: nowrap }
 small:not(.success) { color: var(--muted-foreground) }
 small :global(svg) { width: .85em; height: .85em }
 strong { font: 800 1.35rem var(--font-heading) }
+
+@media (max-width: 44rem) {
+  .scores { grid-template-columns: repeat(auto-fill, minmax(6.75rem, 1fr)); gap: .35rem; font-size: .85rem }
+  li { gap: .25rem; padding: .3rem .5rem; border-radius: var(--radius) }
+  li > :global(.avatar) { display: none }
+  small { font-size: .75rem }
+}
