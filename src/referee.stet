@@ -46,6 +46,15 @@ fn call_time(edit db: State, edit tx: Tx, code: Str) {
 // Robots move along with the first person, so that they never start the clock.
 fn move_robots(game: Game, edit moves: List<Move>, edit rng: Rng, now: Moment) {
   for seat in game.seats {
+    // The proof of `State.rules` needs to know that this only adds fair moves.
+    invariant moves.size >= (old moves).size and moves[..(old moves).size] == old moves
+    invariant every added in moves[(old moves).size..] {
+      is_robot(added.player_id)
+        and game.has_player(added.player_id)
+        and added.round == game.round()
+        and added.is_spent_by(game.setup.rounds)
+    }
+
     id = seat.player_id
     if not is_robot(id) or has_moved(moves, id, game.round()) { continue }
     move = robots.choose_move(game, id, moves.filter(it => it.player_id == id), edit rng)

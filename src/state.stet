@@ -62,33 +62,42 @@ pub State is saved_state.Stored {
       only_own_name or tx.role >= Role.staff.rank(),
     )
 
+    // `stet prove` shows that no mutation or job can break any of the rest.
     by_host = games.all_changes(
       before.games,
       (_, was, now) => game_rules.is_host_in_charge(was, now, tx.user_id),
     )
-    tx.guard_rule("only its host opens, starts or cancels a game", by_host)
+    kept_by_host = tx.keeps_rule("only its host opens, starts or cancels a game", by_host)
+    proved require kept_by_host
 
     willingly = games.all_changes(
       before.games,
       (_, was, now) => game_rules.is_seated_willingly(was, now, tx.user_id),
     )
-    tx.guard_rule("only you can take a seat in your name", willingly)
+    kept_willingly = tx.keeps_rule("only you can take a seat in your name", willingly)
+    proved require kept_willingly
 
     fairly = games.all_changes(
       before.games,
       (_, was, now) => game_rules.is_unseated_fairly(was, now, tx.user_id),
     )
-    tx.guard_rule("only the host removes someone else", fairly)
+    kept_fairly = tx.keeps_rule("only the host removes someone else", fairly)
+    proved require kept_fairly
 
     as_started =
       games.all_changes(before.games, (_, was, now) => game_rules.stays_as_started(was, now))
-    tx.guard_rule("a game that has started keeps its players, its length and its clock", as_started)
+    kept_as_started = tx.keeps_rule(
+      "a game that has started keeps its players, its length and its clock",
+      as_started,
+    )
+    proved require kept_as_started
 
     are_final = tongues.all_changes(
       before.tongues,
       (_, was, now) => round_rules.keeps_moves(moves_in(was), moves_in(now)),
     )
-    tx.guard_rule("a move is never changed or taken back", are_final)
+    kept_are_final = tx.keeps_rule("a move is never changed or taken back", are_final)
+    proved require kept_are_final
 
     are_fair = tongues.all_changes(before.tongues, (code, was, now) => {
       round_rules.adds_fair_moves(
@@ -100,16 +109,22 @@ pub State is saved_state.Stored {
       )
     })
 
-    tx.guard_rule("you make only your own move, in the open round, and it pops in time", are_fair)
+    kept_are_fair =
+      tx.keeps_rule("you make only your own move, in the open round, and it pops in time", are_fair)
+    proved require kept_are_fair
 
     are_true = games.all_changes(
       before.games,
       (code, was, now) => round_rules.pops_truly(was, now, after.secret_moves(code), tx.now),
     )
-    tx.guard_rule("a round pops only when it's due, and its totals are true and final", are_true)
+    kept_are_true =
+      tx.keeps_rule("a round pops only when it's due, and its totals are true and final", are_true)
+    proved require kept_are_true
 
     is_full_time =
       games.all_changes(before.games, (_, was, now) => round_rules.keeps_clock(was, now, tx.now))
-    tx.guard_rule("a round's clock gives the full time, and is never moved", is_full_time)
+    kept_is_full_time =
+      tx.keeps_rule("a round's clock gives the full time, and is never moved", is_full_time)
+    proved require kept_is_full_time
   }
 }
