@@ -55,5 +55,6 @@ pub fn moves_shown_to(db: State, user: User, code: Str) -> List<Move> {
   }
 
   is_over = game(db, user, code).is_over()
-  db.secret_moves(code).filter(move => is_over or move.player_id == user.id)
+  moves = db.secret_moves(code)
+  if is_over { moves } else { moves.filter(move => move.player_id == user.id) }
 }

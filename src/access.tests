@@ -21,9 +21,8 @@ test "each route keeps users apart" with scenarios {
   ])
 }
 
-// The test above lets a `:shared` route send anything. This one plays a scene twice, changing only
-// a secret, and fails if any route then sends an outsider something different. Copy it for each
-// thing that your app hides, such as a private title or a bid.
+// The test above lets a `:shared` route send anything. The next three play a scene twice, changing
+// only a secret, and fail if any route then sends an outsider something different.
 test "only staff can tell what a member's email address is" with scenarios {
   set_time_limit(5m)
   two_worlds.run(play, worlds => {
@@ -35,6 +34,40 @@ test "only staff can tell what a member's email address is" with scenarios {
       () => admin.post_call(Server.people.invite("Ann", "ann@example.com", :member)),
       () => admin.post_call(Server.people.invite("Ann", "amy@example.com", :member)),
     )
+  })
+}
+
+test "a rival can't tell what you planted or predicted in the open round" with scenarios {
+  set_time_limit(5m)
+  two_worlds.run(play, worlds => {
+    (ann, (bo, _), cy) = (joined("ann"), invited("bo"), joined("cy"))
+    visit_a_game(cy, bo)
+    code = started([ann, bo, cy], pace: :slow)
+    _ = worlds.secretly_either(
+      owner: ann,
+      outsiders: [bo, anonymous()],
+      () => ann.post_call(lock(code, 1, [:now, :now, :round_after], 5)),
+      () => ann.post_call(lock(code, 1, [], 0)),
+    )
+    bo.send(lock(code, 1, [:now], 1))
+  })
+}
+
+// Both of Ann's moves give the same totals for the first round, which is all that Bo may learn.
+test "a rival can't tell your timers after their round has popped" with scenarios {
+  set_time_limit(5m)
+  two_worlds.run(play, worlds => {
+    (ann, (bo, _)) = (joined("ann"), invited("bo"))
+    visit_a_game(ann, bo)
+    code = started([ann, bo], pace: :slow)
+    bo.send(lock(code, 1, [:now], 1))
+    _ = worlds.secretly_either(
+      owner: ann,
+      outsiders: [bo, anonymous()],
+      () => ann.post_call(lock(code, 1, [:now, :next_round], 2)),
+      () => ann.post_call(lock(code, 1, [:now, :round_after], 2)),
+    )
+    bo.send(lock(code, 2, [], 0))
   })
 }
 

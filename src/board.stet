@@ -50,25 +50,28 @@ pub data Board {
 export query show(user: User, db: State, code: Text) -> Board {
   game = access.game(db, user, code)
   if not game.is_started { fail calls.invalid("This game hasn't started yet.") }
-  moves = access.moves_shown_to(db, user, code)
-  your_move = moves.first_where(move => move.player_id == user.id and move.round == game.round())
+  draw(code, game, user.id, access.moves_shown_to(db, user, code), rematch_for(db, user, game))
+}
+
+fn draw(code: Str, game: Game, your_id: Str, moves: [Move], take rematch: Rematch) -> Board {
+  your_move = moves.first_where(move => move.player_id == your_id and move.round == game.round())
   Board {
     code,
     setup: game.setup,
-    your_id: user.id,
+    your_id,
     players: game.seats.map(seat => player(game, seat)),
     history: List.filled_by(game.tallies.size, i => popped_round(game, i)),
     is_over: game.is_over(),
     deadline: game.deadline,
     most_that_could_pop: game.most_that_could_pop(),
     grains: moves.flat_map(grains_of),
-    grains_left: candy.grains_left(moves, user.id),
+    grains_left: candy.grains_left(moves, your_id),
     your_prediction: your_move?.prediction,
-    rematch: rematch(db, user, game),
+    rematch,
   }
 }
 
-fn rematch(db: State, user: User, game: Game) -> Rematch {
+fn rematch_for(db: State, user: User, game: Game) -> Rematch {
   code = game.rematch_code else return :not_opened
   if not db.games.has(code) { return :not_opened }
   next = access.find_waiting_room(db, user, code) else return :missed

@@ -17,6 +17,7 @@ import ./access
 import ./people
 import ./referee
 import ./routes
+import ./secrecy
 import ./state { database }
 
 // Only these can look at the moves that are saved.
