@@ -55,3 +55,12 @@ pub fn points(tallies: [Tally], player_id: Str) -> Int {
 
 // How many grains are on the tongue after these rounds.
 pub fn fizzing(tallies: [Tally]) -> Int { tallies.sum(round => round.added - round.popped) }
+
+// However far off the predictions are, a round that anyone played has a winner.
+pub proof fn somebody_scores(round: Tally) {
+  require not round.guesses.is_empty()
+  claim any guess in round.guesses { round.gives_point_to(guess.player_id) }
+
+  closest = round.guesses.min_by(guess => round.miss(guess)) else return
+  prove round.gives_point_to(closest.player_id)
+}

@@ -41,6 +41,8 @@ pub fn Game.points(self, player_id: Str) -> Int { scoring.points(@tallies, playe
 
 // Players who are tied share a place, and everyone in first place at the end is a winner.
 pub fn Game.place(self, player_id: Str) -> Int {
+  claim (result == 1) == every seat in @seats { @points(seat.player_id) <= @points(player_id) }
+
   own = @points(player_id)
   1 + @seats.count(seat => @points(seat.player_id) > own)
 }

@@ -12,8 +12,8 @@ import server/earlier_pages
 import server/http
 import server/private_rows
 import server/saved_state
-import ../share/grains_add_up
 import ./access
+import ./grains_add_up  // This and secrecy are imported so that their proofs are checked.
 import ./people
 import ./referee
 import ./routes

@@ -1,6 +1,8 @@
 // Proofs that the rounds' totals account for every grain, exactly once.
-import ./candy { Move }
-import ./scoring { Tally, true_added, true_popped }
+import ../share/candy { Move }
+import ../share/scoring { Tally, true_added, true_popped }
+import ./game { Game }
+import ./round_rules
 
 // The grains that have been planted by the end of `round`, and have yet to pop.
 spec fn waiting_after(moves: [Move], round: Int) -> Int {
@@ -36,23 +38,41 @@ pub proof fn nothing_is_left_over(tallies: [Tally], moves: [Move]) {
   fizzing_is_what_waits(tallies, moves)
 }
 
-// So a round's totals stay true as the game goes on.
-pub proof fn later_move_changes_no_total(before: [Move], later: Move, after: [Move], round: Int) {
-  require after == before + [later] and later.round > round
-  claim true_added(after, round) == true_added(before, round)
-  claim true_popped(after, round) == true_popped(before, round)
-}
+// If a game's totals are the true counts of its moves, then they still are after any change that
+// `State.rules` allows. They start out true, since a new game has no totals.
+pub proof fn totals_stay_true(
+  before: Game,
+  old_moves: [Move],
+  after: Game,
+  moves: [Move],
+  user_id: Str,
+  time: Moment,
+) {
+  require are_tallies_of(before.tallies, old_moves)
+  require round_rules.keeps_moves(old_moves, moves)
+  require round_rules.adds_fair_moves(old_moves, moves, before, user_id, time)
+  require round_rules.pops_truly(before, after, moves, time)
+  claim are_tallies_of(after.tallies, moves)
 
-// However much was predicted, a round that anyone played has a winner.
-pub proof fn somebody_scores(round: Tally) {
-  require not round.guesses.is_empty()
-  claim any guess in round.guesses { round.gives_point_to(guess.player_id) }
-
-  closest = round.guesses.min_by(guess => round.miss(guess)) else return
-  prove round.gives_point_to(closest.player_id)
+  prove every i in 0..before.tallies.size {
+    true_added(moves, i + 1) == true_added(old_moves, i + 1)
+      and true_popped(moves, i + 1) == true_popped(old_moves, i + 1)
+  } by {
+    later_moves_change_no_total(moves, old_moves.size, i + 1)
+  }
 }
 
 proof fn one_round(moves: [Move], round: Int) {
   claim waiting_after(moves, round)
     == waiting_after(moves, round - 1) + true_added(moves, round) - true_popped(moves, round)
+}
+
+proof fn later_moves_change_no_total(moves: [Move], earlier: Int, round: Int) {
+  require 0 <= earlier <= moves.size and every move in moves[earlier..] { move.round > round }
+  claim true_added(moves, round) == true_added(moves[..earlier], round)
+  claim true_popped(moves, round) == true_popped(moves[..earlier], round)
+
+  if moves.size > earlier {
+    later_moves_change_no_total(moves[..moves.size - 1], earlier, round)
+  }
 }
