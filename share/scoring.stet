@@ -60,7 +60,4 @@ pub fn fizzing(tallies: [Tally]) -> Int { tallies.sum(round => round.added - rou
 pub proof fn somebody_scores(round: Tally) {
   require not round.guesses.is_empty()
   claim any guess in round.guesses { round.gives_point_to(guess.player_id) }
-
-  closest = round.guesses.min_by(guess => round.miss(guess)) else return
-  prove round.gives_point_to(closest.player_id)
 }

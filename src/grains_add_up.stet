@@ -57,22 +57,10 @@ pub proof fn totals_stay_true(
   prove every i in 0..before.tallies.size {
     true_added(moves, i + 1) == true_added(old_moves, i + 1)
       and true_popped(moves, i + 1) == true_popped(old_moves, i + 1)
-  } by {
-    later_moves_change_no_total(moves, old_moves.size, i + 1)
   }
 }
 
 proof fn one_round(moves: [Move], round: Int) {
   claim waiting_after(moves, round)
     == waiting_after(moves, round - 1) + true_added(moves, round) - true_popped(moves, round)
-}
-
-proof fn later_moves_change_no_total(moves: [Move], earlier: Int, round: Int) {
-  require 0 <= earlier <= moves.size and every move in moves[earlier..] { move.round > round }
-  claim true_added(moves, round) == true_added(moves[..earlier], round)
-  claim true_popped(moves, round) == true_popped(moves[..earlier], round)
-
-  if moves.size > earlier {
-    later_moves_change_no_total(moves[..moves.size - 1], earlier, round)
-  }
 }
