@@ -126,3 +126,11 @@ test "a rematch is only for a finished game's players, and keeps its setup and i
     expect ann.send(asking) fails e and e.kind is :not_found
   })
 }
+
+test "someone who guesses at codes is slowed down" {
+  play(() => {
+    mal = joined("mal")
+    replies = List.filled_by(300, guess => mal.post_call(Server.lobby.find("{guess}")))
+    expect replies.any(reply => reply.status() == 429)
+  })
+}

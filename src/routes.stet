@@ -12,9 +12,10 @@ import ./referee
 import ./reset
 import ./state { database }
 
-// To keep one user from filling the server, add `calls_per_tenant` (`stet doc OVERLOAD`).
 pub fn config() -> http.Config {
   http.Config {
+    // No player comes near this, but it makes guessing games' codes very slow.
+    calls_per_tenant_per_second: 20,
     logged_params: ["id"],  // The log shows each mutation's id, so it mustn't be a secret.
   }
 }
