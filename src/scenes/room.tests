@@ -78,3 +78,28 @@ test "someone who is alone adds a robot, and plays a round against it" {
     expect tab.is_visible("On to round 2") and tab.count(css(".said")) == 2
   })
 }
+
+test "the link that a host copies leads to the waiting room" {
+  play(() => {
+    ann = joined("ann")
+    code = gathered([ann])
+    tab = ann.open_tab("/join/{code}")
+    tab.click("Copy the link")
+    expect tab.copied() is some(link)
+      and link.starts_with("http")
+      and link.ends_with("/join/{code}")
+    expect tab.is_visible("Link copied. Send it to your friends.")
+  })
+}
+
+test "a full game offers no seat and no robot" {
+  play(() => {
+    ann = joined("ann")
+    code = gathered([ann])
+    for _ in 0..7 { ann.send(Server.lobby.add_robot(code)) }
+    expect not ann.open_tab("/join/{code}").is_visible("Add a robot")
+    latecomer = joined("bo").open_tab("/join/{code}")
+    expect latecomer.is_visible("All 8 seats are taken.")
+      and not latecomer.is_visible("Take a seat")
+  })
+}
