@@ -41,6 +41,8 @@ test "the last round pops, and only then come the winner and everyone's timers" 
       == ["3 planted, 1 spot on", "2 planted, 1 spot on", "2 planted, 0 spot on"]
     expect tab.texts(css(".planted")).map(cell => cell.replace(" ", ""))
       == ["13", "2", "none", "none", "33", "2", "none", "none", "3"]
+    expect tab.texts(css(".planted .next_round text")) == ["2", "3", "3"]
+    expect tab.texts(css(".planted .round_after text")) == ["3"]
     expect bo.open_tab("/games/{code}").is_visible("You win!")
   })
 }

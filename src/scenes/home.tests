@@ -38,6 +38,9 @@ test "the games that need your move come first, and one that you left is gone" {
     wait(1s)
     tab.click(css(".game-card", showing: "With bo, cy"))
     expect tab.address() == "/games/{yours}"
+    tab.back()
+    tab.click(css(".game-card", showing: "Nobody else yet"))
+    expect tab.is_visible("Add a robot")
   })
 }
 

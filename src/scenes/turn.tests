@@ -1,6 +1,7 @@
 // Making a move, through the page.
 import test_tabs { BrowserTab, css }
 import server/scenarios { becomes_true, wait }
+import ../../share/candy { Timers }
 import ../account { joined }
 import ../board
 import ../main { play }
@@ -112,5 +113,23 @@ test "reading the rules doesn't lose a half-made move" {
     expect tab.is_visible("Closest scores")
     tab.click("Got it")
     expect tab.texts(css(".timer output")) == ["0", "1", "0"]
+  })
+}
+
+test "a player with one grain left can plant just that, and sees which numbers are too low" {
+  play(() => {
+    (ann, bo) = (joined("ann"), joined("bo"))
+    code = started([ann, bo], rounds: 6)
+    for round in 1..=4 {
+      timers: Timers = if round == 1 { [:now, :now] } else { [:now, :now, :next_round] }
+      ann.send(lock(code, round, timers, 0))
+      bo.send(lock(code, round, [], 0))
+    }
+
+    tab = ann.open_tab("/games/{code}")
+    tab.click("On to round 5")
+    expect tab.is_visible("Plant up to 1 grain") and tab.texts(css(".too-low")) == ["0"]
+    tab.click("One more to pop now")
+    expect tab.is_disabled("One more to pop now") and tab.texts(css(".too-low")) == ["0", "1"]
   })
 }
