@@ -33,6 +33,8 @@ The game:
 - Too high and too low are equally far off.
 - Everyone who is tied for the most points wins the game.
 - A round that nobody has locked in for waits for ever. Robots lock in along with the first person.
+- A round's clock is 1 minute, 5 minutes or 1 day. It keeps running while the server is down.
+- An account can make 20 calls a second, which keeps codes from being guessed quickly.
 - A code's case, spaces and hyphens don't matter.
 - The host can't leave a waiting room, but can cancel the game. Someone who is removed can come back with the code.
-- Any player of a finished game can open its one rematch, and hosts it. It has the same name, length, clock and robots, and the other people choose whether to join.
+- Any player of a finished game can open its rematch, and hosts it. There's only another if that's cancelled. It has the same name, length, clock and robots, and the other people choose whether to join.
