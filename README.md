@@ -13,7 +13,7 @@ It's written in Stet, and needs Node 22.15 or later for the first two of these.
     stet accept         # records the saved types, after they change
     stet release        # writes the server, with the page in it, to out/
 
-Create an account, and enter the code that the server prints in place of mailing it. To try a game alone, host one and add some robots.
+Create an account, and enter the code that the server prints in place of mailing it. A built server starts with no settings too, but nobody can join it until SMTP is set, if only to `log`. To try a game alone, host one and add some robots.
 
 Anyone can join. Staff can invite people and disable them, and admins give roles and can demote or disable each other. The app shows neither any more of a game, but whoever can read the data folder can read every move.
 

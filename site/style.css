@@ -115,6 +115,10 @@ main.flow > .board-header > button { flex: none }
 .planted { display: inline-flex; vertical-align: middle }
 .planted > span { display: flex }
 
+.dead-end { display: grid; justify-items: center; gap: 1.25rem; max-width: 32rem; margin: 3rem auto; padding: 1rem; text-align: center }
+.dead-end .mouth { max-width: 9rem }
+.dead-end h1 { margin: 0; font-size: 1.4rem }
+
 /* Signing in */
 .hero { display: grid; gap: .5rem; text-align: center }
 .hero h1 { margin: 0; font-size: clamp(1.9rem, 5vw, 2.75rem); color: var(--lemon) }

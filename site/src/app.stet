@@ -5,6 +5,7 @@ import ./layout { Layout }
 import ./account_screen
 import ./board_screen
 import ./home_screen
+import ./mouth { Mouth }
 import ./people_screen
 import ./reset_screens
 import ./room_screen
@@ -19,9 +20,11 @@ view ErrorPage(error: CallError) at else in Layout {
   if error.kind is :signed_out and not Server.session_ended {
     <Welcome/>
   } else {
-    <main class="flow narrow">
+    // This may be drawn inside the Shell's <main>, or with nothing round it.
+    <div class="dead-end">
+      <Mouth pieces={[]} label="A tongue with nothing on it"/>
       <h1>{error.message}</h1>
-      <a href="/">"Back to your games"</a>
-    </main>
+      <a class="button primary" href="/">"Back to your games"</a>
+    </div>
   }
 }

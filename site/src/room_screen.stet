@@ -115,6 +115,8 @@ view GuestButtons(room: Room) {
   } else if room.guests.size >= max_players {
     <p class="alert">"All {max_players} seats are taken."</p>
   } else {
-    <button class="primary" on.click={await Server.lobby.sit_down(room.code)}>"Take a seat"</button>
+    <button class="primary large" on.click={await Server.lobby.sit_down(room.code)}>
+      "Take a seat"
+    </button>
   }
 }
