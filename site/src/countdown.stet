@@ -16,9 +16,12 @@ pub view Countdown(deadline: Moment) {
     }
   }
 
+  // It keeps asking, since a call can fail, and either clock can be put right during a round.
   task check_clock {
-    server_time = await Server.play.time() catch _ { return }
-    @server_lead = server_time - Clock.now()
+    loop {
+      @server_lead = (await Server.play.time() - Clock.now()) catch _ { @server_lead }
+      await sleep(30s)
+    }
   }
 
   <p class="countdown" class.urgent={@left <= 15s} role="timer">
