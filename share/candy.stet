@@ -1,4 +1,6 @@
-// Grains of candy, their timers, and the moves that put them on the tongue.
+// Grains of candy, their timers, and the moves that put them on the tongue. The rules about saved
+// data use these helpers as well as the code does, so each has a claim of its own. Those spell out
+// the brief's numbers, so that a slip in a constant can't change them too.
 import ./setup { max_players, max_rounds }
 
 pub const packet_size = 12
@@ -35,6 +37,8 @@ pub fn Timer.pops_in(self, planted_in: RoundNumber) -> Int {
 
 // Whether all of this move's grains pop by the end of that round.
 pub fn Move.is_spent_by(self, round: Int) -> Bool {
+  claim result == every timer in @timers { @round + timer.delay <= round }
+
   @timers.all(timer => timer.pops_in(@round) <= round)
 }
 
@@ -46,10 +50,19 @@ pub fn popping_in(moves: [Move], round: Int) -> Int {
   moves.sum(move => move.timers.count(timer => timer.pops_in(move.round) == round))
 }
 
+pub spec fn grains_planted_by(moves: [Move], player_id: Str) -> Int {
+  moves.sum(move => move.timers.count(_ => move.player_id == player_id))
+}
+
 pub fn grains_left(moves: [Move], player_id: Str) -> Int {
+  claim result == 12 - grains_planted_by(moves, player_id)
+  claim never panics
+
   packet_size - moves.sum(move => if move.player_id == player_id { move.timers.size } else { 0 })
 }
 
 pub fn has_moved(moves: [Move], player_id: Str, round: Int) -> Bool {
+  claim result == any move in moves { (move.player_id, move.round) == (player_id, round) }
+
   moves.any(move => move.player_id == player_id and move.round == round)
 }

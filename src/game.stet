@@ -1,4 +1,5 @@
-// The part of a game that all of its players may see.
+// The part of a game that all of its players may see. The rules about saved data use its methods as
+// well as the code does, so each has a claim of its own.
 import server/store
 import ../share/candy { max_per_round }
 import ../share/scoring { Tally }
@@ -27,15 +28,25 @@ pub data Game {
     and tallies.size <= setup.rounds
 
 pub fn Game.has_player(self, player_id: Str) -> Bool {
+  claim result == @seats.map(seat => seat.player_id).has(player_id)
+
   @seats.any(seat => seat.player_id == player_id)
 }
 
 pub fn Game.is_full(self) -> Bool { @seats.size >= max_players }
 
 // The round that's open, counting from 1.
-pub fn Game.round(self) -> Int { @tallies.size + 1 }
+pub fn Game.round(self) -> Int {
+  claim result - 1 == @tallies.size
 
-pub fn Game.is_over(self) -> Bool { @tallies.size == @setup.rounds }
+  @tallies.size + 1
+}
+
+pub fn Game.is_over(self) -> Bool {
+  claim result == (@round() > @setup.rounds)
+
+  @tallies.size == @setup.rounds
+}
 
 pub fn Game.points(self, player_id: Str) -> Int { scoring.points(@tallies, player_id) }
 
@@ -49,10 +60,17 @@ pub fn Game.place(self, player_id: Str) -> Int {
 
 // This uses only what every player knows, so it gives nothing away.
 pub fn Game.most_that_could_pop(self) -> Int {
+  claim result == @tallies.sum(it => it.added) - @tallies.sum(it => it.popped) + 3 * @seats.size
+
   scoring.fizzing(@tallies) + max_per_round * @seats.size
 }
 
-pub fn Game.is_out_of_time(self, now: Moment) -> Bool { @deadline is some(end) and now >= end }
+pub fn Game.is_out_of_time(self, now: Moment) -> Bool {
+  // There's time until the deadline's first instant, and without end if the clock hasn't started.
+  claim (not result) == (@deadline is none or (@deadline is some(end) and now < end))
+
+  @deadline is some(end) and now >= end
+}
 
 pub data GameIndexes { player: store.Index<Text>, deadline: store.Due }
 
