@@ -14,10 +14,17 @@ pub spec fn true_popped(moves: [Move], round: Int) -> Int {
   moves.sum(move => move.timers.count(timer => move.round + timer.delay == round))
 }
 
+pub spec fn true_guesses(moves: [Move], round: Int) -> [Guess] {
+  moves
+    .filter(move => move.round == round)
+    .map(move => Guess { player_id: move.player_id, prediction: move.prediction })
+}
+
 pub fn tally(moves: [Move], round: Int) -> Tally {
   claim result.added == true_added(moves, round) and result.popped == true_popped(moves, round)
 
   // The guesses are just the predictions that were made for this round.
+  claim result.guesses == true_guesses(moves, round)
   claim every move in moves {
     if move.round == round {
       result.guesses.has(Guess { player_id: move.player_id, prediction: move.prediction })

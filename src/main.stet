@@ -25,6 +25,7 @@ claim never uses private_rows.read_as except [
   access.moves_shown_to,
   referee.lock_in,
   referee.watch_clocks,
+  state.State.invariants,
   state.State.rules,
 ]
 

@@ -8,6 +8,7 @@ import server/private_rows { Private }
 import server/saved_state { Tx }
 import ../share/candy { Move, grains_left, has_moved }
 import ../share/scoring
+import ./agreement
 import ./chance
 import ./game { Game, is_robot }
 import ./robots
@@ -15,20 +16,25 @@ import ./state { State, database }
 import ./tongue { Tongue }
 
 pub fn lock_in(edit db: State, edit tx: Tx, code: Str, take saved: Game, move: Move) {
-  var game = saved, moves = db.secret_moves(code)
-  check_move(game, moves, move, tx.now)
-  moves.push(move)
-  var rng = chance.new_rng(edit tx)
-  move_robots(game, edit moves, edit rng, tx.now)
-
-  game.locked_ids = moves.filter(it => it.round == move.round).map(it => it.player_id)
-  if game.deadline is none { game.deadline = tx.now + game.setup.pace.time_to_move }
-  if game.seats.all(seat => has_moved(moves, seat.player_id, game.round())) {
-    pop_round(edit game, moves)
+  claim if succeeds
+      and agreement.holds(old saved, (old db).secret_moves(code))
+      and (old saved).has_player(move.player_id) {
+    agreement.holds(db.games.row(code), db.secret_moves(code))
   }
 
+  var game = saved, moves = db.secret_moves(code)
+  check_move(game, moves, move, tx.now)
+  var rng = chance.new_rng(edit tx)
+  spec earlier = moves
+  moves.push(move)
+  move_robots(game, edit moves, edit rng, tx.now)
+  proof agreement.past_stays_true(game, earlier, moves)
+  prove moves[earlier.size] == move
+  announce(edit game, moves, tx.now)
+  spec all_moves = moves
   db.tongues.put(code, Private<Tongue>(code, moves))
   db.games.put(code, game)
+  prove identical(db.secret_moves(code), all_moves)
 }
 
 // Pops each round whose clock runs out, for as long as the server runs.
@@ -41,6 +47,19 @@ fn call_time(edit db: State, edit tx: Tx, code: Str) {
   if not game.is_out_of_time(tx.now) { return }
   pop_round(edit game, db.secret_moves(code))
   db.games.put(code, game)
+}
+
+// Brings the game up to date, after moves have been added in its open round.
+fn announce(edit game: Game, moves: [Move], now: Moment) {
+  claim if agreement.has_true_past(old game, moves)
+      and moves.any(it => it.round == (old game).round()) {
+    agreement.holds(game, moves)
+  }
+
+  round = game.round()
+  game.locked_ids = moves.filter(it => it.round == round).map(it => it.player_id)
+  if game.deadline is none { game.deadline = now + game.setup.pace.time_to_move }
+  if game.seats.all(seat => has_moved(moves, seat.player_id, round)) { pop_round(edit game, moves) }
 }
 
 // Robots move along with the first person, so that they never start the clock.

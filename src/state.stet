@@ -5,6 +5,7 @@ import server/private_rows { Private }
 import server/saved_state
 import server/store
 import ../share/candy { Move }
+import ./agreement
 import ./game { Game, GameIndexes }
 import ./game_rules
 import ./roles { Role }
@@ -33,6 +34,15 @@ fn moves_in(row: Private<Tongue>?) -> List<Move> {
   tongue = stored.read(private_rows.read_as(stored.owner)) else panic("an owner can read its row")
   copy tongue
 }
+
+// Every game's totals, locks and clock agree with its moves.
+pub spec fn State.is_valid(self) -> Bool {
+  every code: Text {
+    agreement.holds(@games.row(code), moves_in(@tongues.row(code)))
+  }
+}
+
+pub proof fn new_state_is_valid() { claim State {}.is_valid() }
 
 pub const database = saved_state.Database<State>.new()
 
@@ -126,5 +136,25 @@ pub State is saved_state.Stored {
     kept_is_full_time =
       tx.keeps_rule("a round's clock gives the full time, and is never moved", is_full_time)
     proved require kept_is_full_time
+
+    // `invariants` would refuse a change that broke this, and no mutation or job ever makes one.
+    if not tx.skips_proof {
+      proved require if before.is_valid() { after.is_valid() }
+    }
+  }
+
+  // This runs after every change too, and a new release runs it on the rows that it finds.
+  fn invariants(before: State, after: State, edit checks: saved_state.Checks) {
+    games_agree = after.games.all_changes(
+      before.games,
+      (code, _, now) => agreement.is_kept(now, after.secret_moves(code)),
+    )
+    checks.guard_rule("a game agrees with its moves", games_agree)
+
+    moves_agree = after.tongues.all_changes(
+      before.tongues,
+      (code, _, now) => agreement.is_kept(after.games.get(code), moves_in(now)),
+    )
+    checks.guard_rule("moves agree with their game", moves_agree)
   }
 }

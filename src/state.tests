@@ -1,14 +1,25 @@
-// These tests break each rule in `State.rules` on purpose. The mutations never do, so nothing else
-// would notice if a rule were weakened or removed.
+// These tests break each rule in `State.rules` and `State.invariants` on purpose. The mutations
+// never do, so nothing else would notice if a rule were weakened or removed.
 import ../share/candy { Timers }
 import ../share/scoring { Tally }
 import ../share/setup { Setup }
 import ./game { Seat }
 
-fn is_allowed(user_id: Str, before: State, after: State, role: Int = 0) -> Bool {
+const game_disagrees = "a game agrees with its moves"
+const moves_disagree = "moves agree with their game"
+
+// Returns the first rule that a change breaks. `State.invariants` runs after all the others.
+fn broken_rule(user_id: Str, before: State, after: State, role: Int = 0) -> Text? {
   var tx = saved_state.fake_tx(user_id, Moment.epoch(), role)
   saved_state.run_rules(before, after, edit tx)
-  tx.broken_rule is none
+  tx.broken_rule.map(error => "{error.text()}")
+}
+
+// This looks past the invariants. Most of the changes below would break one, which would hide the
+// loss of the rule that's being tested.
+fn is_allowed(user_id: Str, before: State, after: State, role: Int = 0) -> Bool {
+  rule = broken_rule(user_id, before, after, role) else return true
+  rule == game_disagrees or rule == moves_disagree
 }
 
 test "only staff can set someone else's name" {
@@ -156,4 +167,53 @@ test "a round's clock gives the full time, and is never moved" {
   expect may_change("ann", game, running)
   expect not may_change("ann", each(game, running), Game { ..game, deadline: Moment.epoch() + 59s })
   expect not may_change("ann", running, game)
+}
+
+// Returns the game as it should be after `player_ids` have locked in for its first round.
+fn locked(game: Game, player_ids: List<Text>) -> Game {
+  Game { ..game, locked_ids: player_ids, deadline: Moment.epoch() + 1m }
+}
+
+test "a first move is saved with its lock and its clock, and neither comes without it" {
+  (game, moves) = (playing(["ann", "bo"]), [move("ann")])
+  (before, right) = (state_with(game), locked(game, ["ann"]))
+  expect broken_rule("ann", before, state_with(right, moves)) is none
+  expect broken_rule("ann", before, state_with(game, moves)) == moves_disagree
+
+  for wrong in [
+    state_with(right),
+    state_with(locked(game, [])),
+    state_with(Game { ..right, deadline: none }),
+    state_with(Game { ..right, deadline: none }, moves),
+    state_with(locked(game, []), moves),
+    state_with(locked(game, ["bo"]), moves),
+    state_with(locked(game, ["ann", "bo"]), moves),
+  ] {
+    expect broken_rule("ann", before, wrong) == game_disagrees
+  }
+}
+
+test "a round's last move pops it, and clears its locks" {
+  (game, both) = (playing(["ann", "bo"]), [move("ann"), move("bo")])
+  before = state_with(locked(game, ["ann"]), both[..1])
+  popped = Game { ..game, tallies: [scoring.tally(both, 1)] }
+  expect broken_rule("bo", before, state_with(popped, both)) is none
+
+  for wrong in [locked(game, ["ann", "bo"]), Game { ..popped, locked_ids: ["ann", "bo"] }] {
+    expect broken_rule("bo", before, state_with(wrong, both)) == game_disagrees
+  }
+}
+
+// No change can make these, but a release checks the rows that it starts with in the same way.
+test "saved rows with a false total or a stray move don't agree" {
+  (game, both) = (playing(["ann", "bo"]), [move("ann"), move("bo")])
+  popped = Game { ..game, tallies: [scoring.tally(both, 1)] }
+  expect agreement.is_kept(popped, both)
+  expect not agreement.is_kept(popped, both[..1])
+  expect not agreement.is_kept(popped, both + [move("ann", round: 3)])
+  expect not agreement.is_kept(locked(game, ["cy"]), [move("cy")])
+  expect not agreement.is_kept(locked(waiting(["ann", "bo"]), ["ann"]), both[..1])
+  expect not agreement.is_kept(none, both)
+  expect agreement.is_kept(locked(popped, ["bo"]), both + [move("bo", 2, [:next_round])])
+  expect not agreement.is_kept(locked(popped, ["bo"]), both + [move("bo", 2, [:round_after])])
 }
