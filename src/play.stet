@@ -2,6 +2,8 @@
 import server/backend { Now, Tx, User }
 import ../share/candy { Move, Prediction, RoundNumber, Timers }
 import ./access
+import ./agreement
+import ./game { is_robot }
 import ./referee
 import ./state { State }
 
@@ -15,6 +17,22 @@ export mutation lock_in(
   timers: Timers,
   prediction: Prediction,
 ) {
+  // The rules about saved data would all hold if every move were refused, dropped or altered.
+  spec sent = Move { player_id: user.id, round, timers, prediction }
+  spec earlier = (old db).secret_moves(code)
+  claim succeeds
+    == ((old db).games.row(code) is some(saved)
+      and saved.has_player(user.id)
+      and referee.is_legal(saved, earlier, sent, (old tx).now))
+
+  // It's saved just as it was sent, and only robots' moves are saved along with it.
+  claim if succeeds { db.secret_moves(code).starts_with(earlier + [sent]) }
+  claim if succeeds and (old db).games.row(code) is some(saved) {
+    every added in db.secret_moves(code)[earlier.size + 1..] {
+      is_robot(added.player_id) and added.round == round and agreement.fits(saved, added)
+    }
+  }
+
   game = access.game(db, user, code)
   move = Move { player_id: user.id, round, timers, prediction }
   referee.lock_in(edit db, edit tx, code, game, move)

@@ -64,6 +64,9 @@ fn announce(edit game: Game, moves: [Move], now: Moment) {
 
 // Robots move along with the first person, so that they never start the clock.
 fn move_robots(game: Game, edit moves: List<Move>, edit rng: Rng, now: Moment) {
+  // A robot's move is always legal. If it were refused, the person would be told why.
+  claim if game.is_started and not game.is_over() and not game.is_out_of_time(now) { succeeds }
+
   for seat in game.seats {
     // The proof of `State.rules` needs to know that this only adds fair moves.
     invariant moves.size >= (old moves).size and moves[..(old moves).size] == old moves
@@ -88,18 +91,19 @@ fn pop_round(edit game: Game, moves: [Move]) {
   game.deadline = none
 }
 
-// The rules about saved data would all hold if every move were refused, so this claims exactly when
-// one is accepted.
+pub spec fn is_legal(game: Game, moves: [Move], move: Move, now: Moment) -> Bool {
+  game.is_started
+    and move.round == game.tallies.size + 1
+    and move.round <= game.setup.rounds
+    and not (game.deadline is some(deadline) and deadline <= now)
+    and not has_moved(moves, move.player_id, move.round)
+    and candy.grains_planted_by(moves, move.player_id) + move.timers.size <= 12
+    and move.is_spent_by(game.setup.rounds)
+    and move.prediction <= game.most_that_could_pop()
+}
+
 fn check_move(game: Game, moves: [Move], move: Move, now: Moment) {
-  claim succeeds
-    == (game.is_started
-      and move.round == game.tallies.size + 1
-      and move.round <= game.setup.rounds
-      and not (game.deadline is some(deadline) and deadline <= now)
-      and not has_moved(moves, move.player_id, move.round)
-      and move.timers.size <= grains_left(moves, move.player_id)
-      and move.is_spent_by(game.setup.rounds)
-      and move.prediction <= game.most_that_could_pop())
+  claim succeeds == is_legal(game, moves, move, now)
 
   if not game.is_started { fail calls.invalid("This game hasn't started yet.") }
   if move.round < game.round() { fail calls.invalid("Round {move.round} has already popped.") }

@@ -16,6 +16,12 @@ pub fn choose_move(game: Game, player_id: Str, own_moves: [Move], edit rng: Rng)
   // A robot is given just what a person in its seat would see.
   proved require every move in own_moves { move.player_id == player_id }
 
+  // Its move is one that the referee accepts.
+  claim result.player_id == player_id and result.round == game.round()
+  claim candy.grains_planted_by(own_moves, player_id) + result.timers.size <= 12
+  claim result.is_spent_by(game.setup.rounds)
+  claim result.prediction <= game.most_that_could_pop()
+
   round = game.round()
   timers = choose_timers(game, candy.grains_left(own_moves, player_id), edit rng)
   own_share = candy.popping_in(own_moves, round) + timers.count(timer => timer is :now)
