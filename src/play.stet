@@ -3,7 +3,7 @@ import server/backend { Now, Tx, User }
 import ../share/candy { Move, Prediction, RoundNumber, Timers }
 import ./access
 import ./agreement
-import ./game { is_robot }
+import ./announcements
 import ./referee
 import ./state { State }
 
@@ -26,11 +26,22 @@ export mutation lock_in(
       and referee.is_legal(saved, earlier, sent, (old tx).now))
 
   // It's saved just as it was sent, and only robots' moves are saved along with it.
-  claim if succeeds { db.secret_moves(code).starts_with(earlier + [sent]) }
   claim if succeeds and (old db).games.row(code) is some(saved) {
-    every added in db.secret_moves(code)[earlier.size + 1..] {
-      is_robot(added.player_id) and added.round == round and agreement.fits(saved, added)
-    }
+    referee.only_robots_follow(saved, earlier + [sent], db.secret_moves(code))
+  }
+
+  // All that the others are told is who has locked in, and the round's tally if that's everyone.
+  claim if succeeds
+      and (old db).games.row(code) is some(before)
+      and agreement.holds(before, earlier) {
+    db.games.row(code) is some(after)
+      and announcements.shows_lock(before, after, user.id, (old tx).now)
+  }
+
+  claim if succeeds {
+    identical(db, State { ..old db, games: db.games, tongues: db.tongues })
+      and db.games.differs_only_at((old db).games, code)
+      and db.tongues.differs_only_at((old db).tongues, code)
   }
 
   game = access.game(db, user, code)

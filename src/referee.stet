@@ -8,28 +8,51 @@ import server/private_rows { Private }
 import server/saved_state { Tx }
 import ../share/candy { Move, grains_left, has_moved }
 import ../share/scoring
-import ./agreement
+import ./agreement { movers_in }
+import ./announcements { shows_lock, shows_pop, with_robots }
 import ./chance
 import ./game { Game, is_robot }
 import ./robots
+import ./round_rules { pops_truly }
 import ./state { State, database }
 import ./tongue { Tongue }
 
+// play.lock_in says what these claims come to.
 pub fn lock_in(edit db: State, edit tx: Tx, code: Str, take saved: Game, move: Move) {
-  claim if succeeds
-      and agreement.holds(old saved, (old db).secret_moves(code))
-      and (old saved).has_player(move.player_id) {
+  spec before = old saved
+  spec earlier = (old db).secret_moves(code)
+  spec now = (old tx).now
+  claim if check_move(before, own_moves(earlier, move.player_id), move, now) fails refusal {
+    fails refusal
+  } else {
+    succeeds
+  }
+
+  claim if succeeds {
+    only_robots_follow(before, earlier + [move], db.secret_moves(code))
+  }
+
+  claim if succeeds {
+    pops_truly(before, db.games.row(code), db.secret_moves(code), now)
+  }
+
+  claim if succeeds and agreement.holds(before, earlier) and before.has_player(move.player_id) {
     agreement.holds(db.games.row(code), db.secret_moves(code))
   }
 
+  claim if succeeds and agreement.holds(before, earlier) {
+    db.games.row(code) is some(after) and shows_lock(before, after, move.player_id, now)
+  }
+
   var game = saved, moves = db.secret_moves(code)
-  check_move(game, moves, move, tx.now)
+  check_move(game, own_moves(moves, move.player_id), move, tx.now)
   var rng = chance.new_rng(edit tx)
-  spec earlier = moves
   moves.push(move)
   move_robots(game, edit moves, edit rng, tx.now)
   proof agreement.past_stays_true(game, earlier, moves)
   prove moves[earlier.size] == move
+  prove movers_in(moves, game.round())
+    == with_robots(movers_in(earlier, game.round()) + [move.player_id], game.seats)
   announce(edit game, moves, tx.now)
   spec all_moves = moves
   db.tongues.put(code, Private<Tongue>(code, moves))
@@ -43,6 +66,18 @@ pub fn watch_clocks() {
 }
 
 fn call_time(edit db: State, edit tx: Tx, code: Str) {
+  claim if (old db).games.row(code) is some(before) {
+    db.games.row(code) is some(after)
+      and if before.is_out_of_time(tx.now) {
+        shows_pop(before, after)
+      } else {
+        identical(after, before)
+      }
+  }
+
+  claim db.games.differs_only_at((old db).games, code) or identical(db.games, (old db).games)
+  claim identical(db, State { ..old db, games: db.games })
+
   var game = db.games.get(code) else panic("a game that's due is there")
   if not game.is_out_of_time(tx.now) { return }
   pop_round(edit game, db.secret_moves(code))
@@ -56,10 +91,26 @@ fn announce(edit game: Game, moves: [Move], now: Moment) {
     agreement.holds(game, moves)
   }
 
+  claim pops_truly(old game, game, moves, now)
+  claim announcements.shows_locks(old game, game, movers_in(moves, (old game).round()), now)
+
   round = game.round()
+  prove every seat in game.seats {
+    has_moved(moves, seat.player_id, round) == movers_in(moves, round).has(seat.player_id)
+  }
+
   game.locked_ids = moves.filter(it => it.round == round).map(it => it.player_id)
   if game.deadline is none { game.deadline = now + game.setup.pace.time_to_move }
   if game.seats.all(seat => has_moved(moves, seat.player_id, round)) { pop_round(edit game, moves) }
+}
+
+// Whether `moves` is `earlier`, and then just robots' moves that fit the open round.
+pub spec fn only_robots_follow(game: Game, earlier: [Move], moves: [Move]) -> Bool {
+  earlier.size <= moves.size
+    and moves[..earlier.size] == earlier
+    and every added in moves[earlier.size..] {
+      is_robot(added.player_id) and added.round == game.round() and agreement.fits(game, added)
+    }
 }
 
 // Robots move along with the first person, so that they never start the clock.
@@ -67,20 +118,21 @@ fn move_robots(game: Game, edit moves: List<Move>, edit rng: Rng, now: Moment) {
   // A robot's move is always legal. If it were refused, the person would be told why.
   claim if game.is_started and not game.is_over() and not game.is_out_of_time(now) { succeeds }
 
-  for seat in game.seats {
-    // The proof of `State.rules` needs to know that this only adds fair moves.
-    invariant moves.size >= (old moves).size and moves[..(old moves).size] == old moves
-    invariant every added in moves[(old moves).size..] {
-      is_robot(added.player_id)
-        and game.has_player(added.player_id)
-        and added.round == game.round()
-        and added.is_spent_by(game.setup.rounds)
-    }
+  claim if succeeds { only_robots_follow(game, old moves, moves) }
+  claim if succeeds {
+    movers_in(moves, game.round()) == with_robots(movers_in(old moves, game.round()), game.seats)
+  }
+
+  for done, seat in game.seats {
+    invariant movers_in(moves, game.round())
+      == with_robots(movers_in(old moves, game.round()), game.seats[..done])
+    invariant only_robots_follow(game, old moves, moves)
 
     id = seat.player_id
     if not is_robot(id) or has_moved(moves, id, game.round()) { continue }
-    move = robots.choose_move(game, id, moves.filter(it => it.player_id == id), edit rng)
-    check_move(game, moves, move, now)
+    own = own_moves(moves, id)
+    move = robots.choose_move(game, id, own, edit rng)
+    check_move(game, own, move, now)
     moves.push(move)
   }
 }
@@ -102,6 +154,11 @@ pub spec fn is_legal(game: Game, moves: [Move], move: Move, now: Moment) -> Bool
     and move.prediction <= game.most_that_could_pop()
 }
 
+fn own_moves(moves: [Move], player_id: Str) -> List<Move> {
+  moves.filter(move => move.player_id == player_id)
+}
+
+// This is given only the mover's own moves, so that a refusal can't tell of anyone else's.
 fn check_move(game: Game, moves: [Move], move: Move, now: Moment) {
   claim succeeds == is_legal(game, moves, move, now)
 

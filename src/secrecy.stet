@@ -1,8 +1,10 @@
 // A proof that what a player is shown doesn't depend on their rivals' secrets. Nothing calls it.
-import server/backend { User }
+import server/backend { Tx, User }
 import server/private_rows { Private }
+import ../share/candy { Prediction, RoundNumber, Timers }
 import ./access
 import ./board
+import ./play
 import ./state { State }
 import ./tongue { Tongue }
 
@@ -49,5 +51,39 @@ pub fn rivals_moves_change_no_board(
   prove if before is :shown(x) and after is :shown(y) { identical(x.rematch, y.rematch) }
   prove if before is :shown(x) and after is :shown(y) { identical(x.grains, y.grains) }
   prove if before is :shown(x) and after is :shown(y) { identical(x, y) }
+  proof_only(identical(before, after))
+}
+
+// Whatever your rivals' moves are, your own is accepted alike, or refused in the same words. The
+// two runs may have different random numbers, so that's true of what robots go on to choose as
+// well.
+pub fn rivals_moves_change_no_refusal(
+  edit first: State,
+  edit second: State,
+  edit tx: Tx,
+  edit other_tx: Tx,
+  user: User,
+  code: Text,
+  one: Tongue,
+  other: Tongue,
+  round: RoundNumber,
+  timers: Timers,
+  prediction: Prediction,
+) -> ProofOnly<Bool> fails nothing {
+  claim result
+
+  if tx.now != other_tx.now { return proof_only(true) }
+  if one.filter(it => it.player_id == user.id) != other.filter(it => it.player_id == user.id) {
+    return proof_only(true)
+  }
+
+  if first.games.get(code) != second.games.get(code) { return proof_only(true) }
+  first.tongues.put(code, Private(code, one))
+  second.tongues.put(code, Private(code, other))
+  prove first.secret_moves(code) == one
+  prove second.secret_moves(code) == other
+  before = reply(() => play.lock_in(user, edit first, edit tx, code, round, timers, prediction))
+  after =
+    reply(() => play.lock_in(user, edit second, edit other_tx, code, round, timers, prediction))
   proof_only(identical(before, after))
 }

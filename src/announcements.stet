@@ -1,0 +1,46 @@
+// All that the referee may write in a game's public half. Nothing here is given the moves, so all
+// that can depend on them is the tally of a round that pops, which src/agreement.stet pins down.
+import ./game { Game, Seat, is_robot }
+
+// `after` is what `before` has to become when `player_id` locks in.
+pub spec fn shows_lock(before: Game, after: Game, player_id: Text, now: Moment) -> Bool {
+  shows_locks(before, after, with_robots(before.locked_ids + [player_id], before.seats), now)
+}
+
+pub spec fn shows_locks(before: Game, after: Game, locked_ids: [Text], now: Moment) -> Bool {
+  opaque
+
+  if every seat in before.seats { locked_ids.has(seat.player_id) } {
+    return shows_pop(before, after)
+  }
+
+  after.locked_ids == locked_ids
+    and after.deadline == (before.deadline else (now + before.setup.pace.time_to_move))
+    and identical(after, Game { ..before, locked_ids: after.locked_ids, deadline: after.deadline })
+}
+
+// `after` is what `before` has to become when its open round pops.
+pub spec fn shows_pop(before: Game, after: Game) -> Bool {
+  after.tallies.size == before.tallies.size + 1
+    and after.tallies.starts_with(before.tallies)
+    and identical(after, Game { ..before, tallies: after.tallies, locked_ids: [], deadline: none })
+}
+
+// Adds the robots that aren't in `locked_ids` yet, in the order of their seats.
+pub spec fn with_robots(locked_ids: [Text], seats: [Seat]) -> [Text] {
+  last = seats.last() else return locked_ids
+  others = with_robots(locked_ids, seats[..seats.size - 1])
+  if is_robot(last.player_id) and not others.has(last.player_id) {
+    others + [last.player_id]
+  } else {
+    others
+  }
+}
+
+// These rules leave the referee no freedom in which to hide a message, apart from the new tally.
+pub proof fn leave_no_choice(before: Game, one: Game, other: Game, player_id: Text, now: Moment) {
+  require (shows_lock(before, one, player_id, now) and shows_lock(before, other, player_id, now))
+    or (shows_pop(before, one) and shows_pop(before, other))
+  claim one.tallies.size == other.tallies.size
+  claim if one.tallies.last() == other.tallies.last() { one == other }
+}
