@@ -1,11 +1,13 @@
 import server/access_test { Customer }
-import server/scenarios { TestClient, anonymous }
+import server/scenarios { Reply, TestClient, anonymous, move_clock, wait }
 import server/two_worlds
-import ../share/setup { Setup }
+import ../share/candy { Timers }
+import ../share/setup { Length, Setup }
 import ./account { joined, signed_in }
 import ./main { play }
-import ./party { finished, gathered, lock, started }
+import ./party { finished, gathered, lock, refusal, started }
 import ./people { invited }
+import ./board
 import ./lobby
 
 // This fails if a user can see or change what's another's, or use what's only for staff. It finds
@@ -21,7 +23,7 @@ test "each route keeps users apart" with scenarios {
   ])
 }
 
-// The test above lets a `:shared` route send anything. The next three play a scene twice, changing
+// The test above lets a `:shared` route send anything. The next ones play a scene twice, changing
 // only a secret, and fail if any route then sends an outsider something different.
 test "only staff can tell what a member's email address is" with scenarios {
   set_time_limit(5m)
@@ -69,6 +71,106 @@ test "a rival can't tell your timers after their round has popped" with scenario
     )
     bo.send(lock(code, 2, [], 0))
   })
+}
+
+// The robot moves just after Ann does, so its published prediction would show it if it had peeked.
+test "neither a robot nor the clock gives your timers away, late in a game" with scenarios {
+  set_time_limit(5m)
+  two_worlds.run(play, worlds => {
+    (ann, (bo, _), cy) = (joined("ann"), invited("bo"), joined("cy"))
+    visit_a_game(cy, bo)
+    code = started_with_robot([ann, bo, cy], 6)
+    for round in 1..=2 {
+      for player in [copy bo, copy ann, copy cy] {
+        player.send(lock(code, round, [:next_round], 2))
+      }
+    }
+
+    _ = worlds.secretly_either(
+      owner: ann,
+      outsiders: [bo, anonymous()],
+      () => ann.post_call(lock(code, 3, [:next_round, :next_round, :next_round], 4)),
+      () => ann.post_call(lock(code, 3, [:round_after, :round_after, :round_after], 4)),
+    )
+    bo.send(lock(code, 3, [:now], 3))
+    let_the_clock_run_out()
+    expect bo.send(Server.board.show(code)).history.size == 3
+    try_illegal_moves(bo, code, 4)
+    bo.send(lock(code, 4, [], 0))
+  })
+}
+
+// Ann's first two moves give the same totals either way, and her last may be anything.
+test "a rival can't tell any of your moves while the last round is open" with scenarios {
+  set_time_limit(5m)
+  two_worlds.run(play, worlds => {
+    (ann, (bo, _), cy) = (joined("ann"), invited("bo"), joined("cy"))
+    visit_a_game(cy, bo)
+    code = started_with_robot([ann, bo, cy], 3)
+    _ = worlds.secretly_either(
+      owner: ann,
+      outsiders: [bo, anonymous()],
+      () => play_alone(ann, code, [[:round_after], [:now], [:now, :now, :now]], 5),
+      () => play_alone(ann, code, [[:next_round], [:next_round], []], 0),
+    )
+    expect bo.send(Server.board.show(code)).history.size == 2
+    try_illegal_moves(bo, code, 3)
+    bo.send(lock(code, 3, [:now], 1))
+  })
+}
+
+test "strangers and staff can't tell how a game went, even once it's over" with scenarios {
+  set_time_limit(5m)
+  two_worlds.run(play, worlds => {
+    (ann, (bo, _), cy) = (joined("ann"), invited("bo", :staff), joined("cy"))
+    visit_a_game(cy, bo)
+    bo.send(Server.people.invite("Di", "di@example.com", :member))
+    invitee = bo.send(Server.people.list()).first_where(it => it.name == "Di") else panic("invited")
+    bo.send(Server.people.withdraw(invitee.id))
+    code = started_with_robot([ann, cy], 3)
+    _ = worlds.secretly_either(
+      owner: ann,
+      outsiders: [bo, anonymous()],
+      () => play_alone(ann, code, [[:now, :round_after], [:now], [:now]], 5),
+      () => play_alone(ann, code, [[], [], []], 0),
+    )
+    cy.send(lock(code, 3, [], 0))
+    expect ann.send(Server.board.show(code)).is_over
+  })
+}
+
+fn started_with_robot(players: [TestClient], rounds: Length) -> Text {
+  code = gathered(players, rounds, pace: :slow)
+  players[0].send(Server.lobby.add_robot(code))
+  players[0].send(Server.lobby.start(code))
+  code
+}
+
+fn let_the_clock_run_out() {
+  move_clock(24h)
+  wait(3s)
+}
+
+// Makes a game's three moves. The other people miss the first two rounds, and the last stays open.
+fn play_alone(player: TestClient, code: Str, moves: [Timers; 3], last_prediction: Int) -> Reply {
+  for round in 1..=2 {
+    player.send(lock(code, round, moves[round - 1], 1))
+    let_the_clock_run_out()
+  }
+
+  player.post_call(lock(code, 3, moves[2], last_prediction))
+}
+
+// The refusals are compared, like all else that an outsider is sent.
+fn try_illegal_moves(player: TestClient, code: Str, round: Int) {
+  for call in [
+    lock(code, round - 1, [], 0),
+    lock(code, round + 1, [], 0),
+    lock(code, round, [], 72),
+    lock(code, round, [:round_after], 72),
+  ] {
+    expect refusal(player, call) is not none
+  }
 }
 
 // List what a lower role may use after `except`, so that a route that's added later is refused too.
