@@ -54,6 +54,12 @@ pub fn moves_shown_to(db: State, user: User, code: Str) -> List<Move> {
     }
   }
 
+  // You're shown all of your own moves, and everyone's at the end.
+  claim if succeeds and db.games.row(code) is some(saved) {
+    result == db.secret_moves(code)
+      .filter(move => move.player_id == user.id or saved.tallies.size == saved.setup.rounds)
+  }
+
   is_over = game(db, user, code).is_over()
   moves = db.secret_moves(code)
   if is_over { moves } else { moves.filter(move => move.player_id == user.id) }

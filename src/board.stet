@@ -1,4 +1,6 @@
 // A game that has started, as one of its players may see it.
+part true_board
+
 import calls
 import fields
 import server/backend { User }
@@ -48,6 +50,9 @@ pub data Board {
 }
 
 export query show(user: User, db: State, code: Text) -> Board {
+  claim succeeds
+    == (db.games.row(code) is some(saved) and saved.is_started and saved.has_player(user.id))
+
   game = access.game(db, user, code)
   if not game.is_started { fail calls.invalid("This game hasn't started yet.") }
   draw(code, game, user.id, access.moves_shown_to(db, user, code), rematch_for(db, user, game))

@@ -5,7 +5,7 @@ import ./game { Game }
 import ./round_rules
 
 // The grains that have been planted by the end of `round`, and have yet to pop.
-spec fn waiting_after(moves: [Move], round: Int) -> Int {
+pub spec fn waiting_after(moves: [Move], round: Int) -> Int {
   moves.sum(move => if move.round <= round {
     move.timers.count(timer => timer.pops_in(move.round) > round)
   } else {
