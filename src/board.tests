@@ -113,3 +113,22 @@ test "whole games, with missed rounds and restarts, match a simple model" {
     expect fuses.is_empty()
   })
 }
+
+// The proofs leave out calls that panic, as one would if a count outgrew its type.
+test "eight players empty their packets, and the biggest possible pop can be predicted" {
+  play(() => {
+    players = List.filled_by(8, i => joined("player{i}"))
+    code = started(players, rounds: 4)
+    for i, timer in [Timer.round_after, :next_round, :now, :now] {
+      for seat, player in players {
+        player.send(lock(code, i + 1, List.filled(3, timer), if i == 2 { 72 - seat } else { 24 }))
+      }
+    }
+
+    board = players[7].send(Server.board.show(code))
+    expect board.history.map(it => (it.added, it.popped, it.fizzing))
+      == [(24, 0, 24), (24, 0, 48), (24, 72, 0), (24, 24, 0)]
+    expect board.players.map(it => it.points) == [4, 3, 3, 3, 3, 3, 3, 3]
+    expect board.grains.size == 96 and board.grains_left == 0
+  })
+}

@@ -13,7 +13,7 @@ import server/http
 import server/private_rows
 import server/saved_state
 import ./access
-import ./grains_add_up  // This and secrecy are imported so that their proofs are checked.
+import ./fair_chance  // This and secrecy are imported so that their proofs are checked.
 import ./people
 import ./referee
 import ./routes
