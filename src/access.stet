@@ -9,9 +9,12 @@ import ./state { State }
 const no_such_game = "There's no game with that code, or it has started without you."
 
 // A waiting room is open to whoever has its code. Once the game starts, it's only for its players.
+pub spec fn may_enter(db: State, user: User, code: Str) -> Bool {
+  db.games.row(code) is some(game) and (not game.is_started or game.has_player(user.id))
+}
+
 pub fn find_waiting_room(db: State, user: User, code: Str) -> Game? {
-  claim (result is not none)
-    == (db.games.row(code) is some(game) and (not game.is_started or game.has_player(user.id)))
+  claim (result is not none) == may_enter(db, user, code)
 
   found = try db.games.get(code)
   if found.is_started and not found.has_player(user.id) { none } else { found }
@@ -31,6 +34,8 @@ pub fn game(db: State, user: User, code: Str) -> Game {
 
 // Every game that `user` has a seat in, with its code.
 pub fn games_of(db: State, user: User) -> List<(Text, Game)> {
+  claim every entry in result { entry.1.has_player(user.id) }
+
   db.games.all_with_key(it => it.player, user.id).to_list()
 }
 

@@ -76,6 +76,10 @@ pub data GameIndexes { player: store.Index<Text>, deadline: store.Due }
 
 pub GameIndexes is store.Indexes<Text, Game> {
   fn add_keys(edit self, _code: Text, game: Game) {
+    claim every id: Text {
+      @player.has(id) == ((old @player).has(id) or game.has_player(id))
+    }
+
     for seat in game.seats { @player.add(seat.player_id) }
     @deadline.add(game.deadline)
   }

@@ -31,12 +31,16 @@ export mutation open(user: User, edit db: State, edit tx: Tx, setup: Setup) -> T
 
 // Returns the code of the game that someone has typed, as it's properly written.
 export query find(user: User, db: State, typed: Text) -> Text {
+  claim succeeds == access.may_enter(db, user, codes.tidy(typed))
+
   code = codes.tidy(typed)
   _ = access.waiting_room(db, user, code)
   code
 }
 
 export query room(user: User, db: State, code: Text) -> Room {
+  claim succeeds == access.may_enter(db, user, code)
+
   game = access.waiting_room(db, user, code)
   Room {
     code,

@@ -13,8 +13,10 @@ import server/http
 import server/private_rows
 import server/saved_state
 import ./access
+import ./board
 import ./fair_chance  // This and secrecy are imported so that their proofs are checked.
 import ./people
+import ./play as playing  // main.tests has a `play` of its own.
 import ./referee
 import ./routes
 import ./secrecy
@@ -28,6 +30,10 @@ claim never uses private_rows.read_as except [
   state.State.invariants,
   state.State.rules,
 ]
+
+// Those first two are only reached from the exports whose replies src/secrecy.stet is about.
+claim never uses access.moves_shown_to except [board.show]
+claim never uses referee.lock_in except [playing.lock_in]
 
 fn main() {
   system.private_file_modes()  // so that this machine's other users can't read what it saves
