@@ -3,6 +3,7 @@ import tasks
 import server/scenarios { anonymous, kill, start, wait }
 import ../share/candy { Timer }
 import ./account { joined, signed_in }
+import ./home
 import ./main { play }
 import ./party { gathered, lock, refusal, started }
 
@@ -111,6 +112,10 @@ test "whole games, with missed rounds and restarts, match a simple model" {
     }
 
     expect fuses.is_empty()
+    for i, client in players {
+      expect client.send(Server.home.show()).past.map(it => (it.points, it.place))
+        == [(points[i], 1 + points.count(it => it > points[i]))]
+    }
   })
 }
 

@@ -10,7 +10,11 @@ pub data Seat { player_id: Text, name: Text }
 // No account's id begins with this.
 pub const robot_prefix = "robot-"
 
-pub fn is_robot(player_id: Str) -> Bool { player_id.starts_with(robot_prefix) }
+pub fn is_robot(player_id: Str) -> Bool {
+  claim result == player_id.starts_with("robot-")
+
+  player_id.starts_with(robot_prefix)
+}
 
 pub data Game {
   setup: Setup,

@@ -2,7 +2,9 @@
 import tasks
 import server/scenarios { anonymous, kill, start, wait }
 import ../share/candy { Timer }
+import ../share/setup { Pace }
 import ./account { joined, signed_in }
+import ./board
 import ./main { play }
 import ./party { gathered, lock, refusal, started }
 
@@ -123,6 +125,38 @@ test "the clock starts with a round's first move, and a second doesn't restart i
     expect refusal(cy, lock(code, 1, [], 0)) == "Round 1 has already popped."
     wait(1h)
     cy.send(lock(code, 2, [], 0))
+  })
+}
+
+test "each clock gives the time that its host chose, and no more" {
+  (pace, time) = each((Pace.brisk, 1m), (Pace.easy, 5m), (Pace.slow, 24h))
+  play(() => {
+    (ann, bo, cy) = (joined("ann"), joined("bo"), joined("cy"))
+    code = started([ann, bo, cy], pace: pace)
+    ann.send(lock(code, 1, [], 0))
+    wait(time - 1s)
+    bo.send(lock(code, 1, [], 0))
+    wait(4s)
+    expect refusal(cy, lock(code, 1, [], 0)) == "Round 1 has already popped."
+  })
+}
+
+// Bo's move may land on either side of the deadline, but it can't be both refused and counted.
+test "a last move that races the clock counts exactly if it was accepted" {
+  lead = each(0ms, 2ms, 50ms)
+  play(() => {
+    (ann, bo) = (joined("ann"), joined("bo"))
+    code = started([ann, bo], pace: :brisk)
+    ann.send(lock(code, 1, [:now], 1))
+    wait(1m - lead)
+    simulate(only: [], () => {
+      is_accepted = refusal(bo, lock(code, 1, [:now, :now], 3)) is none
+      wait(3s)
+      board = bo.send(Server.board.show(code))
+      expect board.history.map(it => it.popped) == [if is_accepted { 3 } else { 1 }]
+      expect board.players.map(it => it.points) == if is_accepted { [0, 1] } else { [1, 0] }
+      expect board.deadline is none
+    })
   })
 }
 
