@@ -35,6 +35,9 @@ pub fn game(db: State, user: User, code: Str) -> Game {
 // Every game that `user` has a seat in, with its code.
 pub fn games_of(db: State, user: User) -> List<(Text, Game)> {
   claim every entry in result { entry.1.has_player(user.id) }
+  claim every code: Text {
+    if db.games.row(code) is some(saved) and saved.has_player(user.id) { result.has((code, saved)) }
+  }
 
   db.games.all_with_key(it => it.player, user.id).to_list()
 }
