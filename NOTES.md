@@ -23,7 +23,9 @@ The game:
 - Nobody plants more than three grains in a round, or more than twelve in a game.
 - You make one move in a round, before its clock runs out. It can't be changed or taken back.
 - Every grain on the tongue pops exactly once, in the round that was chosen for it.
-- A round pops only when everyone has locked in or its clock has run out. Its totals are the true counts, and never change.
+- A legal move is accepted, and saved just as it was sent.
+- A round pops when everyone has locked in or its clock has run out, and only then. Its totals are the true counts, and never change.
+- A round's clock runs exactly when someone has locked in for it.
 - Everyone who is tied for the closest prediction gets one point, and nobody else does.
 - A robot knows only what a person in its seat would.
 
@@ -34,6 +36,7 @@ The game:
 - Everyone who is tied for the most points wins the game.
 - A round that nobody has locked in for waits for ever. Robots lock in along with the first person.
 - A round's clock is 1 minute, 5 minutes or 1 day. It keeps running while the server is down.
+- The countdown goes by the server's clock, which it checks every 30 seconds.
 - An account can make 20 calls a second, which keeps codes from being guessed quickly.
 - A code's case, spaces and hyphens don't matter.
 - The host can't leave a waiting room, but can cancel the game. Someone who is removed can come back with the code.

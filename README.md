@@ -18,25 +18,45 @@ Create an account, and enter the code that the server prints in place of mailing
 Anyone can join. Staff can invite people and disable them, and admins give roles and can demote or disable each other. The app shows neither any more of a game, but whoever can read the data folder can read every move.
 
 ## What's proved
-These hold for every mutation and job, and are checked again on each save (`State.rules` in src/state.stet):
+**For every mutation and job,** including any that's added later (src/state.stet):
 - A move is never changed or taken back. It's your own or a robot's, it's for the open round, it's made before the deadline, and none of its grains outlasts the game.
-- A round pops only when everyone has moved or its clock has run out, and the clock gives the full time. The round's totals are the true counts, and never change.
+- A round pops only when everyone has moved or its clock has run out, and it doesn't stay open once everyone has moved. Its totals and predictions are the true ones, and never change.
+- A round's clock runs exactly when someone has moved in it, gives the full time, and is never moved. Just those who have moved are marked as locked in (src/agreement.stet).
 - Only you can take a seat in your name. Only the host starts or cancels a game, seats a robot or removes someone else. Once a game has started, its players, its length and its clock are fixed.
 
-These are proved of the functions that decide them:
-- Each grain is counted as popping in just the round that it was timed for. Saved totals stay true as the game goes on, and nothing is left fizzing at its end (src/grains_add_up.stet).
-- Just the players who are tied for the closest prediction get a point, and somebody does if anyone predicted (share/scoring.stet).
-- The referee's check accepts a move exactly when it's legal, which includes fitting in the packet (src/referee.stet).
-- Until a game ends, the board that you're sent is the same whatever your rivals' saved moves are, given the totals, the past predictions and who has locked in (src/secrecy.stet). No other query can read the moves (src/main.stet).
+**Of making a move** (src/play.stet):
+- It's accepted exactly when you have a seat and it's legal, which includes fitting in your twelve grains. It's saved just as you sent it, with nothing but robots' moves, which are legal too.
+- The number that will really pop is always one that you may predict. Until time is up, anyone who is still to move may pass, even with an empty packet (src/fair_chance.stet).
+
+**Of the board that you're sent** (src/true_board.stet):
+- Its totals, predictions, stars, points, places and locks are those that follow from the saved moves. Just the players who are tied for the closest prediction get a point, and somebody does if anyone predicted.
+- Each grain is counted as popping in just the round that it was timed for, and nothing is left fizzing at the end.
+- It has all of your own grains, and everyone's once the game is over.
+
+**Of secrets:**
+- Until a game ends, your board is the same whatever your rivals' saved moves are, given the totals, the past predictions and who has locked in. Given those, their moves don't change whether yours is refused, or in what words (src/secrecy.stet).
+- When someone moves or time runs out, all that's made public is who has locked in, the deadline, and the totals and predictions of a round that pops (src/announcements.stet).
+- Only the board, the referee and the rules can read the moves (src/main.stet).
+- A board is sent to just its players, and a waiting room to whoever has its code until the game starts, whatever their role. The games that are looked up for your home screen are just those that you have a seat in.
+
+The helpers that the code shares with these rules have claims of their own, such as how many grains someone has left, whether they have a seat or have moved, whether time is up, and the most that could pop.
+
+### Where the proofs stop
+- They're about calls that don't panic, and they trust Stet's store, sign-in, clock and random ids. A panic saves nothing. The biggest possible round is tested, since a count that outgrew its type would cause one.
+- Those about locks, clocks and totals take it that the saved games agreed with their moves beforehand. That's proved of a new server and of every change, and checked at run time for rows from another release.
+- They end at the server's reply, and say nothing of the page, or of how long a reply takes.
+- The totals are public, and with few players they can show much of a rival's move.
+
+## What's checked at run time
+- Each save is checked against the first list above, and against the limits of three grains in a move, twelve in a game and one move in a round, which are on the saved types. A release whose saved games don't agree with their moves won't start.
+- Only staff can set someone else's name. That rule is checked on each save, and isn't proved.
 
 ## What's only tested
-- That a move is saved as it was sent, and that the referee publishes nothing more about it. Two runs with different secret moves are compared on every route (src/access.tests).
-- That a round does pop when it's due, and that the board has the right totals, points and places. Random games are compared with a simple model (src/board.tests).
-- The one-line helpers that the code shares with the rules above: how many grains someone has left, whether they have a seat or have moved, whether time is up, and the most that could pop.
-- That strangers and staff can't see a game, how robots play, rematches, and what happens with races, lost replies and crashes.
-- Everything on the page (src/scenes/), apart from the countdown's correction for a device whose clock is wrong, which has no test.
-
-The limits of three grains in a move, twelve in a game and one move in a round are also on the saved types, so they're checked on every save.
+- That a round pops by itself when its clock runs out, and that the three clocks last a minute, five minutes and a day.
+- That a robot knows only what a person would. It's proved to be handed only its own moves, but not that the referee leaves its choice alone.
+- That no other route gives anything away, and that visitors are refused. Two runs with different secret moves are compared on every route, with a robot, on the clock, in the last round and after the end (src/access.tests).
+- That the waiting room accepts what it should, rematches, each person's record, how well robots play, accounts, and what happens with races, lost replies and crashes. Random games are also compared with a simple model (src/board.tests).
+- Everything on the page (src/scenes/), including the countdown on a device whose clock is wrong (site/src/countdown.tests).
 
 ## Finding your way
 - share/ has the candy and the scoring, as plain functions.

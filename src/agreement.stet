@@ -1,4 +1,4 @@
-// How a game's public half has to agree with its moves.
+// How a game's public half has to agree with its moves. `State.is_valid` says this of every game.
 import ../share/candy { Move, has_moved }
 import ../share/scoring { Guess, Tally, true_added, true_guesses, true_popped }
 import ./game { Game }

@@ -1,6 +1,6 @@
 // The referee takes each move, and pops the round once they're all in or time is up. It reads
 // everyone's secrets, so its entry points return nothing, and all that it tells the players is in
-// the saved Game.
+// the saved Game. announcements.stet says just what that may be.
 import calls
 import random { Rng }
 import server/jobs

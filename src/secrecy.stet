@@ -1,4 +1,4 @@
-// A proof that what a player is shown doesn't depend on their rivals' secrets. Nothing calls it.
+// Proofs that what a player is told doesn't depend on their rivals' secrets. Nothing calls them.
 import server/backend { Tx, User }
 import server/private_rows { Private }
 import ../share/candy { Prediction, RoundNumber, Timers }
@@ -54,9 +54,8 @@ pub fn rivals_moves_change_no_board(
   proof_only(identical(before, after))
 }
 
-// Whatever your rivals' moves are, your own is accepted alike, or refused in the same words. The
-// two runs may have different random numbers, so that's true of what robots go on to choose as
-// well.
+// Whatever your rivals' moves are, your own is accepted alike, or refused in the same words. Each
+// run has its own random numbers, so that goes for the moves that robots are about to make too.
 pub fn rivals_moves_change_no_refusal(
   edit first: State,
   edit second: State,
