@@ -103,3 +103,19 @@ test "a full game offers no seat and no robot" {
       and not latecomer.is_visible("Take a seat")
   })
 }
+
+test "a guest who was removed can't slip back in as the host starts the game" {
+  play(() => {
+    (ann, bo, mal) = (joined("ann"), joined("bo"), joined("mal"))
+    code = gathered([ann, bo, mal])
+    host = ann.open_tab("/join/{code}")
+    host.click("Remove mal")
+    wait(1s)
+    host.set_network(:late_request(2s))
+    host.click("Start the game")
+    mal.send(Server.lobby.sit_down(code))
+    host.set_network(:ok)
+    wait(5s)
+    expect not ann.send(Server.lobby.room(code)).is_started
+  })
+}
