@@ -119,3 +119,31 @@ test "a guest who was removed can't slip back in as the host starts the game" {
     expect not ann.send(Server.lobby.room(code)).is_started
   })
 }
+
+type LateChange = nothing | arrival | departure | swap | robot | out_and_back
+
+test "a game starts with just the players that its host was looking at, or not at all" {
+  change = each(LateChange.nothing, :arrival, :departure, :swap, :robot, :out_and_back)
+  play(() => {
+    (ann, bo, cy, di) = (joined("ann"), joined("bo"), joined("cy"), joined("di"))
+    code = gathered([ann, bo, cy])
+    host = ann.open_tab("/join/{code}")
+    shown = host.texts(css(".guests .name"))
+    host.set_network(:late_request(1s))
+    host.click("Start the game")
+    if change is :departure | :swap | :out_and_back { cy.send(Server.lobby.leave(code)) }
+    if change is :arrival | :swap { di.send(Server.lobby.sit_down(code)) }
+    if change is :out_and_back { cy.send(Server.lobby.sit_down(code)) }
+    if change is :robot { ann.send(Server.lobby.add_robot(code)) }
+    wait(5s)
+
+    room = ann.send(Server.lobby.room(code))
+    expect room.is_started == (room.guests.map(guest => guest.name) == shown)
+    if not room.is_started {
+      expect host.is_visible("The players have just changed. Check them, and start again.")
+      host.click("Start the game")
+    }
+
+    expect host.texts(css(".scores .name")) == room.guests.map(guest => guest.name)
+  })
+}
