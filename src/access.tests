@@ -5,7 +5,7 @@ import ../share/candy { Timers }
 import ../share/setup { Length, Setup }
 import ./account { joined, signed_in }
 import ./main { play }
-import ./party { finished, gathered, lock, refusal, started }
+import ./party { finished, gathered, lock, refusal, started, starting }
 import ./people { invited }
 import ./board
 import ./lobby
@@ -142,7 +142,7 @@ test "strangers and staff can't tell how a game went, even once it's over" with 
 fn started_with_robot(players: [TestClient], rounds: Length) -> Text {
   code = gathered(players, rounds, pace: :slow)
   players[0].send(Server.lobby.add_robot(code))
-  players[0].send(Server.lobby.start(code))
+  players[0].send(starting(players[0], code))
   code
 }
 
@@ -185,9 +185,9 @@ fn set_up_users(name: Str) -> Customer {
   (user, signed_out, admin) = (joined(name), joined("old-{name}"), signed_in("admin"))
   expect signed_out.post("/_calls/sign_out", "").status() == 204
   friend = joined("pal-{name}")
-  set_up_games(name, user, friend)
   ((clerk, _), (leaver, leaver_id)) =
     (invited("clerk-{name}", :staff), invited("left-{name}", :staff))
+  set_up_games(name, user, friend)
   Customer {
     people: [user, friend],
     staff: [copy admin, copy clerk],  // They may see every user's data.
@@ -204,7 +204,9 @@ fn set_up_games(name: Str, host: TestClient, friend: TestClient) {
   for code in codes { friend.send(Server.lobby.sit_down(code)) }
   friend.send(Server.lobby.leave(codes[1]))
   friend.send(Server.lobby.sit_down(codes[1]))
-  host.send(Server.lobby.start(codes[0]))
+  host.send(Server.lobby.remove(codes[1], host.send(Server.lobby.room(codes[1])).guests[1].id))
+  friend.send(Server.lobby.sit_down(codes[1]))
+  host.send(starting(host, codes[0]))
   host.send(lock(codes[0], 1, [:next_round], 1))
   _ = host.send(Server.lobby.rematch(finished([host, friend])))
 }

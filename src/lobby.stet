@@ -1,5 +1,5 @@
 // Opening a game, and its waiting room.
-import calls
+import calls { Seen }
 import server/backend { Tx, User }
 import ../share/setup { Setup, max_players, min_players }
 import ./access
@@ -41,7 +41,10 @@ export query find(user: User, db: State, typed: Text) -> Text {
 export query room(user: User, db: State, code: Text) -> Room {
   claim succeeds == access.may_enter(db, user, code)
 
-  game = access.waiting_room(db, user, code)
+  room_for(user, code, access.waiting_room(db, user, code))
+}
+
+fn room_for(user: User, code: Str, game: Game) -> Room {
   Room {
     code,
     setup: game.setup,
@@ -79,9 +82,15 @@ export mutation cancel(user: User, edit db: State, code: Text) {
   db.games.remove(code)
 }
 
-export mutation start(user: User, edit db: State, code: Text) {
+// The players can't be changed afterward, so they have to be those that the host was looking at.
+export mutation start(user: User, edit db: State, seen: Seen<Room>) {
+  code = seen.value.code
   game = access.hosted_game(db, user, code)
   check_not_started(game)
+  seen.check_unchanged(
+    room_for(user, code, game),
+    message: "The players have just changed. Check them, and start again.",
+  )
   if game.seats.size < min_players {
     fail calls.invalid("A game needs at least {min_players} players.")
   }

@@ -2,7 +2,7 @@ import tasks
 import server/scenarios { TestClient, anonymous }
 import ./account { joined }
 import ./main { play }
-import ./party { finished, gathered, lock, refusal, started }
+import ./party { finished, gathered, lock, refusal, started, starting }
 
 with scenarios
 
@@ -39,7 +39,7 @@ test "only the host starts, cancels or removes, and the host can't leave" {
     (ann, bo, cy) = (joined("ann"), joined("bo"), joined("cy"))
     code = gathered([ann, bo, cy])
     removing_cy = Server.lobby.remove(code, id_of(ann, code, 2))
-    for call in [Server.lobby.start(code), Server.lobby.cancel(code), copy removing_cy] {
+    for call in [starting(bo, code), Server.lobby.cancel(code), copy removing_cy] {
       expect refusal(bo, call) == "Only the host can do that."
     }
 
@@ -57,7 +57,7 @@ test "only the host starts, cancels or removes, and the host can't leave" {
 test "a host can't start alone" {
   play(() => {
     ann = joined("ann")
-    expect refusal(ann, Server.lobby.start(gathered([ann]))) == "A game needs at least 2 players."
+    expect refusal(ann, starting(ann, gathered([ann]))) == "A game needs at least 2 players."
   })
 }
 
@@ -66,7 +66,7 @@ test "once a game has started, nobody comes or goes, and a stranger can't find i
     (ann, bo, cy) = (joined("ann"), joined("bo"), joined("cy"))
     code = started([ann, bo])
     removing_bo = Server.lobby.remove(code, id_of(ann, code, 1))
-    for call in [Server.lobby.start(code), Server.lobby.cancel(code), removing_bo] {
+    for call in [starting(ann, code), Server.lobby.cancel(code), removing_bo] {
       expect refusal(ann, call) == "This game has already started."
     }
 
@@ -108,7 +108,7 @@ test "a rematch is only for a finished game's players, and keeps its setup and i
     (ann, bo) = (joined("ann"), joined("bo"))
     code = gathered([ann, bo], rounds: 4, pace: :slow)
     ann.send(Server.lobby.add_robot(code))
-    ann.send(Server.lobby.start(code))
+    ann.send(starting(ann, code))
     asking = Server.lobby.rematch(code)
     for round in 1..=4 {
       expect refusal(bo, asking) == "This game isn't over yet."
@@ -122,7 +122,7 @@ test "a rematch is only for a finished game's players, and keeps its setup and i
     room = bo.send(Server.lobby.room(next))
     expect room.is_host and room.setup == Setup { title: "Friday fizz", rounds: 4, pace: :slow }
     expect names(bo, next) == ["bo", "Fizzbot"]
-    bo.send(Server.lobby.start(next))
+    bo.send(starting(bo, next))
     expect ann.send(asking) fails e and e.kind is :not_found
   })
 }

@@ -1,5 +1,5 @@
 // Helpers for scenes in which several friends share a game.
-import calls { ExportCall }
+import calls { ExportCall, Seen }
 import server/scenarios { TestClient }
 import ../share/candy { Timers }
 import ../share/setup { Length, Pace, Setup }
@@ -15,8 +15,13 @@ pub fn gathered(players: [TestClient], rounds: Length = 3, pace: Pace = :easy) -
 
 pub fn started(players: [TestClient], rounds: Length = 3, pace: Pace = :easy) -> Text {
   code = gathered(players, rounds, pace)
-  players[0].send(Server.lobby.start(code))
+  players[0].send(starting(players[0], code))
   code
+}
+
+// The call that starts a game, from its waiting room as `viewer` sees it now.
+pub fn starting(viewer: TestClient, code: Str) -> ExportCall<()> {
+  Server.lobby.start(Seen.of(viewer.send(Server.lobby.room(code))))
 }
 
 pub fn lock(code: Str, round: Int, timers: Timers, prediction: Int) -> ExportCall<()> {

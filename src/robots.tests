@@ -4,7 +4,7 @@ import ./account { joined }
 import ./board
 import ./lobby
 import ./main { play }
-import ./party { gathered, lock, refusal }
+import ./party { gathered, lock, refusal, starting }
 
 // Plays a whole game among robots, and returns it with all its moves.
 fn robots_play(size: Int, rounds: Int, edit rng: Rng) -> (Game, List<Move>) {
@@ -62,7 +62,7 @@ test "only the host adds robots, until the seats are full or the game starts" wi
     expect refusal(ann, adding) == "All 8 seats are taken."
 
     ann.send(Server.lobby.remove(code, ann.send(Server.lobby.room(code)).guests[1].id))
-    ann.send(Server.lobby.start(code))
+    ann.send(starting(ann, code))
     expect refusal(ann, adding) == "This game has already started."
   })
 }
@@ -72,7 +72,7 @@ test "robots lock in with the first person, and their grains are secret too" wit
     (ann, bo) = (joined("ann"), joined("bo"))
     code = gathered([ann, bo])
     ann.send(Server.lobby.add_robot(code))
-    ann.send(Server.lobby.start(code))
+    ann.send(starting(ann, code))
     for round in 1..=3 {
       bo.send(lock(code, round, [], 0))
       board = ann.send(Server.board.show(code))

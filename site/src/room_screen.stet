@@ -1,6 +1,7 @@
 // A game's waiting room, which is also the invitation for someone who has no seat yet.
 import avatar { Avatar }
 import browser
+import calls { Seen }
 import icons { Icon }
 import router
 import widgets/dialog
@@ -99,7 +100,7 @@ view HostButtons(room: Room) {
     <p class="muted">"You need a rival. Invite a friend, or practice with a robot."</p>
   }
   <div class="row">
-    <button class="primary" disabled={@is_short} on.click={await Server.lobby.start(room.code)}>
+    <button class="primary" disabled={@is_short} on.click={await Server.lobby.start(Seen.of(room))}>
       "Start the game"
     </button>
     <button class="ghost end" on.click={await cancel()}>"Cancel the game"</button>
