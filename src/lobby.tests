@@ -1,4 +1,6 @@
 import tasks
+import server/backend { fake_user }
+import server/saved_state { fake_tx }
 import server/scenarios { TestClient, anonymous }
 import ./account { joined }
 import ./main { play }
@@ -133,4 +135,22 @@ test "someone who guesses at codes is slowed down" {
     replies = List.filled_by(300, guess => mal.post_call(Server.lobby.find("{guess}")))
     expect replies.any(reply => reply.status() == 429)
   })
+}
+
+const quick_game = Setup { title: "Friday fizz", rounds: 3, pace: :brisk }
+
+// This calls the mutation directly, since a scene would be slow with so many.
+fn open_as(user_id: Str, edit db: State, now: Moment) -> Text {
+  var tx = fake_tx(user_id, now)
+  open(fake_user(user_id), edit db, edit tx, quick_game)
+}
+
+test "one account can't fill the server with games, and others can still open theirs" {
+  var db = State {}
+  for call in 0..2000 {
+    _ = open_as("mal", edit db, Moment.epoch() + 50ms * call) catch _ { continue }
+  }
+
+  expect db.games.size() == 500
+  _ = open_as("ann", edit db, Moment.epoch() + 100s)
 }
