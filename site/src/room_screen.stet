@@ -100,6 +100,7 @@ view HostButtons(room: Room) {
     <p class="muted">"You need a rival. Invite a friend, or practice with a robot."</p>
   }
   <div class="row">
+    // allow(unchecked-edit): the host is watching people arrive, so that shouldn't stop a press.
     <button class="primary" disabled={@is_short} on.click={await Server.lobby.start(Seen.of(room))}>
       "Start the game"
     </button>
