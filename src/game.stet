@@ -1,5 +1,6 @@
 // The part of a game that all of its players may see. The rules about saved data use its methods as
 // well as the code does, so each has a claim of its own.
+import time
 import server/store
 import ../share/candy { max_per_round }
 import ../share/scoring { Tally }
@@ -76,7 +77,18 @@ pub fn Game.is_out_of_time(self, now: Moment) -> Bool {
   @deadline is some(end) and now >= end
 }
 
-pub data GameIndexes { player: store.Index<Text>, deadline: store.Due }
+// Games are kept for good, so this limits what one account can store. It's a game a minute for
+// over eight hours.
+pub const max_games_a_day = 500
+
+// Who opened a game, and on which day in UTC.
+pub fn Game.host_and_day(self) -> (Text, time.Date) { (@host_id, time.date(@opened)) }
+
+pub data GameIndexes {
+  player: store.Index<Text>,
+  deadline: store.Due,
+  host_and_day: store.Index<(Text, time.Date)>,
+}
 
 pub GameIndexes is store.Indexes<Text, Game> {
   fn add_keys(edit self, _code: Text, game: Game) {
@@ -84,7 +96,12 @@ pub GameIndexes is store.Indexes<Text, Game> {
       @player.has(id) == ((old @player).has(id) or game.has_player(id))
     }
 
+    claim every key: (Text, time.Date) {
+      @host_and_day.has(key) == ((old @host_and_day).has(key) or key == game.host_and_day())
+    }
+
     for seat in game.seats { @player.add(seat.player_id) }
     @deadline.add(game.deadline)
+    @host_and_day.add(game.host_and_day())
   }
 }

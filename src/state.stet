@@ -6,7 +6,7 @@ import server/saved_state
 import server/store
 import ../share/candy { Move }
 import ./agreement
-import ./game { Game, GameIndexes }
+import ./game { Game, GameIndexes, max_games_a_day }
 import ./game_rules
 import ./roles { Role }
 import ./round_rules
@@ -79,6 +79,18 @@ pub State is saved_state.Stored {
     )
     kept_by_host = tx.keeps_rule("only its host opens, starts or cancels a game", by_host)
     proved require kept_by_host
+
+    is_dated = games.all_changes(
+      before.games,
+      (_, was, now) => now is none or now?.opened == (was?.opened else tx.now),
+    )
+    is_within_limit = games.all_new_values(
+      before.games,
+      it => it.host_and_day(),
+      key => games.count_by(it => it.host_and_day, key) <= max_games_a_day,
+    )
+    kept_limit = tx.keeps_rule("nobody opens too many games in a day", is_dated and is_within_limit)
+    proved require kept_limit
 
     willingly = games.all_changes(
       before.games,

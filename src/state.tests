@@ -66,6 +66,18 @@ test "only its host opens, starts or cancels a game" {
   expect not may_change(user_id, game, Game { ..game, host_id: "bo" })
 }
 
+test "nobody opens too many games in a day, or gets round that with a false date" {
+  (earlier, game) = (each(499, 500), waiting(["ann"]))
+  var before = State {}
+  for number in 0..earlier { before.games.put("{number}", game) }
+  var after = copy before
+  after.games.put("ABC234", game)
+  expect is_allowed("ann", before, after) == (earlier == 499)
+
+  misdated = Game { ..game, opened: Moment.epoch() + 24h }
+  expect not may_change("ann", each(none, some(game)), misdated)
+}
+
 test "only you can take a seat in your name" {
   expect may_change("bo", waiting(["ann"]), waiting(["ann", "bo"]))
   expect not may_change("ann", each(none, some(waiting(["ann"]))), waiting(["ann", "bo"]))
