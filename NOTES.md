@@ -16,6 +16,7 @@ Who may see what:
 
 Who may do what:
 - Only you can take a seat in your name, and only you can make your move.
+- Nobody hosts more than 500 games that were opened on one day, in UTC. Rematches count, and cancelled games don't.
 - Only the host starts or cancels a game, adds a robot or removes someone else.
 - A game starts with just the players that its host was shown. If they've changed, the host is asked to look again.
 - Once a game has started, its players, its length and its clock never change, and it can't be cancelled.

@@ -6,7 +6,7 @@ import ./access
 import ./account
 import ./chance
 import ./codes
-import ./game { Game, Seat, is_robot }
+import ./game { Game, Seat, is_robot, max_games_a_day }
 import ./robots
 import ./state { State }
 
@@ -23,10 +23,7 @@ pub data Room {
 
 // Returns the new game's code.
 export mutation open(user: User, edit db: State, edit tx: Tx, setup: Setup) -> Text {
-  code = unused_code(db, edit tx)
-  seats: List<Seat> = [seat_for(db, user)]
-  db.games.insert(code, Game { setup, host_id: user.id, opened: tx.now, seats })
-  code
+  add_game(edit db, edit tx, user, setup, [])
 }
 
 // Returns the code of the game that someone has typed, as it's properly written.
@@ -110,11 +107,23 @@ export mutation rematch(user: User, edit db: State, edit tx: Tx, code: Text) -> 
     return existing
   }
 
-  new_code = unused_code(db, edit tx)
-  seats = [seat_for(db, user)].list() + finished.seats.filter(seat => is_robot(seat.player_id))
-  db.games.insert(new_code, Game { setup: finished.setup, host_id: user.id, opened: tx.now, seats })
+  robot_seats = finished.seats.filter(seat => is_robot(seat.player_id))
+  new_code = add_game(edit db, edit tx, user, finished.setup, robot_seats)
   db.games.put(code, Game { ..finished, rematch_code: new_code })
   new_code
+}
+
+// Returns the new game's code.
+fn add_game(edit db: State, edit tx: Tx, host: User, setup: Setup, robot_seats: [Seat]) -> Text {
+  seats = [seat_for(db, host)].list() + robot_seats
+  game = Game { setup, host_id: host.id, opened: tx.now, seats }
+  if db.games.count_by(it => it.host_and_day, game.host_and_day()) >= max_games_a_day {
+    fail calls.invalid("You've opened {max_games_a_day} games today. A friend can host the next.")
+  }
+
+  code = unused_code(db, edit tx)
+  db.games.insert(code, game)
+  code
 }
 
 fn take_seat(edit db: State, user: User, code: Str) {

@@ -2,6 +2,7 @@ import tasks
 import server/backend { fake_user }
 import server/saved_state { fake_tx }
 import server/scenarios { TestClient, anonymous }
+import ../share/scoring
 import ./account { joined }
 import ./main { play }
 import ./party { finished, gathered, lock, refusal, started, starting }
@@ -153,4 +154,34 @@ test "one account can't fill the server with games, and others can still open th
 
   expect db.games.size() == 500
   _ = open_as("ann", edit db, Moment.epoch() + 100s)
+}
+
+// Returns the code of a game between Ann and Bo that was opened on the first day, and is over.
+fn add_finished_game(edit db: State) -> Text {
+  code = open_as("ann", edit db, Moment.epoch())
+  sit_down(fake_user("bo"), edit db, code)
+  tallies = List.filled_by(3, i => scoring.tally([], i + 1))
+  _ = db.games.update(code, game => { game = Game { ..game, is_started: true, tallies } })
+  code
+}
+
+fn rematch_as(user_id: Str, edit db: State, code: Str, now: Moment) -> Text {
+  var tx = fake_tx(user_id, now)
+  rematch(fake_user(user_id), edit db, edit tx, code)
+}
+
+test "someone who hosts a game a minute for eight hours is stopped only at the day's limit" {
+  var db = State {}
+  first = add_finished_game(edit db)
+  codes = List.filled_by(499, i => open_as("ann", edit db, Moment.epoch() + 1m * i))
+  (late, next_day) = (Moment.epoch() + 24h - 1ms, Moment.epoch() + 24h)
+  too_many = "You've opened 500 games today. A friend can host the next."
+  expect open_as("ann", edit db, late) fails calls.CallError(e) and e.message == too_many
+  expect rematch_as("ann", edit db, first, late) fails calls.CallError(e) and e.message == too_many
+
+  // She can still join a friend's rematch, and a game that she cancels doesn't count.
+  expect rematch_as("bo", edit db, first, late) == rematch_as("ann", edit db, first, late)
+  cancel(fake_user("ann"), edit db, codes[0])
+  _ = open_as("ann", edit db, late)
+  _ = open_as("ann", edit db, next_day)
 }
