@@ -15,6 +15,7 @@ FakeServer is Server {
     match request.path {
       "/_calls/account/my_name" => json_response(`"ann"`)
       "/_calls/board/show" => json_response(board_json(@deadline))
+      "/_calls/home/show" => json_response(home_json(@deadline))
       "/_calls/play/time" if @can_tell_time => json_response("\"{Clock.now() + @lead}\"")
       "/_calls/play/time" => text_response(500, "")
       "/_calls/live" => text_response(200, "").left_open()
@@ -32,6 +33,13 @@ fn board_json(deadline: Moment) -> Text {
     \{"code":"ABC234", "setup":\{"title":"Friday fizz", "rounds":3, "pace":"easy"\}, "your_id":"ann",
     "players":[], "history":[], "is_over":false, "deadline":"{deadline}", "most_that_could_pop":6,
     "grains":[], "grains_left":12, "rematch":"not_opened"\}
+    """
+}
+
+fn home_json(deadline: Moment) -> Text {
+  """
+    \{"past":[], "current":[\{"code":"ABC234", "title":"Friday fizz", "rivals":["bo"],
+    "status":"your_move", "round":1, "rounds":3, "deadline":"{deadline}"\}]\}
     """
 }
 
@@ -68,5 +76,13 @@ test "the countdown recovers when a clock is put right during the round" {
     Server.lead += step
     wait(60500ms)
     expect tab.texts(css(".countdown")) == [expected]
+  }
+}
+
+test "your list of games says when a round pops, on a device whose clock is fast or slow" {
+  with Server = server_with_lead(each(3h, 0s, -3h)) {
+    tab = open_tab("/")
+    wait(20500ms)
+    expect tab.texts(css(".progress")) == ["Round 1 of 3, pops in 4 minutes"]
   }
 }
