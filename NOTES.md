@@ -38,7 +38,7 @@ The game:
 - Everyone who is tied for the most points wins the game.
 - A round that nobody has locked in for waits for ever. Robots lock in along with the first person.
 - A round's clock is 1 minute, 5 minutes or 1 day. It keeps running while the server is down.
-- The countdown goes by the server's clock, which it checks every 30 seconds.
+- The countdown and the list of games go by the server's clock, which they check every 30 seconds.
 - An account can make 20 calls a second, which keeps codes from being guessed quickly.
 - A code's case, spaces and hyphens don't matter.
 - The host can't leave a waiting room, but can cancel the game. Someone who is removed can come back with the code.

@@ -56,12 +56,12 @@ The helpers that the code shares with these rules have claims of their own, such
 - That a robot knows only what a person would. It's proved to be handed only its own moves, but not that the referee leaves its choice alone.
 - That no other route gives anything away, and that visitors are refused. Two runs with different secret moves are compared on every route, with a robot, on the clock, in the last round and after the end (src/access.tests).
 - That the waiting room accepts what it should, rematches, each person's record, how well robots play, accounts, and what happens with races, lost replies and crashes. Random games are also compared with a simple model (src/board.tests).
-- Everything on the page (src/scenes/), including the countdown on a device whose clock is wrong (site/src/countdown.tests).
+- Everything on the page (src/scenes/), including the countdown and the list of games on a device whose clock is wrong (site/src/countdown.tests).
 
 ## Finding your way
 - share/ has the candy and the scoring, as plain functions.
 - src/ is the server. A game's public half is in game.stet and its secret half in tongue.stet. referee.stet carries totals from one to the other, and access.stet says who may see what.
-- site/src/ is the page, which starts in app.stet. It uses Stet's look, data tables, dialogs, toasts, avatars, icons and relative times. A round's countdown is written by hand, since widgets/relative_time says "in 4 minutes" and doesn't count seconds.
+- site/src/ is the page, which starts in app.stet. It uses Stet's look, data tables, dialogs, toasts, avatars and icons. It leaves widgets/relative_time, which goes by the device's clock and doesn't count seconds.
 
 ## Putting it online
 Stet's pages are experimental, and `stet doc KNOWN.pages` lists their known bugs.

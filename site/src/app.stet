@@ -4,16 +4,16 @@ import site
 import ./layout { Layout }
 import ./account_screen
 import ./board_screen
-import ./countdown
 import ./home_screen
 import ./mouth { Mouth }
 import ./people_screen
 import ./reset_screens
 import ./room_screen
+import ./server_clock
 import ./welcome { Welcome }
 
 // A device's clock may be wrong, so no screen goes by it alone.
-claim never uses Clock.now except [countdown.Countdown]
+claim never uses Clock.now except [server_clock.device_time]
 
 const config = site.Config {}
 

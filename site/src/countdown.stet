@@ -1,28 +1,10 @@
 // How long is left in the round.
 import icons { Icon }
-import ../../src/play
+import ./server_clock { server_clock }
 
 pub view Countdown(deadline: Moment) {
-  var now = Clock.now()
-
-  // The server's clock decides, and this device's may be wrong.
-  var server_lead = 0ms
-  live left = max(0ms, deadline - (@now + @server_lead))
-
-  task tick {
-    loop {
-      await sleep(1s)
-      @now = Clock.now()
-    }
-  }
-
-  // It keeps asking, since a call can fail, and either clock can be put right during a round.
-  task check_clock {
-    loop {
-      @server_lead = (await Server.play.time() - Clock.now()) catch _ { @server_lead }
-      await sleep(30s)
-    }
-  }
+  live clock = server_clock()
+  live left = max(0ms, deadline - @clock.now)
 
   <p class="countdown" class.urgent={@left <= 15s} role="timer">
     <Icon name={icons.timer}/>

@@ -1,10 +1,11 @@
 // The first screen, with someone's games and the ways into another.
-import widgets/relative_time { RelativeTime }
+import locale
 import ../../src/home { CurrentGame }
 import ./game_forms { CodeForm, NewGameForm }
 import ./how_to_play { Steps }
 import ./layout { Shell }
 import ./past_games { PastGames }
+import ./server_clock { server_clock }
 
 view HomeScreen() at "/" in Shell {
   live home = await Server.home.show()
@@ -15,9 +16,7 @@ view HomeScreen() at "/" in Shell {
       "You're not in a game right now. Host one for your friends, or practice against robots."
     </p>
   } else {
-    <ul class="game-cards">
-      for game in @home.current { <GameCard game={game}/> }
-    </ul>
+    <GameCards games={@home.current}/>
   }
   <div class="columns ways-in">
     <NewGameForm/>
@@ -27,7 +26,15 @@ view HomeScreen() at "/" in Shell {
   <section><h2>"How to play"</h2><Steps/></section>
 }
 
-view GameCard(game: CurrentGame) {
+view GameCards(games: [CurrentGame]) {
+  live clock = server_clock()
+
+  <ul class="game-cards">
+    for game in games { <GameCard game={game} now={@clock.now}/> }
+  </ul>
+}
+
+view GameCard(game: CurrentGame, now: Moment) {
   address: Href = if game.status is :gathering { "/join/{game.code}" } else { "/games/{game.code}" }
 
   <li>
@@ -50,7 +57,10 @@ view GameCard(game: CurrentGame) {
         if game.status is not :gathering {
           <small class="progress">
             "Round {game.round} of {game.rounds}"
-            if game.deadline is some(deadline) { ", pops " <RelativeTime at={deadline}/> }
+            if game.deadline is some(deadline) {
+              ", pops "
+              <time title={locale.date_time(deadline)}>{locale.relative_time(deadline, now)}</time>
+            }
           </small>
         }
       </p>
