@@ -1,3 +1,4 @@
+import random { Rng }
 import tasks
 import server/backend { fake_user }
 import server/saved_state { fake_tx }
@@ -184,4 +185,25 @@ test "someone who hosts a game a minute for eight hours is stopped only at the d
   cancel(fake_user("ann"), edit db, codes[0])
   _ = open_as("ann", edit db, late)
   _ = open_as("ann", edit db, next_day)
+}
+
+// Two mutations that are given the same dice draw the same code first, as some two will by chance.
+type Dice { rng: Rng = random.new(1) }
+
+Dice is Random {
+  fn below(edit self, n: Int) -> Int { @rng.below(n) }
+  fn bytes(edit self, n: Int) -> List<u8> { List.filled_by(n, _ => u8(@rng.below(256))) }
+}
+
+test "after a rematch is cancelled, playing again can't seat you in a stranger's game" {
+  var db = State {}
+  (first, now) = (add_finished_game(edit db), Moment.epoch())
+  with Random = Dice {} {
+    cancelled = rematch_as("ann", edit db, first, now)
+    cancel(fake_user("ann"), edit db, cancelled)
+  }
+
+  with Random = Dice {} { _ = open_as("cy", edit db, now) }
+  next = rematch_as("bo", edit db, first, now)
+  expect db.games.get(next)?.host_id == "bo"
 }
