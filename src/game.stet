@@ -88,6 +88,7 @@ pub data GameIndexes {
   player: store.Index<Text>,
   deadline: store.Due,
   host_and_day: store.Index<(Text, time.Date)>,
+  rematch: store.Index<Text>,
 }
 
 pub GameIndexes is store.Indexes<Text, Game> {
@@ -100,8 +101,13 @@ pub GameIndexes is store.Indexes<Text, Game> {
       @host_and_day.has(key) == ((old @host_and_day).has(key) or key == game.host_and_day())
     }
 
+    claim every code: Text {
+      @rematch.has(code) == ((old @rematch).has(code) or game.rematch_code == code)
+    }
+
     for seat in game.seats { @player.add(seat.player_id) }
     @deadline.add(game.deadline)
     @host_and_day.add(game.host_and_day())
+    if game.rematch_code is some(code) { @rematch.add(code) }
   }
 }

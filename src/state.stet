@@ -114,6 +114,17 @@ pub State is saved_state.Stored {
     )
     proved require kept_as_started
 
+    are_linked = games.all_changes(before.games, (code, was, now) => {
+      next_code = now?.rematch_code else ""
+      next = if before.games.has(next_code) { none } else { games.get(next_code) }
+      game_rules.is_rematched_fairly(was, now, next, tx.user_id)
+        and (was is not none or before.games.count_by(it => it.rematch, code) == 0)
+    })
+
+    kept_are_linked =
+      tx.keeps_rule("a game leads only to a rematch that one of its players opened", are_linked)
+    proved require kept_are_linked
+
     are_final = tongues.all_changes(
       before.tongues,
       (_, was, now) => round_rules.keeps_moves(moves_in(was), moves_in(now)),

@@ -106,6 +106,30 @@ test "a game that has started keeps its players, its length and its clock" {
   expect not may_change("ann", game, none)
 }
 
+// The rematch's code is NEXT23.
+fn with_next(game: Game, next: Game?) -> State {
+  var state = state_with(game)
+  if next is some(saved) { state.games.put("NEXT23", saved) }
+  state
+}
+
+test "a game leads only to a rematch that one of its players opened" {
+  unfinished = playing(["ann", "bo"])
+  over = Game { ..unfinished, tallies: List.filled_by(3, i => scoring.tally([], i + 1)) }
+  linked = Game { ..over, rematch_code: "NEXT23" }
+  (bos, cys) = (waiting(["bo"]), waiting(["cy"]))
+  expect is_allowed("bo", state_with(over), with_next(linked, bos))
+  expect not is_allowed("cy", state_with(each(over, linked)), with_next(linked, cys))
+  expect not is_allowed("bo", with_next(over, cys), with_next(linked, cys))
+  expect not is_allowed("bo", state_with(over), with_next(linked, none))
+
+  longer = Game { ..bos, setup: Setup { ..bos.setup, rounds: 4 } }
+  expect not is_allowed("bo", state_with(over), with_next(linked, longer))
+
+  early = Game { ..unfinished, rematch_code: "NEXT23" }
+  expect not is_allowed("bo", state_with(unfinished), with_next(early, bos))
+}
+
 fn move(player_id: Str, round: Int = 1, timers: Timers = [:now]) -> Move {
   Move { player_id, round, timers, prediction: 1 }
 }
