@@ -133,11 +133,12 @@ fn take_seat(edit db: State, user: User, code: Str) {
   db.games.put(code, with_seat(game, seat_for(db, user)))
 }
 
+// A rematch that was cancelled keeps its code, or the game before it would lead to a stranger's.
 fn unused_code(db: State, edit tx: Tx) -> Text {
   var rng = chance.new_rng(edit tx)
   loop {
     code = codes.draw(edit rng)
-    if not db.games.has(code) { return code }
+    if not db.games.has(code) and db.games.count_by(it => it.rematch, code) == 0 { return code }
   }
 }
 
