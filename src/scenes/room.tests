@@ -147,3 +147,10 @@ test "a game starts with just the players that its host was looking at, or not a
     expect host.texts(css(".scores .name")) == room.guests.map(guest => guest.name)
   })
 }
+
+test "an invitation's link works when it's typed in lower case" {
+  play(() => {
+    code = gathered([joined("ann")])
+    expect joined("bo").open_tab("/join/{code.lower_ascii()}").is_visible("Take a seat")
+  })
+}
