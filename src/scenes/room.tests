@@ -4,7 +4,7 @@ import server/scenarios { becomes_true, wait }
 import ../account { join_by_form, joined }
 import ../lobby
 import ../main { play }
-import ../party { gathered }
+import ../party { gathered, started, starting }
 
 with scenarios, test_tabs
 
@@ -152,5 +152,35 @@ test "an invitation's link works when it's typed in lower case" {
   play(() => {
     code = gathered([joined("ann")])
     expect joined("bo").open_tab("/join/{code.lower_ascii()}").is_visible("Take a seat")
+  })
+}
+
+type WayIn = form | invitation_link | game_link
+
+// The last two gaps are the space and the hyphen that a code may have when it's pasted from a chat.
+test "a code's case, spaces and hyphens don't matter, whichever way it's given" {
+  (way, gap) =
+    (each(WayIn.form, :invitation_link, :game_link), each("", " ", "-", "\u{a0}", "\u{2011}"))
+  play(() => {
+    (ann, bo) = (joined("ann"), joined("bo"))
+    code = if way is :game_link { started([ann, bo]) } else { gathered([ann]) }
+    spelled = "{code[..3].lower_ascii()}{gap}{code[3..]}"
+    tab = bo.open_tab("/")
+    match way {
+      :form => {
+        tab.type("Game code", spelled)
+        tab.click("Find the game")
+      }
+      :invitation_link => tab.visit("/join/{spelled.percent_encode()}")
+      :game_link => tab.visit("/games/{spelled.percent_encode()}")
+    }
+
+    if way is not :game_link {
+      expect tab.texts(css(".code")) == [code]
+      tab.click("Take a seat")
+      ann.send(starting(ann, code))
+    }
+
+    expect becomes_true(2s, () => tab.is_visible("Round 1 of 3"))
   })
 }
