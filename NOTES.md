@@ -40,6 +40,6 @@ The game:
 - A round's clock is 1 minute, 5 minutes or 1 day. It keeps running while the server is down.
 - The countdown and the list of games go by the server's clock, which they check every 30 seconds.
 - An account can make 20 calls a second, which keeps codes from being guessed quickly.
-- A code's case, spaces and hyphens don't matter.
+- A code's case, spaces and punctuation don't matter, whether it's typed in the form or in a link.
 - The host can't leave a waiting room, but can cancel the game. Someone who is removed can come back with the code.
 - Any player of a finished game can open its rematch, and hosts it. There's only another if that's cancelled. It has the same name, length, clock and robots, and the other people choose whether to join.

@@ -59,7 +59,7 @@ The helpers that the code shares with these rules have claims of their own, such
 - Everything on the page (src/scenes/), including the countdown and the list of games on a device whose clock is wrong (site/src/countdown.tests).
 
 ## Finding your way
-- share/ has the candy and the scoring, as plain functions.
+- share/ has the candy, the scoring and games' codes, as plain functions.
 - src/ is the server. A game's public half is in game.stet and its secret half in tongue.stet. referee.stet carries totals from one to the other, and access.stet says who may see what.
 - site/src/ is the page, which starts in app.stet. It uses Stet's look, data tables, dialogs, toasts, avatars and icons. It leaves widgets/relative_time, which goes by the device's clock and doesn't count seconds.
 

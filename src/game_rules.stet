@@ -37,7 +37,8 @@ pub fn stays_as_started(was: Game?, now: Game?) -> Bool {
     and after.setup == before.setup
 }
 
-// Whether a game's rematch is as it was, or else is `next`, which one of its players has just opened.
+// Whether a game's rematch is as it was, or else is `next`, which one of its players has just
+// opened.
 pub fn is_rematched_fairly(was: Game?, now: Game?, next: Game?, user_id: Str) -> Bool {
   after = now else return true
   if after.rematch_code == was?.rematch_code { return true }

@@ -1,11 +1,11 @@
 // Opening a game, and its waiting room.
 import calls { Seen }
 import server/backend { Tx, User }
+import ../share/codes
 import ../share/setup { Setup, max_players, min_players }
 import ./access
 import ./account
 import ./chance
-import ./codes
 import ./game { Game, Seat, is_robot, max_games_a_day }
 import ./robots
 import ./state { State }

@@ -1,5 +1,6 @@
 // A game that has started.
 import icons { Icon }
+import ../../share/codes
 import ../../src/board { Board }
 import ./countdown { Countdown }
 import ./finale { Finale }
@@ -13,7 +14,7 @@ import ./scores { Scores }
 import ./tongue_panel { TonguePanel, open_round }
 
 view BoardScreen(code: Text) at "/games/{code}" in Shell {
-  live board = await Server.board.show(code)
+  live board = await Server.board.show(codes.tidy(code))
 
   // The latest round stays on the screen until the player goes on from it.
   var rounds_seen = if @board.is_over { @board.history.size } else { 0 }

@@ -6,18 +6,19 @@ import icons { Icon }
 import router
 import widgets/dialog
 import widgets/toasts
+import ../../share/codes
 import ../../share/setup { max_players, min_players }
 import ../../src/lobby { Guest, Room }
 import ./how_to_play { Steps }
 import ./layout { Shell }
 
 view RoomScreen(code: Text) at "/join/{code}" in Shell {
-  live room = await Server.lobby.room(code)
+  live room = await Server.lobby.room(codes.tidy(code))
 
   task go_to_the_game {
     run while @room.is_started
 
-    router.replace("/games/{code}")
+    router.replace("/games/{@room.code}")
   }
 
   <title>{@room.setup.title}</title>
@@ -28,7 +29,7 @@ view RoomScreen(code: Text) at "/join/{code}" in Shell {
     </hgroup>
   </header>
   <div class="columns">
-    <Invitation code={code}/>
+    <Invitation code={@room.code}/>
     <div class="card stack">
       <h2>"Players " <small class="muted">"{@room.guests.size} of {max_players}"</small></h2>
       <ul class="list guests">

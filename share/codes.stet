@@ -11,7 +11,10 @@ pub fn draw(edit rng: Rng) -> Text {
   code
 }
 
-// Returns the code that someone meant by what they typed.
-pub fn tidy(typed: Str) -> Text { typed.upper_ascii().replace(" ", "").replace("-", "") }
+// Returns the code that someone meant by what they typed. There are many kinds of space and
+// hyphen, so it keeps just the letters and digits.
+pub fn tidy(typed: Str) -> Text {
+  typed.upper_ascii().bytes.filter(byte => byte is 'A'..='Z' | '0'..='9').utf8_lossy()
+}
 
 expect tidy(" k7q-m2X ") == "K7QM2X"
