@@ -9,6 +9,7 @@ pub fn is_host_in_charge(was: Game?, now: Game?, user_id: Str) -> Bool {
     (some(before), some(after)) => {
       after.host_id == before.host_id
         and (after.is_started == before.is_started or before.host_id == user_id)
+        and (after.setup == before.setup or before.host_id == user_id)
     }
   }
 }
@@ -26,6 +27,21 @@ pub fn is_unseated_fairly(was: Game?, now: Game?, user_id: Str) -> Bool {
   (some(before), some(after)) = (was, now) else return true
   before.host_id == user_id
     or before.seats.all(seat => seat.player_id == user_id or after.seats.has(seat))
+}
+
+// Whether the host has kept their seat, and no person has gained a second.
+pub fn keeps_seats_sound(was: Game?, now: Game?) -> Bool {
+  after = now else return true
+  (after.has_player(after.host_id) or (was is some(before) and not before.has_player(before.host_id)))
+    and after.seats.all(seat => {
+      is_robot(seat.player_id)
+        or seats_held(now, seat.player_id) <= max(1, seats_held(was, seat.player_id))
+    })
+}
+
+fn seats_held(saved: Game?, player_id: Str) -> Int {
+  game = saved else return 0
+  game.seats.count(seat => seat.player_id == player_id)
 }
 
 pub fn stays_as_started(was: Game?, now: Game?) -> Bool {

@@ -23,6 +23,11 @@ pub data Room {
 
 // Returns the new game's code.
 export mutation open(user: User, edit db: State, edit tx: Tx, setup: Setup) -> Text {
+  // The game has the length, the clock and the name that its host chose.
+  claim if succeeds {
+    db.games.row(result) is some(game) and game.setup == setup and game.host_id == user.id
+  }
+
   add_game(edit db, edit tx, user, setup, [])
 }
 
@@ -37,6 +42,12 @@ export query find(user: User, db: State, typed: Text) -> Text {
 
 export query room(user: User, db: State, code: Text) -> Room {
   claim succeeds == access.may_enter(db, user, code)
+
+  // It's that game's room, and shows everyone who has a seat.
+  claim if succeeds and db.games.row(code) is some(game) {
+    (result.code, result.setup) == (code, game.setup)
+      and result.guests.map(guest => guest.id) == game.seats.map(seat => seat.player_id)
+  }
 
   room_for(user, code, access.waiting_room(db, user, code))
 }
@@ -81,6 +92,12 @@ export mutation cancel(user: User, edit db: State, code: Text) {
 
 // The players can't be changed afterward, so they have to be those that the host was looking at.
 export mutation start(user: User, edit db: State, seen: Seen<Room>) {
+  claim if succeeds {
+    db.games.row(seen.value.code) is some(started)
+      and started.is_started
+      and started.seats.map(seat => seat.player_id) == seen.value.guests.map(guest => guest.id)
+  }
+
   code = seen.value.code
   game = access.hosted_game(db, user, code)
   check_not_started(game)

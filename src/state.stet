@@ -77,7 +77,7 @@ pub State is saved_state.Stored {
       before.games,
       (_, was, now) => game_rules.is_host_in_charge(was, now, tx.user_id),
     )
-    kept_by_host = tx.keeps_rule("only its host opens, starts or cancels a game", by_host)
+    kept_by_host = tx.keeps_rule("only its host opens, sets up, starts or cancels a game", by_host)
     proved require kept_by_host
 
     is_dated = games.all_changes(
@@ -105,6 +105,11 @@ pub State is saved_state.Stored {
     )
     kept_fairly = tx.keeps_rule("only the host removes someone else", fairly)
     proved require kept_fairly
+
+    soundly =
+      games.all_changes(before.games, (_, was, now) => game_rules.keeps_seats_sound(was, now))
+    kept_soundly = tx.keeps_rule("the host has a seat, and no person has two", soundly)
+    proved require kept_soundly
 
     as_started =
       games.all_changes(before.games, (_, was, now) => game_rules.stays_as_started(was, now))

@@ -57,10 +57,12 @@ fn waiting(player_ids: [Str]) -> Game {
 
 fn playing(player_ids: [Str]) -> Game { Game { ..waiting(player_ids), is_started: true } }
 
-test "only its host opens, starts or cancels a game" {
+test "only its host opens, sets up, starts or cancels a game" {
   (user_id, game) = (each("ann", "bo"), waiting(["ann", "bo"]))
   opened = Game { ..waiting([user_id]), host_id: "ann" }
   expect may_change(user_id, none, opened) == (user_id == "ann")
+  longer = Game { ..game, setup: Setup { ..game.setup, rounds: 4 } }
+  expect may_change(user_id, game, longer) == (user_id == "ann")
   expect may_change(user_id, game, playing(["ann", "bo"])) == (user_id == "ann")
   expect may_change(user_id, game, none) == (user_id == "ann")
   expect not may_change(user_id, game, Game { ..game, host_id: "bo" })
@@ -94,6 +96,13 @@ test "only the host removes someone else" {
   user_id = each("ann", "bo", "cy")
   expect may_change(user_id, waiting(["ann", "bo", "cy"]), waiting(["ann", "bo"]))
     == (user_id != "bo")
+}
+
+test "the host has a seat, and no person has two" {
+  game = waiting(["ann", "bo"])
+  expect not may_change("ann", game, Game { ..waiting(["bo"]), host_id: "ann" })
+  expect not may_change("bo", game, waiting(["ann", "bo", "bo"]))
+  expect not may_change("ann", none, waiting(["ann", "ann"]))
 }
 
 test "a game that has started keeps its players, its length and its clock" {
