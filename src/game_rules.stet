@@ -32,7 +32,8 @@ pub fn is_unseated_fairly(was: Game?, now: Game?, user_id: Str) -> Bool {
 // Whether the host has kept their seat, and no person has gained a second.
 pub fn keeps_seats_sound(was: Game?, now: Game?) -> Bool {
   after = now else return true
-  (after.has_player(after.host_id) or (was is some(before) and not before.has_player(before.host_id)))
+  (after.has_player(after.host_id)
+      or (was is some(before) and not before.has_player(before.host_id)))
     and after.seats.all(seat => {
       is_robot(seat.player_id)
         or seats_held(now, seat.player_id) <= max(1, seats_held(was, seat.player_id))

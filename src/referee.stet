@@ -32,6 +32,13 @@ pub fn lock_in(edit db: State, edit tx: Tx, code: Str, take saved: Game, move: M
     only_robots_follow(before, earlier + [move], db.secret_moves(code))
   }
 
+  // Each robot's move is saved as the robot chose it, and it's asked just once.
+  claim if succeeds {
+    every added in db.secret_moves(code)[earlier.size + 1..] {
+      robots.choose_move(game: before) returned added
+    } and robots.choose_move.calls.size == db.secret_moves(code).size - earlier.size - 1
+  }
+
   claim if succeeds {
     pops_truly(before, db.games.row(code), db.secret_moves(code), now)
   }
@@ -120,6 +127,11 @@ fn move_robots(game: Game, edit moves: List<Move>, edit rng: Rng, now: Moment) {
 
   claim if succeeds { only_robots_follow(game, old moves, moves) }
   claim if succeeds {
+    every added in moves[(old moves).size..] { robots.choose_move(game: game) returned added }
+      and robots.choose_move.calls.size == moves.size - (old moves).size
+  }
+
+  claim if succeeds {
     movers_in(moves, game.round()) == with_robots(movers_in(old moves, game.round()), game.seats)
   }
 
@@ -127,6 +139,11 @@ fn move_robots(game: Game, edit moves: List<Move>, edit rng: Rng, now: Moment) {
     invariant movers_in(moves, game.round())
       == with_robots(movers_in(old moves, game.round()), game.seats[..done])
     invariant only_robots_follow(game, old moves, moves)
+    invariant every added in moves[(old moves).size..] {
+      robots.choose_move(game: game) returned added
+    }
+
+    invariant robots.choose_move.calls.size == moves.size - (old moves).size
 
     id = seat.player_id
     if not is_robot(id) or has_moved(moves, id, game.round()) { continue }
