@@ -82,7 +82,11 @@ pub fn Game.is_out_of_time(self, now: Moment) -> Bool {
 pub const max_games_a_day = 500
 
 // Who opened a game, and on which day in UTC.
-pub fn Game.host_and_day(self) -> (Text, time.Date) { (@host_id, time.date(@opened)) }
+pub fn Game.host_and_day(self) -> (Text, time.Date) {
+  claim result.0 == @host_id and result.1 == time.date(@opened)
+
+  (@host_id, time.date(@opened))
+}
 
 pub data GameIndexes {
   player: store.Index<Text>,

@@ -35,6 +35,12 @@ fn moves_in(row: Private<Tongue>?) -> List<Move> {
   copy tongue
 }
 
+// Returns `game`'s rematch, if it was opened by the change from `before` to `after`.
+fn new_rematch(before: State, after: State, game: Game?) -> Game? {
+  code = try game?.rematch_code
+  if before.games.has(code) { none } else { after.games.get(code) }
+}
+
 // Every game's totals, locks and clock agree with its moves.
 pub spec fn State.is_valid(self) -> Bool {
   every code: Text {
@@ -120,9 +126,7 @@ pub State is saved_state.Stored {
     proved require kept_as_started
 
     are_linked = games.all_changes(before.games, (code, was, now) => {
-      next_code = now?.rematch_code else ""
-      next = if before.games.has(next_code) { none } else { games.get(next_code) }
-      game_rules.is_rematched_fairly(was, now, next, tx.user_id)
+      game_rules.is_rematched_fairly(was, now, new_rematch(before, after, now), tx.user_id)
         and (was is not none or before.games.count_by(it => it.rematch, code) == 0)
     })
 
