@@ -6,18 +6,26 @@ The brief is silent on these, so each has the answer that the game gives today.
 - **Must all twelve grains be planted?** No. Grains that stay in the packet never pop, and cost nothing. "Every grain pops" is read as every grain on the tongue.
 - **May rivals see how many grains someone planted?** Not before the game ends, since each player should know only their own share. Predictions are shown once their round has popped, so that everyone can check the points.
 - **What if someone stops playing?** A round has a clock, which starts when the first person locks in. Whoever misses it plants nothing and scores nothing in that round, and their earlier grains still pop. Nobody can end a game early, not even its host.
+- **May one player play on while the rest are away?** Yes. Whoever locks in first starts the clock, so on the shortest clock someone can win every round in a few minutes while their rivals sleep. Nobody is told that a clock has started, unless they're looking at the app. Instead, the clock could wait until half of the people have locked in, but a game could then be stuck for ever.
+- **Should the clock stop while the server is down?** It doesn't, so an outage that outlasts it costs the round to everyone who hadn't locked in. Instead, open rounds could get their full time again after a restart.
+- **Are two players enough?** They're allowed, but the totals then show just how many grains your rival planted, and often their timers. That's so too in a round that only one rival plants in. Instead, a game could need three, counting robots.
+- **May someone who was removed come back?** Yes, with the code, so a host who can't be rid of them has to cancel and open another game. Instead, a removal could bar them from that game.
+- **May two players have the same name?** Yes, or a robot's name, or one made of invisible characters. So a host can't tell a friend from someone who has the code and uses their name. Instead, a waiting room could refuse or number a name that it already has.
+- **Are games kept for ever?** Yes, even waiting rooms that never started. Each account's are limited by the day, but anyone can make more accounts, so a determined person could still fill the server. Instead, old games could be removed, or people could join only by invitation (share/joining.stet).
 
 ## Rules that must always hold
 Who may see what:
 - A visitor who isn't signed in sees no game.
 - Anyone who is signed in and has a game's code can see its waiting room and take a seat, until it starts. From then on only its players can see it. Staff and admins look after accounts, and see no more of a game than anyone else.
-- Nobody sees a rival's timers, or how many grains a rival has planted, before the game ends. Then its players see them all.
+- Nobody sees a rival's timers, or how many grains a rival has planted, before the game ends, beyond what follows from the totals. Then its players see them all.
 - Nobody sees a round's totals, or a rival's prediction for it, while anyone can still lock in for that round.
 
 Who may do what:
 - Only you can take a seat in your name, and only you can make your move.
 - Nobody hosts more than 500 games that were opened on one day, in UTC. Rematches count, and cancelled games don't.
-- Only the host starts or cancels a game, adds a robot or removes someone else.
+- Only the host sets a game's length and clock, starts or cancels it, adds a robot or removes someone else.
+- The host always has a seat, and no person has two.
+- A game's rematch is always one that its own players opened.
 - A game starts with just the players that its host was shown. If they've changed, the host is asked to look again.
 - Once a game has started, its players, its length and its clock never change, and it can't be cancelled.
 
@@ -37,9 +45,9 @@ The game:
 - Too high and too low are equally far off.
 - Everyone who is tied for the most points wins the game.
 - A round that nobody has locked in for waits for ever. Robots lock in along with the first person.
-- A round's clock is 1 minute, 5 minutes or 1 day. It keeps running while the server is down.
+- A round's clock is 1 minute, 5 minutes or 1 day.
 - The countdown and the list of games go by the server's clock, which they check every 30 seconds.
 - An account can make 20 calls a second, which keeps codes from being guessed quickly.
 - A code's case, spaces and punctuation don't matter, whether it's typed in the form or in a link.
-- The host can't leave a waiting room, but can cancel the game. Someone who is removed can come back with the code.
+- The host can't leave a waiting room, but can cancel the game.
 - Any player of a finished game can open its rematch, and hosts it. There's only another if that's cancelled. It has the same name, length, clock and robots, and the other people choose whether to join.

@@ -22,10 +22,16 @@ Anyone can join. Staff can invite people and disable them, and admins give roles
 - A move is never changed or taken back. It's your own or a robot's, it's for the open round, it's made before the deadline, and none of its grains outlasts the game.
 - A round pops only when everyone has moved or its clock has run out, and it doesn't stay open once everyone has moved. Its totals and predictions are the true ones, and never change.
 - A round's clock runs exactly when someone has moved in it, gives the full time, and is never moved. Just those who have moved are marked as locked in (src/agreement.stet).
-- Only you can take a seat in your name. Only the host starts or cancels a game, seats a robot or removes someone else. Once a game has started, its players, its length and its clock are fixed.
+- Only you can take a seat in your name. No person gets a second seat, and the host keeps theirs. Only the host changes a game's length or clock, starts or cancels it, seats a robot or removes someone else. Once a game has started, its players, its length and its clock are fixed.
+- A game is only opened if that leaves its host within the limit for that day.
+- Only a finished game's players can give it a rematch, which is a new game with the same setup. No later game takes that code while the finished one leads to it.
+
+**Of the waiting room** (src/lobby.stet):
+- A game is opened with the setup that its host sent. Its room lists just those who have a seat, and it only starts with the players that were in the room which the host sent back.
 
 **Of making a move** (src/play.stet):
 - It's accepted exactly when you have a seat and it's legal, which includes fitting in your twelve grains. It's saved just as you sent it, with nothing but robots' moves, which are legal too.
+- A robot is asked once for its move, about the public game and only its own earlier moves, and that move is saved as it chose it (src/referee.stet).
 - The number that will really pop is always one that you may predict. Until time is up, anyone who is still to move may pass, even with an empty packet (src/fair_chance.stet).
 
 **Of the board that you're sent** (src/true_board.stet):
@@ -44,7 +50,7 @@ The helpers that the code shares with these rules have claims of their own, such
 ### Where the proofs stop
 - They're about calls that don't panic, and they trust Stet's store, sign-in, clock and random ids. A panic saves nothing. The biggest possible round is tested, since a count that outgrew its type would cause one.
 - Those about locks, clocks and totals take it that the saved games agreed with their moves beforehand. That's proved of a new server and of every change, and checked at run time for rows from another release.
-- They end at the server's reply, and say nothing of the page, or of how long a reply takes.
+- They end at the server's reply, and say nothing of how long it takes. All that's claimed of the page is that one function reads the device's clock (site/src/app.stet).
 - The totals are public, and with few players they can show much of a rival's move.
 
 ## What's checked at run time
@@ -52,10 +58,10 @@ The helpers that the code shares with these rules have claims of their own, such
 - Only staff can set someone else's name. That rule is checked on each save, and isn't proved.
 
 ## What's only tested
-- That a round pops by itself when its clock runs out, and that the three clocks last a minute, five minutes and a day.
-- That a robot knows only what a person would. It's proved to be handed only its own moves, but not that the referee leaves its choice alone.
+- That a round pops by itself when its clock runs out, that the three clocks last a minute, five minutes and a day, and that the limit is 500 games a day.
+- That the random numbers which a robot is given owe nothing to anyone's secrets.
 - That no other route gives anything away, and that visitors are refused. Two runs with different secret moves are compared on every route, with a robot, on the clock, in the last round and after the end (src/access.tests).
-- That the waiting room accepts what it should, rematches, each person's record, how well robots play, accounts, and what happens with races, lost replies and crashes. Random games are also compared with a simple model (src/board.tests).
+- That the waiting room accepts what it should, who is seated in a rematch, each person's record, how well robots play, accounts, and what happens with races, lost replies and crashes. Random games are also compared with a simple model (src/board.tests).
 - Everything on the page (src/scenes/), including the countdown and the list of games on a device whose clock is wrong (site/src/countdown.tests).
 
 ## Finding your way
@@ -69,6 +75,7 @@ Stet's pages are experimental, and `stet doc KNOWN.pages` lists their known bugs
 For a hosting service, run `stet release --verify --target x86_64-linux-gnu` and then `stet deploy docker`, which adds a Dockerfile and out/backup. Ship everything in out/, and give it these settings. `stet doc DEPLOY BACKUPS` has the rest.
 - HOST=0.0.0.0 serves other machines, and PORT is 8080 by default. HOSTS lists the names that people call it by, separated by commas, such as notes.example.com or a router's nas.lan or nas.fritz.box. The server refuses any other, apart from an address or a local name such as localhost.
 - STET_BEHIND_PROXY=https says that a proxy in front of it handles TLS. With no proxy, as on a local network, set it to `none`. Passwords and cookies then travel unencrypted.
+- Games stay in memory for good. Once three quarters of STET_MEMORY, or else of the machine's, is in use, nobody can move until the server is given more.
 - DATA is the folder that it saves in, which has to be on a disk that lasts. After the first start, set DATA_THERE=1, so that it won't start empty if that disk is missing. Back it up with `out/backup --from FOLDER --to NEW_FOLDER`, and never with cp.
 - ADMIN_EMAIL and ADMIN_PASSWORD add an admin. Use an address that's yours, since its mail can reset the password. If no admin can sign in, a new address adds another.
 - SMTP is the mail relay's HOST:PORT, and SMTP_LOGIN is user:password@HOST if it needs a login. MAIL_FROM is the sender's address, and SITE_URL is where a mail's links lead.
