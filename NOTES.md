@@ -2,16 +2,8 @@
 
 ## Open questions
 The brief is silent on these, so each has the answer that the game gives today.
-- **May a grain be timed to pop after the last round?** No, since it would never pop. In the last round every grain pops now.
-- **Must all twelve grains be planted?** No. Grains that stay in the packet never pop, and cost nothing. "Every grain pops" is read as every grain on the tongue.
-- **May rivals see how many grains someone planted?** Not before the game ends, since each player should know only their own share. Predictions are shown once their round has popped, so that everyone can check the points.
-- **What if someone stops playing?** A round has a clock, which starts when the first person locks in. Whoever misses it plants nothing and scores nothing in that round, and their earlier grains still pop. Nobody can end a game early, not even its host.
-- **May one player play on while the rest are away?** Yes. Whoever locks in first starts the clock, so on the shortest clock someone can win every round in a few minutes while their rivals sleep. Nobody is told that a clock has started, unless they're looking at the app. Instead, the clock could wait until half of the people have locked in, but a game could then be stuck for ever.
-- **Should the clock stop while the server is down?** It doesn't, so an outage that outlasts it costs the round to everyone who hadn't locked in. Instead, open rounds could get their full time again after a restart.
-- **Are two players enough?** They're allowed, but the totals then show just how many grains your rival planted, and often their timers. That's so too in a round that only one rival plants in. Instead, a game could need three, counting robots.
 - **May someone who was removed come back?** Yes, with the code, so a host who can't be rid of them has to cancel and open another game. Instead, a removal could bar them from that game.
 - **May two players have the same name?** Yes, or a robot's name, or one made of invisible characters. So a host can't tell a friend from someone who has the code and uses their name. Instead, a waiting room could refuse or number a name that it already has.
-- **Are games kept for ever?** Yes, even waiting rooms that never started. Each account's are limited by the day, but anyone can make more accounts, so a determined person could still fill the server. Instead, old games could be removed, or people could join only by invitation (share/joining.stet).
 
 ## Rules that must always hold
 Who may see what:
@@ -32,7 +24,7 @@ Who may do what:
 The game:
 - Nobody plants more than three grains in a round, or more than twelve in a game.
 - You make one move in a round, before its clock runs out. It can't be changed or taken back.
-- Every grain on the tongue pops exactly once, in the round that was chosen for it.
+- Every grain on the tongue pops exactly once, in the round that was chosen for it. No timer runs past the last round.
 - A legal move is accepted, and saved just as it was sent.
 - A round pops when everyone has locked in or its clock has run out, and only then. Its totals are the true counts, and never change.
 - A round's clock runs exactly when someone has locked in for it.
@@ -40,14 +32,18 @@ The game:
 - A robot knows only what a person in its seat would.
 
 ## Other rules
-- A game has 2 to 8 players, robots included, and lasts 3 to 12 rounds.
+- A game has 2 to 8 players, robots included, and lasts 3 to 12 rounds. Two are enough, though the totals then show how many grains your rival planted, and often their timers.
+- Grains that stay in the packet never pop, and cost nothing.
+- Predictions are shown once their round has popped, so that everyone can check the points.
 - A prediction runs from 0 to the most that could pop as far as everyone knows: what's still fizzing, and three more for each player.
 - Too high and too low are equally far off.
 - Everyone who is tied for the most points wins the game.
 - A round that nobody has locked in for waits for ever. Robots lock in along with the first person.
-- A round's clock is 1 minute, 5 minutes or 1 day.
+- A round's clock is 1 minute, 5 minutes or 1 day. It starts at the first lock-in, even if everyone else is away, and it runs while the server is down. Only those who are looking at the app are told.
+- Whoever misses the clock plants nothing and scores nothing in that round, and their earlier grains still pop. Nobody can end a game early, not even its host.
 - The countdown and the list of games go by the server's clock, which they check every 30 seconds.
 - An account can make 20 calls a second, which keeps codes from being guessed quickly.
 - A code's case, spaces and punctuation don't matter, whether it's typed in the form or in a link.
 - The host can't leave a waiting room, but can cancel the game.
 - Any player of a finished game can open its rematch, and hosts it. There's only another if that's cancelled. It has the same name, length, clock and robots, and the other people choose whether to join.
+- Games are kept for ever, even waiting rooms that never started, unless their host cancels them.
