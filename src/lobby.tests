@@ -6,7 +6,7 @@ import server/scenarios { TestClient, anonymous }
 import ../share/scoring
 import ./account { joined }
 import ./main { play }
-import ./party { finished, gathered, lock, refusal, started, starting }
+import ./party { finished, gathered, id_of, lock, names, refusal, started, starting }
 
 with scenarios
 
@@ -15,14 +15,6 @@ test "a visitor can't open a game" {
     setup = Setup { title: "Friday fizz", rounds: 3, pace: :brisk }
     expect anonymous().send(Server.lobby.open(setup)) fails e and e.kind is :signed_out
   })
-}
-
-fn names(client: TestClient, code: Str) -> List<Text> {
-  client.send(Server.lobby.room(code)).guests.map(guest => guest.name)
-}
-
-fn id_of(client: TestClient, code: Str, seat: Int) -> Text {
-  copy client.send(Server.lobby.room(code)).guests[seat].id
 }
 
 test "a friend finds a game by its code, and gets one seat however often they ask" {

@@ -24,6 +24,14 @@ pub fn starting(viewer: TestClient, code: Str) -> ExportCall<()> {
   Server.lobby.start(Seen.of(viewer.send(Server.lobby.room(code))))
 }
 
+pub fn names(client: TestClient, code: Str) -> List<Text> {
+  client.send(Server.lobby.room(code)).guests.map(guest => guest.name)
+}
+
+pub fn id_of(client: TestClient, code: Str, seat: Int) -> Text {
+  copy client.send(Server.lobby.room(code)).guests[seat].id
+}
+
 pub fn lock(code: Str, round: Int, timers: Timers, prediction: Int) -> ExportCall<()> {
   Server.play.lock_in(code, round, timers, prediction)
 }
