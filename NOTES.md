@@ -2,7 +2,6 @@
 
 ## Open questions
 The brief is silent on these, so each has the answer that the game gives today.
-- **May someone who was removed come back?** Yes, with the code, so a host who can't be rid of them has to cancel and open another game. Instead, a removal could bar them from that game.
 - **May two players have the same name?** Yes, or a robot's name, or one made of invisible characters. So a host can't tell a friend from someone who has the code and uses their name. Instead, a waiting room could refuse or number a name that it already has.
 
 ## Rules that must always hold
@@ -16,6 +15,7 @@ Who may do what:
 - Only you can take a seat in your name, and only you can make your move.
 - Nobody hosts more than 500 games that were opened on one day, in UTC. Rematches count, and cancelled games don't.
 - Only the host sets a game's length and clock, starts or cancels it, adds a robot or removes someone else.
+- Once the host has removed a person from a game, they never have a seat in it again. Nobody else is kept out: someone who left may come back, a robot may be added again, and a rematch starts with nobody removed.
 - The host always has a seat, and no person has two.
 - A game's rematch is always one that its own players opened.
 - A game starts with just the players that its host was shown. If they've changed, the host is asked to look again.

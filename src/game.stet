@@ -27,6 +27,7 @@ pub data Game {
   locked_ids: List<Text> = [],  // Who has moved in the round that's open.
   deadline: Moment? = none,     // It's set by that round's first move.
   rematch_code: Text? = none,
+  removed_ids: List<Text> = [],  // The people whom the host has removed.
 }
   where seats.size <= max_players
     and (seats.size >= min_players or not is_started)

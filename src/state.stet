@@ -112,6 +112,22 @@ pub State is saved_state.Stored {
     kept_fairly = tx.keeps_rule("only the host removes someone else", fairly)
     proved require kept_fairly
 
+    for_good = games.all_changes(
+      before.games,
+      (_, was, now) => game_rules.keeps_removed_out(was, now, tx.user_id),
+    )
+    kept_for_good =
+      tx.keeps_rule("a person who was removed never sits in that game again", for_good)
+    proved require kept_for_good
+
+    only_removed = games.all_changes(
+      before.games,
+      (_, was, now) => game_rules.is_barred_fairly(was, now, tx.user_id),
+    )
+    kept_only_removed =
+      tx.keeps_rule("only a person whom the host removes is kept out", only_removed)
+    proved require kept_only_removed
+
     soundly =
       games.all_changes(before.games, (_, was, now) => game_rules.keeps_seats_sound(was, now))
     kept_soundly = tx.keeps_rule("the host has a seat, and no person has two", soundly)

@@ -92,10 +92,30 @@ test "only the host seats a robot, and it only moves in a game that it's in" {
   expect not may_move(user_id, playing(["ann", "bo"]), [], [move("robot-Zap")])
 }
 
+fn barring(game: Game, removed_ids: List<Text>) -> Game { Game { ..game, removed_ids } }
+
 test "only the host removes someone else" {
-  user_id = each("ann", "bo", "cy")
-  expect may_change(user_id, waiting(["ann", "bo", "cy"]), waiting(["ann", "bo"]))
-    == (user_id != "bo")
+  (user_id, game) = (each("ann", "bo", "cy"), waiting(["ann", "bo", "cy"]))
+  without_cy = barring(waiting(["ann", "bo"]), if user_id == "cy" { [] } else { ["cy"] })
+  expect may_change(user_id, game, without_cy) == (user_id != "bo")
+  expect may_change(user_id, waiting(["ann", "bo", "cy", "robot-Zap"]), game) == (user_id == "ann")
+}
+
+test "a person who was removed never sits in that game again" {
+  (alone, both) = (waiting(["ann"]), waiting(["ann", "bo"]))
+  expect may_change("ann", both, barring(alone, ["bo"]))
+  expect not may_change("ann", both, alone)
+  expect not may_change("bo", barring(alone, ["bo"]), each(both, barring(both, ["bo"])))
+  expect not may_change("ann", barring(alone, ["bo"]), alone)
+}
+
+test "only a person whom the host removes is kept out" {
+  (alone, both) = (waiting(["ann"]), waiting(["ann", "bo"]))
+  expect not may_change("bo", both, barring(alone, ["bo"]))
+  expect not may_change("bo", both, barring(both, ["cy"]))
+  expect not may_change("ann", both, barring(both, ["bo"]))
+  expect not may_change("ann", waiting(["ann", "robot-Zap"]), barring(alone, ["robot-Zap"]))
+  expect not may_change("ann", none, barring(alone, ["bo"]))
 }
 
 test "the host has a seat, and no person has two" {
