@@ -44,6 +44,8 @@ The game:
 - The countdown and the list of games go by the server's clock, which they check every 30 seconds.
 - An account can make 20 calls a second, which keeps codes from being guessed quickly.
 - A code's case, spaces and punctuation don't matter, whether it's typed in the form or in a link.
+- The host confirms before removing a person, and it counts even if that person leaves meanwhile. A robot goes at once.
+- Someone who was removed still sees the waiting room. It says "The host removed you from this game.", as do a try to sit and the rematch button that leads there. Once that game starts, they're told what anyone else without a seat is.
 - The host can't leave a waiting room, but can cancel the game.
 - Any player of a finished game can open its rematch, and hosts it. There's only another if that's cancelled. It has the same name, length, clock and robots, and the other people choose whether to join.
 - Games are kept for ever, even waiting rooms that never started, unless their host cancels them.

@@ -18,3 +18,6 @@ pub table Pace | time_to_move: Duration | label: Str {
 }
 
 pub data Setup { title: Title, rounds: Length, pace: Pace }
+
+// The server and the page both say this.
+pub const removed_notice = "The host removed you from this game."

@@ -21,7 +21,7 @@
 h1, h2, .brand { font-family: var(--font-heading); font-weight: 800 }
 button.large, .button.large { width: 100%; height: auto; min-height: 3rem; white-space: normal; overflow-wrap: anywhere; font-size: 1.05rem; font-weight: 700 }
 .list > li { align-items: center; gap: .6rem }
-h1 { overflow-wrap: anywhere }
+h1, dialog h2 { overflow-wrap: anywhere }
 main.flow:not(.narrow) { max-width: 68rem }
 main.flow > section { border-top: 2px dotted color-mix(in srgb, var(--primary) 40%, transparent) }
 

@@ -44,6 +44,8 @@ pub fn games_of(db: State, user: User) -> List<(Text, Game)> {
 
 pub fn is_host(user: User, saved: Game) -> Bool { saved.host_id == user.id }
 
+pub fn is_removed(user: User, saved: Game) -> Bool { saved.removed_ids.has(user.id) }
+
 pub fn hosted_game(db: State, user: User, code: Str) -> Game {
   found = game(db, user, code)
   if not is_host(user, found) { fail calls.forbidden("Only the host can do that.") }

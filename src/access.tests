@@ -5,7 +5,7 @@ import ../share/candy { Timers }
 import ../share/setup { Length, Setup }
 import ./account { joined, signed_in }
 import ./main { play }
-import ./party { finished, gathered, lock, refusal, started, starting }
+import ./party { finished, gathered, id_of, lock, refusal, started, starting }
 import ./people { invited }
 import ./board
 import ./lobby
@@ -200,12 +200,11 @@ fn set_up_users(name: Str) -> Customer {
 // Leaves a game at each stage.
 fn set_up_games(name: Str, host: TestClient, friend: TestClient) {
   setup = Setup { title: "{name}'s game", rounds: 3, pace: :slow }
-  codes = List.filled_by(2, _ => host.send(Server.lobby.open(setup)))
+  codes = List.filled_by(3, _ => host.send(Server.lobby.open(setup)))
   for code in codes { friend.send(Server.lobby.sit_down(code)) }
   friend.send(Server.lobby.leave(codes[1]))
   friend.send(Server.lobby.sit_down(codes[1]))
-  host.send(Server.lobby.remove(codes[1], host.send(Server.lobby.room(codes[1])).guests[1].id))
-  friend.send(Server.lobby.sit_down(codes[1]))
+  host.send(Server.lobby.remove(codes[2], id_of(host, codes[2], 1)))
   host.send(starting(host, codes[0]))
   host.send(lock(codes[0], 1, [:next_round], 1))
   _ = host.send(Server.lobby.rematch(finished([host, friend])))

@@ -32,7 +32,7 @@ pub PoppedRound is fields.Fields
 pub data Grain { player_id: Text, timer: Timer, planted_in: Int, pops_in: Int }
 
 // A rematch is `missed` if it has started without you.
-pub type Rematch = not_opened | waiting(host_name: Text) | joined | missed
+pub type Rematch = not_opened | waiting(host_name: Text) | joined | removed | missed
 
 pub data Board {
   code: Text,
@@ -80,7 +80,8 @@ fn rematch_for(db: State, user: User, game: Game) -> Rematch {
   code = game.rematch_code else return :not_opened
   if not db.games.has(code) { return :not_opened }
   next = access.find_waiting_room(db, user, code) else return :missed
-  if next.has_player(user.id) { :joined } else { :waiting(account.name_of(db, next.host_id)) }
+  if next.has_player(user.id) { return :joined }
+  if access.is_removed(user, next) { :removed } else { :waiting(account.name_of(db, next.host_id)) }
 }
 
 fn player(game: Game, seat: Seat) -> Player {

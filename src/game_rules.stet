@@ -29,19 +29,22 @@ pub fn is_unseated_fairly(was: Game?, now: Game?, user_id: Str) -> Bool {
     or before.seats.all(seat => seat.player_id == user_id or after.seats.has(seat))
 }
 
-// Whether each person who loses their seat to someone else is listed as removed, and whoever is
-// listed stays so and gets no seat.
+// Whether each person who loses their seat to someone else is listed as removed, and a person who
+// is listed stays so and gets no seat.
 pub fn keeps_removed_out(was: Game?, now: Game?, user_id: Str) -> Bool {
   (some(before), some(after)) = (was, now) else return true
   before.seats.all(seat => {
     id = seat.player_id
     after.has_player(id) or id == user_id or is_robot(id) or after.removed_ids.has(id)
-  }) and before.removed_ids.all(id => {
-    after.removed_ids.has(id) and (before.has_player(id) or not after.has_player(id))
   })
+    and before.removed_ids.all(id => {
+      after.removed_ids.has(id)
+        and (is_robot(id) or before.has_player(id) or not after.has_player(id))
+    })
 }
 
-// Whether whoever is newly listed as removed is another person, whom the host has left with no seat.
+// Whether whoever is newly listed as removed is another person, whom the host has left with no
+// seat.
 pub fn is_barred_fairly(was: Game?, now: Game?, user_id: Str) -> Bool {
   after = now else return true
   before = was else return after.removed_ids.is_empty()

@@ -2,7 +2,7 @@
 import calls { Seen }
 import server/backend { Tx, User }
 import ../share/codes
-import ../share/setup { Setup, max_players, min_players }
+import ../share/setup { Setup, max_players, min_players, removed_notice }
 import ./access
 import ./account
 import ./chance
@@ -10,13 +10,14 @@ import ./game { Game, Seat, is_robot, max_games_a_day }
 import ./robots
 import ./state { State }
 
-pub data Guest { key id: Text, name: Text, is_host: Bool, is_you: Bool }
+pub data Guest { key id: Text, name: Text, is_host: Bool, is_you: Bool, is_robot: Bool }
 
 pub data Room {
   code: Text,
   setup: Setup,
   guests: List<Guest>,
   is_seated: Bool,
+  is_removed: Bool,
   is_host: Bool,
   is_started: Bool,
 }
@@ -61,14 +62,27 @@ fn room_for(user: User, code: Str, game: Game) -> Room {
       name: seat.name,
       is_host: seat.player_id == game.host_id,
       is_you: seat.player_id == user.id,
+      is_robot: is_robot(seat.player_id),
     }),
     is_seated: game.has_player(user.id),
+    is_removed: access.is_removed(user, game),
     is_host: access.is_host(user, game),
     is_started: game.is_started,
   }
 }
 
-export mutation sit_down(user: User, edit db: State, code: Text) { take_seat(edit db, user, code) }
+export mutation sit_down(user: User, edit db: State, code: Text) {
+  // The rules about saved data would all hold if everyone were turned away.
+  claim succeeds
+    == ((old db).games.row(code) is some(game)
+      and (game.has_player(user.id)
+        or (not game.is_started and game.seats.size < 8 and not game.removed_ids.has(user.id))))
+  claim if succeeds {
+    db.games.row(code) is some(game) and game.has_player(user.id)
+  }
+
+  take_seat(edit db, user, code)
+}
 
 export mutation add_robot(user: User, edit db: State, code: Text) {
   game = access.hosted_game(db, user, code)
@@ -82,7 +96,13 @@ export mutation leave(user: User, edit db: State, code: Text) {
 }
 
 export mutation remove(user: User, edit db: State, code: Text, player_id: Text) {
-  db.games.put(code, without_seat(access.hosted_game(db, user, code), player_id))
+  game = access.hosted_game(db, user, code)
+  var rest = without_seat(game, player_id)
+
+  // Someone who leaves while the host is confirming is removed all the same.
+  is_person = not is_robot(player_id) and (game.has_player(player_id) or db.names.has(player_id))
+  if is_person and not rest.removed_ids.has(player_id) { rest.removed_ids.push(player_id) }
+  db.games.put(code, rest)
 }
 
 export mutation cancel(user: User, edit db: State, code: Text) {
@@ -146,6 +166,7 @@ fn add_game(edit db: State, edit tx: Tx, host: User, setup: Setup, robot_seats: 
 fn take_seat(edit db: State, user: User, code: Str) {
   game = access.waiting_room(db, user, code)
   if game.has_player(user.id) { return }
+  if access.is_removed(user, game) { fail calls.forbidden(removed_notice) }
   check_has_room(game)
   db.games.put(code, with_seat(game, seat_for(db, user)))
 }

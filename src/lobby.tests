@@ -199,3 +199,12 @@ test "after a rematch is cancelled, playing again can't seat you in a stranger's
   next = rematch_as("bo", edit db, first, now)
   expect db.games.get(next)?.host_id == "bo"
 }
+
+test "a host can't fill the server by removing made-up people, or one person again and again" {
+  var db = State {}
+  db.names.put("bo", "Bo")
+  code = open_as("ann", edit db, Moment.epoch())
+  sit_down(fake_user("bo"), edit db, code)
+  for id in ["bo", "nobody", "bo"] { remove(fake_user("ann"), edit db, code, id) }
+  expect db.games.get(code)?.removed_ids == ["bo"]
+}

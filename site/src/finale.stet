@@ -2,6 +2,7 @@
 import avatar { Avatar }
 import icons { Icon }
 import router
+import ../../share/setup { removed_notice }
 import ../../src/board { Board, Player }
 import ../../src/lobby
 
@@ -29,12 +30,13 @@ view RematchButton(board: Board) {
     :not_opened => "Play again"
     :waiting(host_name) => "Join {host_name}'s rematch"
     :joined => "Go to the rematch"
+    :removed => removed_notice
     :missed => "The rematch has started without you"
   }
 
   <button
     class="primary large"
-    disabled={board.rematch is :missed}
+    disabled={board.rematch is :removed | :missed}
     on.click={
       code = await Server.lobby.rematch(board.code)
       router.push("/join/{code}")

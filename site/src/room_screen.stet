@@ -7,13 +7,14 @@ import router
 import widgets/dialog
 import widgets/toasts
 import ../../share/codes
-import ../../share/setup { max_players, min_players }
+import ../../share/setup { max_players, min_players, removed_notice }
 import ../../src/lobby { Guest, Room }
 import ./how_to_play { Steps }
 import ./layout { Shell }
 
 view RoomScreen(code: Text) at "/join/{code}" in Shell {
   live room = await Server.lobby.room(codes.tidy(code))
+  var removing: Guest? = none
 
   task go_to_the_game {
     run while @room.is_started
@@ -33,12 +34,17 @@ view RoomScreen(code: Text) at "/join/{code}" in Shell {
     <div class="card stack">
       <h2>"Players " <small class="muted">"{@room.guests.size} of {max_players}"</small></h2>
       <ul class="list guests">
-        for guest in @room.guests { <GuestRow room={@room} guest={guest}/> }
+        for guest in @room.guests {
+          <GuestRow room={@room} guest={guest} on.ask_to_remove={@removing = guest}/>
+        }
       </ul>
       if @room.is_host { <HostButtons room={@room}/> } else { <GuestButtons room={@room}/> }
     </div>
   </div>
   <section><h2>"How to play"</h2><Steps/></section>
+  if @removing is some(guest) {
+    <ConfirmRemoval code={@room.code} guest={guest} on.close={@removing = none}/>
+  }
 }
 
 view Invitation(code: Str) {
@@ -57,7 +63,7 @@ view Invitation(code: Str) {
   </div>
 }
 
-view GuestRow(room: Room, guest: Guest) {
+view GuestRow(room: Room, guest: Guest, on.ask_to_remove) {
   <li>
     <Avatar name={guest.name}/>
     <div class="name">{guest.name}</div>
@@ -68,12 +74,38 @@ view GuestRow(room: Room, guest: Guest) {
       <button
         class="ghost small"
         aria-label="Remove {guest.name}"
-        on.click={await Server.lobby.remove(room.code, guest.id)}
+        on.click={
+          if guest.is_robot {
+            await Server.lobby.remove(room.code, guest.id)
+          } else {
+            on.ask_to_remove()
+          }
+        }
       >
         "Remove"
       </button>
     }
   </li>
+}
+
+// dialog.confirm's question would go with the guest's row, so they could close it by leaving.
+view ConfirmRemoval(code: Str, guest: Guest, on.close) {
+  <dialog.AlertDialog class="confirm" aria-label="Remove {guest.name}?" on.close={on.close()}>
+    <h2>"Remove {guest.name}?"</h2>
+    <p>"They won't be able to sit in this game again. This can't be undone."</p>
+    <div class="confirm-buttons">
+      <button on.click={on.close()}>"Keep them"</button>
+      <button
+        class="danger"
+        on.click={
+          await Server.lobby.remove(code, guest.id)
+          await on.close()
+        }
+      >
+        "Remove them"
+      </button>
+    </div>
+  </dialog.AlertDialog>
 }
 
 view HostButtons(room: Room) {
@@ -115,6 +147,8 @@ view GuestButtons(room: Room) {
       <p class="muted" role="status">"You're in. The host will start the game."</p>
       <button class="ghost end" on.click={await Server.lobby.leave(room.code)}>"Leave"</button>
     </div>
+  } else if room.is_removed {
+    <p class="alert" role="status">{removed_notice}</p>
   } else if room.guests.size >= max_players {
     <p class="alert">"All {max_players} seats are taken."</p>
   } else {

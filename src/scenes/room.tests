@@ -4,7 +4,7 @@ import server/scenarios { becomes_true, wait }
 import ../account { join_by_form, joined }
 import ../lobby
 import ../main { play }
-import ../party { gathered, started, starting }
+import ../party { gathered, refusal, started, starting }
 
 with scenarios, test_tabs
 
@@ -57,7 +57,8 @@ test "the host removes a guest, and then cancels the game" {
     address = "/join/{gathered([ann, bo])}"
     (host, guest) = (ann.open_tab(address), bo.open_tab(address))
     host.click("Remove bo")
-    expect becomes_true(2s, () => guest.is_visible("Take a seat"))
+    host.click("Remove them")
+    expect becomes_true(2s, () => guest.is_visible("The host removed you from this game."))
     wait(1s)
     host.click("Cancel the game")
     host.click("Cancel it")
@@ -110,13 +111,14 @@ test "a guest who was removed can't slip back in as the host starts the game" {
     code = gathered([ann, bo, mal])
     host = ann.open_tab("/join/{code}")
     host.click("Remove mal")
+    host.click("Remove them")
     wait(1s)
     host.set_network(:late_request(2s))
     host.click("Start the game")
-    mal.send(Server.lobby.sit_down(code))
+    expect refusal(mal, Server.lobby.sit_down(code)) == "The host removed you from this game."
     host.set_network(:ok)
     wait(5s)
-    expect not ann.send(Server.lobby.room(code)).is_started
+    expect host.texts(css(".scores .name")) == ["ann", "bo"]
   })
 }
 
