@@ -1,8 +1,7 @@
 # Notes
 
 ## Open questions
-The brief is silent on these, so each has the answer that the game gives today.
-- **May two players have the same name?** Yes, or a robot's name, or one made of invisible characters. So a host can't tell a friend from someone who has the code and uses their name. Instead, a waiting room could refuse or number a name that it already has.
+There are none.
 
 ## Rules that must always hold
 Who may see what:
@@ -17,6 +16,7 @@ Who may do what:
 - Only the host sets a game's length and clock, starts or cancels it, adds a robot or removes someone else.
 - Once the host has removed a person from a game, they never have a seat in it again. Nobody else is kept out: someone who left may come back, a robot may be added again, and a rematch starts with nobody removed.
 - The host always has a seat, and no person has two.
+- Nobody gets a seat under a name that another seat in that game has, and a seat's name never changes. Names are the same if they differ only in capitals, spaces or zero-width spaces. Games from before this rule keep their namesakes.
 - A game's rematch is always one that its own players opened.
 - A game starts with just the players that its host was shown. If they've changed, the host is asked to look again.
 - Once a game has started, its players, its length and its clock never change, and it can't be cancelled.

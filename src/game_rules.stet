@@ -1,6 +1,7 @@
 // How a saved game may change. `State.rules` asks these about every change, with the game as it was
 // and as it now is. That's none before the game is opened, and after it's cancelled.
 import ./game { Game, is_robot }
+import ./seat_names { key_of }
 
 pub fn is_host_in_charge(was: Game?, now: Game?, user_id: Str) -> Bool {
   match (was, now) {
@@ -68,6 +69,19 @@ pub fn keeps_seats_sound(was: Game?, now: Game?) -> Bool {
 fn seats_held(saved: Game?, player_id: Str) -> Int {
   game = saved else return 0
   game.seats.count(seat => seat.player_id == player_id)
+}
+
+// Whether each seat is as it was, or else is a newcomer's, with a name that no other seat has.
+// Games from before this rule may have namesakes.
+pub fn keeps_names_apart(was: Game?, now: Game?) -> Bool {
+  after = now else return true
+  after.seats.all(seat => {
+    if was is some(before) and before.has_player(seat.player_id) {
+      before.seats.has(seat)
+    } else {
+      after.seats.count(other => key_of(other.name) == key_of(seat.name)) == 1
+    }
+  })
 }
 
 pub fn stays_as_started(was: Game?, now: Game?) -> Bool {

@@ -133,6 +133,10 @@ pub State is saved_state.Stored {
     kept_soundly = tx.keeps_rule("the host has a seat, and no person has two", soundly)
     proved require kept_soundly
 
+    apart = games.all_changes(before.games, (_, was, now) => game_rules.keeps_names_apart(was, now))
+    kept_apart = tx.keeps_rule("a new seat's name is unlike the others, and never changes", apart)
+    proved require kept_apart
+
     as_started =
       games.all_changes(before.games, (_, was, now) => game_rules.stays_as_started(was, now))
     kept_as_started = tx.keeps_rule(

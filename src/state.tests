@@ -125,6 +125,24 @@ test "the host has a seat, and no person has two" {
   expect not may_change("ann", none, waiting(["ann", "ann"]))
 }
 
+// Ann hosts, and Bo and Cy have the next seats if there are names for them.
+fn named(names: [Str]) -> Game {
+  seats =
+    List.filled_by(names.size, i => Seat { player_id: ["ann", "bo", "cy"][i], name: names[i] })
+  Game { ..waiting(["ann"]), seats }
+}
+
+test "a new seat's name is unlike the others, and never changes" {
+  expect may_change("bo", named(["Sam"]), named(["Sam", "Sam 2"]))
+  expect not may_change("bo", named(["Sam"]), named(["Sam", each("Sam", "s am\u{200b}")]))
+  expect not may_change("bo", named(["Sam", "Sam 2"]), named(["Sam", "Bo"]))
+  expect may_change("cy", named(["Sam", "Sam"]), named(["Sam", "Sam", "Sam 2"]))
+
+  robot = Seat { player_id: "robot-Zap", name: "ann" }
+  with_namesake = Game { ..waiting(["ann"]), seats: waiting(["ann"]).seats + [robot] }
+  expect not may_change("ann", each(none, some(waiting(["ann"]))), with_namesake)
+}
+
 test "a game that has started keeps its players, its length and its clock" {
   game = playing(["ann", "bo", "cy"])
   expect not may_change("di", game, playing(["ann", "bo", "cy", "di"]))
