@@ -81,7 +81,11 @@ fn rematch_for(db: State, user: User, game: Game) -> Rematch {
   if not db.games.has(code) { return :not_opened }
   next = access.find_waiting_room(db, user, code) else return :missed
   if next.has_player(user.id) { return :joined }
-  if access.is_removed(user, next) { :removed } else { :waiting(account.name_of(db, next.host_id)) }
+  if access.is_removed(user, next) { return :removed }
+
+  // Its host is named as in this game. In data from an early release, it may be a stranger.
+  host = game.seats.first_where(seat => seat.player_id == next.host_id)
+  :waiting(host?.name else account.name_of(db, next.host_id))
 }
 
 fn player(game: Game, seat: Seat) -> Player {

@@ -8,6 +8,7 @@ import ./account
 import ./chance
 import ./game { Game, Seat, is_robot, max_games_a_day }
 import ./robots
+import ./seat_names
 import ./state { State }
 
 pub data Guest { key id: Text, name: Text, is_host: Bool, is_you: Bool, is_robot: Bool }
@@ -144,16 +145,24 @@ export mutation rematch(user: User, edit db: State, edit tx: Tx, code: Text) -> 
     return existing
   }
 
-  robot_seats = finished.seats.filter(seat => is_robot(seat.player_id))
-  new_code = add_game(edit db, edit tx, user, finished.setup, robot_seats)
+  robot_ids = finished.seats.map(seat => seat.player_id).filter(id => is_robot(id))
+  new_code = add_game(edit db, edit tx, user, finished.setup, robot_ids)
   db.games.put(code, Game { ..finished, rematch_code: new_code })
   new_code
 }
 
 // Returns the new game's code.
-fn add_game(edit db: State, edit tx: Tx, host: User, setup: Setup, robot_seats: [Seat]) -> Text {
-  seats = [seat_for(db, host)].list() + robot_seats
-  game = Game { setup, host_id: host.id, opened: tx.now, seats }
+fn add_game(edit db: State, edit tx: Tx, host: User, setup: Setup, robot_ids: [Text]) -> Text {
+  var game = Game { setup, host_id: host.id, opened: tx.now, seats: [seat_for(db, host)] }
+  for id in robot_ids {
+    invariant identical(game, Game { setup, host_id: host.id, opened: tx.now, seats: game.seats })
+    invariant game.has_player(host.id) and seat_names.are_distinct(game.seats)
+    invariant is_robot(host.id) or game.seats.count(seat => seat.player_id == host.id) == 1
+    invariant every seat in game.seats { seat.player_id == host.id or is_robot(seat.player_id) }
+
+    game = with_seat(game, robots.seat_for(id))
+  }
+
   if db.games.count_by(it => it.host_and_day, game.host_and_day()) >= max_games_a_day {
     fail calls.invalid("You've opened {max_games_a_day} games today. A friend can host the next.")
   }
@@ -184,7 +193,9 @@ fn seat_for(db: State, user: User) -> Seat {
   Seat { player_id: user.id, name: account.name_of(db, user.id) }
 }
 
-fn with_seat(game: Game, seat: Seat) -> Game { Game { ..game, seats: game.seats + [seat] } }
+fn with_seat(game: Game, seat: Seat) -> Game {
+  Game { ..game, seats: seat_names.add(game.seats, seat) }
+}
 
 fn without_seat(game: Game, player_id: Str) -> Game {
   check_not_started(game)

@@ -8,8 +8,15 @@ const names: [Str] = ["Fizzbot", "Zapbot", "Snapbot", "Sourbot", "Mintbot", "Gum
 
 // Returns a robot that isn't in this game yet. There are enough for every seat but the host's.
 pub fn spare_seat(game: Game) -> Seat? {
+  claim if result is some(seat) { not game.has_player(seat.player_id) }
+
   name = try names.first_where(name => not game.has_player("{robot_prefix}{name}"))
-  Seat { player_id: "{robot_prefix}{name}", name }
+  seat_for("{robot_prefix}{name}")
+}
+
+// A robot's own name is in its id, whatever number it has had in a game.
+pub fn seat_for(robot_id: Str) -> Seat {
+  Seat { player_id: robot_id, name: robot_id.strip_prefix(robot_prefix) else panic("it's a robot") }
 }
 
 pub fn choose_move(game: Game, player_id: Str, own_moves: [Move], edit rng: Rng) -> Move {

@@ -1,10 +1,11 @@
 // Telling players apart.
+import tasks
 import test_tabs { css }
 import server/scenarios
-import ../account { joined_as }
+import ../account { joined, joined_as }
 import ../lobby
 import ../main { play }
-import ../party { gathered }
+import ../party { finished, gathered, lock, names, starting }
 
 with scenarios, test_tabs
 
@@ -20,5 +21,51 @@ test "namesakes are numbered as they sit, and keep their names when another leav
     tab.reload()
     expect tab.texts(css(".guests .name")) == ["Sam", "Sam 3", "Sam 2 2", "Sam 2"]
     expect sams.map(sam => sam.send(Server.account.my_name())) == accounts
+  })
+}
+
+test "namesakes who sit at the same moment get different numbers" {
+  play(() => {
+    sams = List.filled_by(4, i => joined_as("sam{i}", "Sam"))
+    code = gathered(sams[..1])
+    simulate(only: [], () => {
+      _ = tasks.map_index(3, i => sams[i + 1].send(Server.lobby.sit_down(code)))
+      expect names(sams[0], code) == ["Sam", "Sam 2", "Sam 3", "Sam 4"]
+    })
+  })
+}
+
+test "a rematch numbers afresh, host first, and the finished game keeps its names" {
+  play(() => {
+    (first, second) = (joined_as("first", "Sam"), joined_as("second", "Sam"))
+    code = finished([first, second])
+    next = second.send(Server.lobby.rematch(code))
+    tab = first.open_tab("/games/{code}")
+    tab.click("Join Sam 2's rematch")
+    expect tab.texts(css(".guests .name")) == ["Sam", "Sam 2"]
+    expect first.send(Server.lobby.room(next)).guests.map(it => it.is_you) == [false, true]
+    tab.visit("/games/{code}")
+    expect tab.texts(css(".standings .name")) == ["Sam", "Sam 2"]
+    expect tab.is_visible("You share the win with Sam 2!")
+    tab.visit("/")
+    expect tab.texts(css(".rivals")) == ["With Sam"]
+  })
+}
+
+test "a rematch numbers its robots afresh too" {
+  play(() => {
+    (ann, fizz, zap) = (joined("ann"), joined("Fizzbot"), joined("Zapbot"))
+    code = gathered([ann, fizz])
+    for _ in 0..2 { ann.send(Server.lobby.add_robot(code)) }
+    zap.send(Server.lobby.sit_down(code))
+    expect names(ann, code) == ["ann", "Fizzbot", "Fizzbot 2", "Zapbot", "Zapbot 2"]
+    ann.send(starting(ann, code))
+    for round in 1..=3 {
+      for player in [copy ann, copy fizz, copy zap] { player.send(lock(code, round, [], 0)) }
+    }
+
+    next = zap.send(Server.lobby.rematch(code))
+    _ = fizz.send(Server.lobby.rematch(code))
+    expect names(zap, next) == ["Zapbot", "Fizzbot", "Zapbot 2", "Fizzbot 2"]
   })
 }
