@@ -47,6 +47,7 @@ The game:
 - The host confirms before removing a person, and it counts even if that person leaves meanwhile. A robot goes at once.
 - Someone who was removed still sees the waiting room. It says "The host removed you from this game.", as do a try to sit and the rematch button that leads there. Once that game starts, they're told what anyone else without a seat is.
 - A person or a robot who sits under a name that the game has gets a space and the lowest free number from 2, as in "Sam 2", in place of any spaces that the name ended with. The game uses that name everywhere, including the button that joins their rematch. A rematch numbers afresh: its host, then its robots, then whoever joins.
+- Robots are marked as robots in the waiting room, the scores and the final standings. A person never is.
 - The host can't leave a waiting room, but can cancel the game.
 - Any player of a finished game can open its rematch, and hosts it. There's only another if that's cancelled. It has the same name, length, clock and robots, and the other people choose whether to join.
 - Games are kept for ever, even waiting rooms that never started, unless their host cancels them.

@@ -109,6 +109,7 @@ main.flow > .board-header > button { flex: none }
 .winners h2 { margin: 0; font-size: 2.25rem; line-height: 1.15; overflow-wrap: anywhere }
 .standings > li { flex-wrap: nowrap }
 .standings > li > div { min-width: 0 }
+.standings .row { flex-wrap: nowrap; gap: .4rem }
 .standings strong { white-space: nowrap }
 .place { display: grid; place-items: center; flex: none; width: 1.75rem; height: 1.75rem; border-radius: 50%; font-weight: 800 }
 .place.first { background: var(--lemon); color: var(--plum) }

@@ -9,11 +9,11 @@ import ../share/scoring { Tally }
 import ../share/setup { Setup }
 import ./access
 import ./account
-import ./game { Game, Seat }
+import ./game { Game, Seat, is_robot }
 import ./state { State }
 
 // Players who are tied share a `place`, which counts from 1.
-pub data Player { key id: Text, name: Text, points: Int, place: Int, has_locked: Bool }
+pub data Player { key id: Text, name: Text, is_robot: Bool, points: Int, place: Int, has_locked: Bool }
 
 // `prediction` is none for a player who missed the round.
 pub data Outcome { key player_id: Text, name: Text, prediction: Int?, has_point: Bool }
@@ -92,6 +92,7 @@ fn player(game: Game, seat: Seat) -> Player {
   Player {
     id: seat.player_id,
     name: seat.name,
+    is_robot: is_robot(seat.player_id),
     points: game.points(seat.player_id),
     place: game.place(seat.player_id),
     has_locked: game.locked_ids.has(seat.player_id),

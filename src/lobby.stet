@@ -51,6 +51,12 @@ export query room(user: User, db: State, code: Text) -> Room {
       and result.guests.map(guest => guest.id) == game.seats.map(seat => seat.player_id)
   }
 
+  // Each has their seat's name, and just the robots are marked as robots.
+  claim if succeeds and db.games.row(code) is some(game) {
+    result.guests.map(guest => guest.name) == game.seats.map(seat => seat.name)
+      and every guest in result.guests { guest.is_robot == guest.id.starts_with("robot-") }
+  }
+
   room_for(user, code, access.waiting_room(db, user, code))
 }
 

@@ -32,6 +32,7 @@ spec fn is_true_player(shown: Player, seat: Seat, game: Game, moves: [Move]) -> 
   rounds = game.tallies.size
   shown.id == seat.player_id
     and shown.name == seat.name
+    and shown.is_robot == seat.player_id.starts_with("robot-")
     and shown.points == true_points(moves, rounds, seat.player_id)
     and shown.place
       == 1 + game.seats.count(it => true_points(moves, rounds, it.player_id) > shown.points)

@@ -5,6 +5,7 @@ import router
 import ../../share/setup { removed_notice }
 import ../../src/board { Board, Player }
 import ../../src/lobby
+import ./players { RobotBadge }
 
 pub view Finale(board: Board) {
   live standings = board.players.sorted_by(player => player.place)
@@ -56,7 +57,10 @@ view Standing(board: Board, player: Player) {
     <span class="place" class.first={player.place == 1}>"{player.place}"</span>
     <Avatar name={player.name}/>
     <div>
-      <div class="name">{player.name}</div>
+      <div class="row">
+        <div class="name">{player.name}</div>
+        if player.is_robot { <RobotBadge/> }
+      </div>
       <small>"{@planted} planted, {@exact} spot on"</small>
     </div>
     <strong>{player.points.with_noun("point", "points")}</strong>

@@ -11,6 +11,7 @@ import ../../share/setup { max_players, min_players, removed_notice }
 import ../../src/lobby { Guest, Room }
 import ./how_to_play { Steps }
 import ./layout { Shell }
+import ./players { RobotBadge }
 
 view RoomScreen(code: Text) at "/join/{code}" in Shell {
   live room = await Server.lobby.room(codes.tidy(code))
@@ -67,6 +68,7 @@ view GuestRow(room: Room, guest: Guest, on.ask_to_remove) {
   <li>
     <Avatar name={guest.name}/>
     <div class="name">{guest.name}</div>
+    if guest.is_robot { <RobotBadge/> }
     if guest.is_you { <span class="badge">"You"</span> }
     if guest.is_host {
       <span class="badge primary">"Host"</span>

@@ -2,6 +2,7 @@
 import avatar { Avatar }
 import icons { Icon }
 import ../../src/board { Board }
+import ./players { RobotBadge }
 
 pub view Scores(board: Board) {
   <ul class="scores" aria-label="Scores">
@@ -13,6 +14,7 @@ pub view Scores(board: Board) {
           <small class.success={player.has_locked}>
             if player.has_locked { <Icon name={icons.lock}/>"Locked in" } else { "Thinking" }
           </small>
+          if player.is_robot { <RobotBadge/> }
         </div>
         <strong aria-label={player.points.with_noun("point", "points")} role="img">
           "{player.points}"

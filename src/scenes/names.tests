@@ -1,6 +1,6 @@
 // Telling players apart.
 import tasks
-import test_tabs { css }
+import test_tabs { BrowserTab, css }
 import server/scenarios
 import ../account { joined, joined_as }
 import ../lobby
@@ -67,5 +67,27 @@ test "a rematch numbers its robots afresh too" {
     next = zap.send(Server.lobby.rematch(code))
     _ = fizz.send(Server.lobby.rematch(code))
     expect names(zap, next) == ["Zapbot", "Fizzbot", "Zapbot 2", "Fizzbot 2"]
+  })
+}
+
+// Returns everyone's name in `list`, and then those of the players who are marked as robots.
+fn marks(tab: BrowserTab, list: Str) -> (List<Text>, List<Text>) {
+  (tab.texts(css("{list} .name")), tab.texts(css("{list} li:has(.robot) .name")))
+}
+
+test "a robot is marked in the room, the scores and the standings, and its namesake isn't" {
+  play(() => {
+    host = joined("Fizzbot")
+    code = gathered([host])
+    tab = host.open_tab("/join/{code}")
+    tab.click("Add a robot")
+    expected: (List<Text>, List<Text>) = (["Fizzbot", "Fizzbot 2"], ["Fizzbot 2"])
+    expect marks(tab, ".guests") == expected and tab.is_visible("Robot")
+    tab.click("Start the game")
+    expect marks(tab, ".scores") == expected and tab.is_visible("Robot")
+    for round in 1..=3 { host.send(lock(code, round, [], 0)) }
+    tab.reload()
+    (everyone, marked) = marks(tab, ".standings")
+    expect (everyone.sorted(), marked) == expected and tab.is_visible("Robot")
   })
 }
