@@ -86,3 +86,12 @@ test "your list of games says when a round pops, on a device whose clock is fast
     expect tab.texts(css(".progress")) == ["Round 1 of 3, pops in 4 minutes"]
   }
 }
+
+test "your list of games gives the seconds in a round's last minute" {
+  with Server = FakeServer { lead: 3h, deadline: Clock.now() + 3h + 1m } {
+    tab = open_tab("/")
+    wait(20500ms)
+    expect tab.texts(css(".game-card .badge")) == ["Your move"]
+    expect tab.texts(css(".progress")) == ["Round 1 of 3, pops in 39 seconds"]
+  }
+}
