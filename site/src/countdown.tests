@@ -95,3 +95,25 @@ test "your list of games gives the seconds in a round's last minute" {
     expect tab.texts(css(".progress")) == ["Round 1 of 3, pops in 39 seconds"]
   }
 }
+
+// Returns the seconds that a game's card gives, as in "Round 1 of 3, pops in 4 minutes".
+fn seconds_listed(progress: Str) -> Int? {
+  match progress.words().list() {
+    [.., "now"] => 0
+    [.., "in", count, "second" | "seconds"] => count.to_int()
+    [.., "in", count, "minute" | "minutes"] => (try count.to_int()) * 60
+    else => none
+  }
+}
+
+test "at every second of a round, your list of games gives the time that's left, rounded down" {
+  with Server = server_with_lead(each(3h, 0s, -3h)) {
+    tab = open_tab("/")
+    wait(500ms)
+    for left in reverse 0..300 {
+      listed = seconds_listed(tab.texts(css(".progress"))[0])
+      expect listed == if left < 60 { left } else { left / 60 * 60 }
+      wait(1s)
+    }
+  }
+}
