@@ -59,11 +59,18 @@ view GameCard(game: CurrentGame, now: Moment) {
             "Round {game.round} of {game.rounds}"
             if game.deadline is some(deadline) {
               ", pops "
-              <time title={locale.date_time(deadline)}>{locale.relative_time(deadline, now)}</time>
+              <time title={locale.date_time(deadline)}>{time_until(deadline, now)}</time>
             }
           </small>
         }
       </p>
     </a>
   </li>
+}
+
+// locale.relative_time would say "now" for the whole of the last minute.
+fn time_until(deadline: Moment, now: Moment) -> Text {
+  seconds = (deadline - now).ms() / 1000
+  if 1 <= seconds < 60 { return "in {seconds.with_noun("second", "seconds")}" }
+  locale.relative_time(deadline, now)
 }

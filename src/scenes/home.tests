@@ -63,3 +63,15 @@ test "your record counts finished games, newest first, and a shared win as a win
     expect tab.count(css(".game-card")) == 1
   })
 }
+
+test "on the 1-minute clock, your list gives the seconds that you have left" {
+  play(() => {
+    (ann, bo) = (joined("ann"), joined("bo"))
+    code = started([ann, bo], pace: :brisk)
+    bo.send(lock(code, 1, [], 0))
+    wait(20500ms)
+    tab = ann.open_tab("/")
+    expect tab.texts(css(".game-card .badge")) == ["Your move"]
+    expect tab.texts(css(".progress")) == ["Round 1 of 3, pops in 39 seconds"]
+  })
+}
