@@ -38,3 +38,30 @@ test "the countdown stays in view and off the predictions, as you scroll to them
     expect button.y + button.height <= 800.0
   })
 }
+
+test "on any phone, the countdown has a strip under the top bar, and its coming moves nothing" {
+  set_time_limit(2m)
+  (size, (width, height)) = (each(2, 8), each((320, 568), (390, 800), (800, 390)))
+  play(() => {
+    players = List.filled_by(size, i => joined("player{i}"))
+    (code, tab) = in_second_round(players)
+    tab.resize(width, height)
+    contents = css("main h1, main button, .scores li, .numbers label")
+    before = tab.bounding_boxes(contents)
+    players[1].send(lock(code, 2, [], 0))
+    expect becomes_true(2s, () => tab.is_visible(css(".countdown")))
+    expect tab.bounding_boxes(contents) == before
+
+    // Nothing is stuck under it at the top of the page, and it stays put all the way down.
+    tab.scroll_by(css(".brand"), 0.0, -9999.0)
+    strip = tab.bounding_box(css(".countdown"))
+    expect not tab.bounding_boxes(contents).any(box => box.overlaps(strip))
+    for _ in 0..6 {
+      bar = tab.bounding_box(css(".shell > header"))
+      expect (strip.x, strip.width) == (bar.x, bar.width)
+      expect (strip.y - (bar.y + bar.height)).abs() <= 1.0
+      tab.scroll_by(css(".brand"), 0.0, 200.0)
+      expect tab.bounding_box(css(".countdown")) == strip
+    }
+  })
+}
