@@ -42,6 +42,7 @@ The game:
 - A round's clock is 1 minute, 5 minutes or 1 day. It starts at the first lock-in, even if everyone else is away, and it runs while the server is down. Only those who are looking at the app are told.
 - Whoever misses the clock plants nothing and scores nothing in that round, and their earlier grains still pop. Nobody can end a game early, not even its host.
 - The countdown and the list of games go by the server's clock, which they check every 30 seconds. Both round down, and the list gives seconds in a round's last minute.
+- On a phone the countdown has a strip under the top bar, which stays in view. It's there before the clock starts, so nothing moves or gets covered when it does.
 - An account can make 20 calls a second, which keeps codes from being guessed quickly.
 - A code's case, spaces and punctuation don't matter, whether it's typed in the form or in a link.
 - The host confirms before removing a person, and it counts even if that person leaves meanwhile. A robot goes at once.

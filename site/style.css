@@ -11,6 +11,7 @@
   --card: light-dark(#fff, #201622);
   --plum: #2c0f3a;
   --lemon: #ffd93b;
+  --top-bar: 3.25rem;  /* The look's own --look-bars also counts a phone's bottom bar. */
 }
 
 /* Each timer has its own color of candy. */
@@ -92,15 +93,33 @@ main.flow > .board-header > button { flex: none }
   font-variant-numeric: tabular-nums;
 }
 .countdown.urgent { background: #c4122f }
+.no-countdown { display: none }
 .locked-in > svg { width: 2rem; height: 2rem; color: var(--primary-text) }
 
 /* On a phone the legend goes beside the tongue, so that the move starts on the first screenful. */
 @media (max-width: 44rem) {
   .tongue-panel { grid-template-columns: 1fr 1fr; align-items: center; gap: .5rem; padding: .75rem }
   .legend { justify-content: start; align-content: center; font-size: .85rem; line-height: 1.2 }
+}
 
-  /* The clock stays in view there, and doesn't push the buttons down when it appears. */
-  .countdown { position: fixed; inset: auto 1rem 1rem auto; z-index: 5 }
+/* On a phone, either way up, the clock has a strip under the top bar. The strip is there before the
+   clock starts, so that its coming neither moves a button nor covers one. */
+@media (max-width: 44rem), (max-height: 30rem) {
+  .countdown, .no-countdown {
+    position: fixed;
+    inset: var(--top-bar) 0 auto;
+    z-index: 5;
+    display: flex;
+    align-items: center;
+    justify-content: center;
+    max-width: none;
+    height: 2rem;
+    margin: 0;
+    border-radius: 0;
+  }
+  .no-countdown { border-bottom: 1px solid var(--border); background: var(--card); color: var(--muted-foreground); font-size: .85rem }
+  .board-header:has(.countdown, .no-countdown) { padding-top: 1.5rem }
+  :root:has(.countdown, .no-countdown) { scroll-padding-top: calc(var(--top-bar) + 2.5rem) }
 }
 
 /* The end of a game */

@@ -63,7 +63,11 @@ view BoardHeader(board: Board) {
         }
       </p>
     </hgroup>
-    if board.deadline is some(deadline) { <Countdown deadline={deadline}/> }
+    if board.deadline is some(deadline) {
+      <Countdown deadline={deadline}/>
+    } else if not board.is_over {
+      <p class="no-countdown">"The clock starts when someone locks in"</p>
+    }
     <HowToPlayButton/>
   </header>
 }

@@ -48,13 +48,13 @@ test "on any phone, the countdown has a strip under the top bar, and its coming 
     tab.resize(width, height)
     contents = css("main h1, main button, .scores li, .numbers label")
     before = tab.bounding_boxes(contents)
+    strip = tab.bounding_box(css(".no-countdown"))
     players[1].send(lock(code, 2, [], 0))
     expect becomes_true(2s, () => tab.is_visible(css(".countdown")))
     expect tab.bounding_boxes(contents) == before
 
     // Nothing is stuck under it at the top of the page, and it stays put all the way down.
     tab.scroll_by(css(".brand"), 0.0, -9999.0)
-    strip = tab.bounding_box(css(".countdown"))
     expect not tab.bounding_boxes(contents).any(box => box.overlaps(strip))
     for _ in 0..6 {
       bar = tab.bounding_box(css(".shell > header"))
