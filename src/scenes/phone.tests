@@ -1,7 +1,7 @@
-// How a game is laid out on a small screen. These run in Chromium.
-import test_tabs { BrowserTab, css }
+// How a game is laid out, mostly on a small screen. These run in Chromium.
+import test_tabs { BoundingBox, BrowserTab, css }
 import server/scenarios { TestClient, becomes_true, wait }
-import ../account { joined }
+import ../account { joined, joined_as }
 import ../main { play }
 import ../party { lock, started }
 
@@ -63,5 +63,32 @@ test "on any phone, the countdown has a strip under the top bar, and its coming 
       tab.scroll_by(css(".brand"), 0.0, 200.0)
       expect tab.bounding_box(css(".countdown")) == strip
     }
+  })
+}
+
+// Returns the first player's tab on a finished game, in which everyone planted all that they could.
+fn finished_by(names: [Text]) -> BrowserTab {
+  players = List.filled_by(names.size, i => joined_as("player{i}", names[i]))
+  code = started(players)
+  for round in 1..=3 {
+    for seat, player in players {
+      player.send(lock(code, round, [:now, :now, :now], 3 * seat + 3))
+    }
+  }
+
+  players[0].open_tab("/games/{code}")
+}
+
+fn is_within(box: BoundingBox, width: Int) -> Bool {
+  0.0 <= box.x and box.x + box.width <= F64(width)
+}
+
+test "eight players' rounds can be read on a phone, though two have the same long name" {
+  long = "Wolfeschlegelsteinha".repeat(5)
+  names: List<Text> = [copy long, long, "Christopher", "Di", "Ed", "Flo", "Gus", "Hal"]
+  play(() => {
+    tab = finished_by(names)
+    tab.resize(390, 800)
+    expect tab.bounding_boxes(css(".history td, .plantings td")).all(cell => is_within(cell, 390))
   })
 }
