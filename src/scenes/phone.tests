@@ -92,3 +92,23 @@ test "eight players' rounds can be read on a phone, though two have the same lon
     expect tab.bounding_boxes(css(".history td, .plantings td")).all(cell => is_within(cell, 390))
   })
 }
+
+test "the tables show every player at any width, and no name takes more than its share" {
+  set_time_limit(2m)
+  (size, name) = (each(2, 4, 8), each("W", "語", "long name "))
+  longest = name.repeat(100 / name.char_count())
+  play(() => {
+    tab = finished_by(List.filled_by(size, i => if i % 2 == 0 { copy longest } else { "Bo" }))
+    for width in [320, 390, 600, 705, 800, 1280] {
+      tab.resize(width, 800)
+      expect not tab.overflows_horizontally(
+        css("html, .history *:has(> table), .plantings *:has(> table), td")
+      )
+      for cells in [".history td:nth-child(n+5)", ".plantings td:nth-child(n+2)"] {
+        boxes = tab.bounding_boxes(css(cells))
+        expect boxes.size == 3 * size
+        expect boxes.all(box => is_within(box, width) and (box.width - boxes[0].width).abs() <= 1.0)
+      }
+    }
+  })
+}
