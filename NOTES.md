@@ -43,6 +43,7 @@ The game:
 - Whoever misses the clock plants nothing and scores nothing in that round, and their earlier grains still pop. Nobody can end a game early, not even its host.
 - The countdown and the list of games go by the server's clock, which they check every 30 seconds. Both round down, and the list gives seconds in a round's last minute.
 - On a phone the countdown has a strip under the top bar, which stays in view. It's there before the clock starts, so nothing moves or gets covered when it does.
+- The tables of rounds never scroll sideways. On a phone each round is a block with a cell for each player. A name that doesn't fit is shortened, and keeps its number.
 - An account can make 20 calls a second, which keeps codes from being guessed quickly.
 - A code's case, spaces and punctuation don't matter, whether it's typed in the form or in a link.
 - The host confirms before removing a person, and it counts even if that person leaves meanwhile. A robot goes at once.

@@ -29,6 +29,10 @@ main.flow > section { border-top: 2px dotted color-mix(in srgb, var(--primary) 4
 .account-link { display: flex; align-items: center; gap: .5rem; color: inherit; text-decoration: none }
 .account-link .wide-only { max-width: 12rem }
 .name, .account-link .wide-only { min-width: 0; overflow: hidden; text-overflow: ellipsis; white-space: nowrap }
+.player-name { display: flex }
+.player-name > :first-child { overflow: hidden; text-overflow: ellipsis }
+.name-number { flex: none; white-space: pre }
+.list > li > div { min-width: 0 }
 .field-pair { display: grid; grid-template-columns: 1fr 1fr; gap: 1rem }
 
 /* The dark panel that the candy is shown on, in light mode too. */
@@ -122,17 +126,41 @@ main.flow > .board-header > button { flex: none }
   :root:has(.countdown, .no-countdown) { scroll-padding-top: calc(var(--top-bar) + 2.5rem) }
 }
 
+/* The tables of rounds, in which each player has an equal share of the width */
+.rounds table { table-layout: fixed; width: 100% }
+.rounds :is(th, td) { padding-inline: .3rem }
+.rounds th:not(.player) { width: 4.5em }
+.rounds th.player .player-name { justify-content: end }
+.cell-label { display: none }
+
+@media (44rem < width <= 56rem) {
+  .rounds:has(th.player:nth-child(n+8)) :is(th, td) { font-size: .78rem }
+}
+
+/* On a phone each round is a card, with four cells to a line, and each cell has its own label. */
+@media (max-width: 44rem) {
+  .rounds thead { display: none }
+  .rounds :is(table, tbody) { display: block }
+  .rounds tbody tr { display: grid; grid-template-columns: repeat(4, minmax(0, 1fr)); gap: .25rem; height: auto; padding: .75rem 0; border-bottom: 1px solid var(--border) }
+  .rounds tbody td { display: block; height: auto; padding: .2rem .3rem; border: 0; text-align: start }
+  .rounds td.player { border-radius: .5rem; background: var(--card); box-shadow: inset 0 0 0 1px var(--border) }
+  .rounds .planted { font-size: .85rem }
+  .rounds tbody td[colspan], .plantings .rounds td:first-child { grid-column: 1 / -1 }
+  .rounds td:first-child:not([colspan]) { font-weight: 800 }
+  .plantings .rounds td:first-child .cell-label { display: inline-block; margin-inline-end: .3em; font: inherit; color: inherit }
+  .cell-label { display: block; color: var(--muted-foreground); font-size: .8rem; font-weight: 400 }
+}
+
 /* The end of a game */
 .winners { display: grid; gap: 1rem; place-content: center; justify-items: center; min-height: 18rem; text-align: center }
 .winners > svg { width: 5rem; height: 5rem; color: var(--lemon) }
 .winners h2 { margin: 0; font-size: 2.25rem; line-height: 1.15; overflow-wrap: anywhere }
 .standings > li { flex-wrap: nowrap }
-.standings > li > div { min-width: 0 }
 .standings .row { flex-wrap: nowrap; gap: .4rem }
 .standings strong { white-space: nowrap }
 .place { display: grid; place-items: center; flex: none; width: 1.75rem; height: 1.75rem; border-radius: 50%; font-weight: 800 }
 .place.first { background: var(--lemon); color: var(--plum) }
-.planted { display: inline-flex; vertical-align: middle }
+.planted { display: inline-flex; flex-wrap: wrap; vertical-align: middle }
 .planted > span { display: flex }
 
 .dead-end { display: grid; justify-items: center; gap: 1.25rem; max-width: 32rem; margin: 3rem auto; padding: 1rem; text-align: center }

@@ -5,7 +5,7 @@ import router
 import ../../share/setup { removed_notice }
 import ../../src/board { Board, Player }
 import ../../src/lobby
-import ./players { RobotBadge }
+import ./players { PlayerName, RobotBadge }
 
 pub view Finale(board: Board) {
   live standings = board.players.sorted_by(player => player.place)
@@ -58,7 +58,7 @@ view Standing(board: Board, player: Player) {
     <Avatar name={player.name}/>
     <div>
       <div class="row">
-        <div class="name">{player.name}</div>
+        <PlayerName name={player.name}/>
         if player.is_robot { <RobotBadge/> }
       </div>
       <small>"{@planted} planted, {@exact} spot on"</small>

@@ -1,6 +1,7 @@
 // The totals and predictions of every round so far, newest first.
 import extra/data_table { Column }
 import ../../src/board { Board, Outcome }
+import ./players { PlayerName }
 
 fn total_columns() -> List<Column> {
   [
@@ -14,8 +15,19 @@ fn total_columns() -> List<Column> {
 // Each column's field is the player's id.
 pub fn player_columns(board: Board) -> List<Column> {
   board.players.map(
-    player => data_table.column(player.id, player.name, numeric: true, has_data: false)
+    player => data_table.column(player.id, player.name, numeric: true, cell_class: "player", has_data: false)
   )
+}
+
+pub view PlayerHeader(column: Column) {
+  <th scope="col" class="player"><PlayerName name={column.label}/></th>
+}
+
+// On a phone this takes the place of the column's header.
+pub view CellLabel(column: Column?) {
+  if column is some(shown) {
+    <span class="cell-label"><PlayerName name={shown.label}/></span>
+  }
 }
 
 pub view History(board: Board) {
@@ -29,10 +41,18 @@ pub view History(board: Board) {
       table={@table}
       label="Round by round"
       cards={false}
-      class="pin-first"
+      class="rounds"
       empty="The totals appear once everyone has locked in."
     >
+      view header(index, column) {
+        if column.has_data {
+          <data_table.Header table={@table} index={index} column={column}/>
+        } else {
+          <PlayerHeader column={column}/>
+        }
+      }
       view cell(round, field) {
+        <CellLabel column={@table.column_for(field)}/>
         if round.outcomes.first_where(it => it.player_id == field) is some(outcome) {
           <PredictionCell outcome={outcome}/>
         } else {

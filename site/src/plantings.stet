@@ -1,12 +1,12 @@
 // Everyone's timers, which are only known once the game is over.
 import extra/data_table
 import ../../src/board { Board }
-import ./history { player_columns }
+import ./history { CellLabel, PlayerHeader, player_columns }
 import ./mouth { Chip }
 
 pub view Plantings(board: Board) {
-  live columns = [data_table.column("number", "Round", sortable: false, width: 80)].list()
-    + player_columns(board)
+  live columns =
+    [data_table.column("number", "Round", sortable: false)].list() + player_columns(board)
   live table = data_table.table(board.history, round => "{round.number}", @columns)
 
   <section class="plantings">
@@ -14,8 +14,16 @@ pub view Plantings(board: Board) {
     <p class="muted">
       "Each grain is in the round that it was planted, and shows the round that it popped."
     </p>
-    <data_table.Table table={@table} label="Who planted what" cards={false} class="pin-first">
+    <data_table.Table table={@table} label="Who planted what" cards={false} class="rounds">
+      view header(index, column) {
+        if column.has_data {
+          <data_table.Header table={@table} index={index} column={column}/>
+        } else {
+          <PlayerHeader column={column}/>
+        }
+      }
       view cell(round, field) {
+        <CellLabel column={@table.column_for(field)}/>
         if field == "number" {
           "{round.number}"
         } else {

@@ -2,4 +2,29 @@
 import icons { Icon }
 
 // It's a badge, since a person could put any word or picture in their name.
-pub view RobotBadge() { <span class="badge robot"><Icon name={icons.bot}/>"Robot"</span> }
+pub view RobotBadge() {
+  <span class="badge robot"><Icon name={icons.bot}/>"Robot"</span>
+}
+
+// A name that doesn't fit is shortened before its number, which is what tells namesakes apart.
+pub view PlayerName(name: Str) {
+  live end = number_start(name)
+
+  <span class="name player-name" title={name}>
+    <span>{name[..@end]}</span>
+    if @end < name.size { <span class="name-number">{name[@end..]}</span> }
+  </span>
+}
+
+// A game's numbers have one digit. This keeps two of them, for "Sam 2 2" beside "Sam 2".
+fn number_start(name: Str) -> Int {
+  var start = name.size
+  for _ in 0..2 {
+    if start >= 2 and name[start - 2] == ' ' and name[start - 1].is_digit() { start -= 2 }
+  }
+
+  start
+}
+
+expect ["Sam", "R2", "Sam 2", "Sam 2 2", "1 1 1 1", " 2", ""].map(number_start)
+  == [3, 2, 3, 3, 3, 0, 0]

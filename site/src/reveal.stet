@@ -1,6 +1,7 @@
 // The moment that a round pops: its totals, and everyone's predictions from best to worst.
 import avatar { Avatar }
 import ../../src/board { Board, Outcome, PoppedRound }
+import ./players { PlayerName }
 import ./tongue_panel { TonguePanel }
 
 pub view Reveal(board: Board, round: PoppedRound, on.done) {
@@ -19,7 +20,7 @@ pub view Reveal(board: Board, round: PoppedRound, on.done) {
       for outcome in @ranked {
         <li>
           <Avatar name={outcome.name}/>
-          <div class="name">{outcome.name}</div>
+          <div><PlayerName name={outcome.name}/></div>
           if outcome.has_point { <span class="badge success">"+1 point"</span> }
           <span class="said">{describe(round, outcome)}</span>
         </li>

@@ -11,7 +11,7 @@ import ../../share/setup { max_players, min_players, removed_notice }
 import ../../src/lobby { Guest, Room }
 import ./how_to_play { Steps }
 import ./layout { Shell }
-import ./players { RobotBadge }
+import ./players { PlayerName, RobotBadge }
 
 view RoomScreen(code: Text) at "/join/{code}" in Shell {
   live room = await Server.lobby.room(codes.tidy(code))
@@ -67,7 +67,7 @@ view Invitation(code: Str) {
 view GuestRow(room: Room, guest: Guest, on.ask_to_remove) {
   <li>
     <Avatar name={guest.name}/>
-    <div class="name">{guest.name}</div>
+    <div><PlayerName name={guest.name}/></div>
     if guest.is_robot { <RobotBadge/> }
     if guest.is_you { <span class="badge">"You"</span> }
     if guest.is_host {

@@ -11,7 +11,7 @@ li {
 }
 li.you { border-color: var(--primary) }
 li > div { display: grid; flex: 1; min-width: 0; line-height: 1.2 }
-.name { font-weight: 600 }
+li :global(.name) { font-weight: 600 }
 small { display: flex; align-items: center; gap: .2rem; white-space: nowrap }
 small:not(.success) { color: var(--muted-foreground) }
 small :global(svg) { width: .85em; height: .85em }

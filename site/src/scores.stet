@@ -2,7 +2,7 @@
 import avatar { Avatar }
 import icons { Icon }
 import ../../src/board { Board }
-import ./players { RobotBadge }
+import ./players { PlayerName, RobotBadge }
 
 pub view Scores(board: Board) {
   <ul class="scores" aria-label="Scores">
@@ -10,7 +10,7 @@ pub view Scores(board: Board) {
       <li class.you={player.id == board.your_id}>
         <Avatar name={player.name}/>
         <div>
-          <span class="name">{player.name}</span>
+          <PlayerName name={player.name}/>
           <small class.success={player.has_locked}>
             if player.has_locked { <Icon name={icons.lock}/>"Locked in" } else { "Thinking" }
           </small>

@@ -3,7 +3,7 @@ import test_tabs { BoundingBox, BrowserTab, css }
 import server/scenarios { TestClient, becomes_true, wait }
 import ../account { joined, joined_as }
 import ../main { play }
-import ../party { lock, started }
+import ../party { gathered, lock, started }
 
 with scenarios, test_tabs
 
@@ -66,16 +66,20 @@ test "on any phone, the countdown has a strip under the top bar, and its coming 
   })
 }
 
-// Returns the first player's tab on a finished game, in which everyone planted all that they could.
+// Returns the first player's tab on a finished game, in which everyone planted all that they could,
+// but only the first player moved in the last round.
 fn finished_by(names: [Text]) -> BrowserTab {
   players = List.filled_by(names.size, i => joined_as("player{i}", names[i]))
   code = started(players)
   for round in 1..=3 {
     for seat, player in players {
-      player.send(lock(code, round, [:now, :now, :now], 3 * seat + 3))
+      if round < 3 or seat == 0 {
+        player.send(lock(code, round, [:now, :now, :now], 3 * seat + 3))
+      }
     }
   }
 
+  wait(5m + 1s)
   players[0].open_tab("/games/{code}")
 }
 
@@ -83,13 +87,27 @@ fn is_within(box: BoundingBox, width: Int) -> Bool {
   0.0 <= box.x and box.x + box.width <= F64(width)
 }
 
+// Whether each name on the screen has its number in view, however much of the rest is cut off.
+fn shows_numbers(tab: BrowserTab) -> Bool {
+  tab.is_visible(css(".name-number"))
+    and not tab.overflows_horizontally(css("html, .player-name, *:has(> .player-name)"))
+}
+
 test "eight players' rounds can be read on a phone, though two have the same long name" {
   long = "Wolfeschlegelsteinha".repeat(5)
-  names: List<Text> = [copy long, long, "Christopher", "Di", "Ed", "Flo", "Gus", "Hal"]
+  names: List<Text> = [copy long, copy long, "Christopher", "Di", "Ed", "Flo", "Gus", "Hal"]
   play(() => {
     tab = finished_by(names)
     tab.resize(390, 800)
     expect tab.bounding_boxes(css(".history td, .plantings td")).all(cell => is_within(cell, 390))
+    expect tab.texts(css(".history tbody tr:last-child td")) == [
+      "Round 1", "Added 24", "Popped 24", "Fizzing 0", "{long} 3", "{long} 2 6", "Christopher 9",
+      "Di 12", "Ed 15", "Flo 18", "Gus 21", "Hal ★ 24",
+    ]
+    expect tab.texts(css(".plantings tbody tr:last-child td"))[1..3]
+      == ["{long} 3 3 3", "{long} 2 none"]
+    expect tab.bounding_boxes(css(".plantings .chip")).size == 51
+    expect tab.bounding_boxes(css(".rounds .name-number")).size == 6 and shows_numbers(tab)
   })
 }
 
@@ -104,11 +122,27 @@ test "the tables show every player at any width, and no name takes more than its
       expect not tab.overflows_horizontally(
         css("html, .history *:has(> table), .plantings *:has(> table), td")
       )
+      expect size == 2 or shows_numbers(tab)
       for cells in [".history td:nth-child(n+5)", ".plantings td:nth-child(n+2)"] {
         boxes = tab.bounding_boxes(css(cells))
         expect boxes.size == 3 * size
         expect boxes.all(box => is_within(box, width) and (box.width - boxes[0].width).abs() <= 1.0)
       }
     }
+  })
+}
+
+test "a long name keeps its number in the waiting room, the scores and a round's result" {
+  play(() => {
+    players = List.filled_by(2, i => joined_as("player{i}", "W".repeat(100)))
+    code = gathered(players)
+    tab = players[0].open_tab("/join/{code}")
+    tab.resize(390, 800)
+    expect shows_numbers(tab)
+    tab.click("Start the game")
+    for player in players { player.send(lock(code, 1, [], 0)) }
+    expect becomes_true(2s, () => tab.is_visible("0 popped"))
+    expect tab.texts(css(".scores .name-number, .outcomes .name-number")) == ["2", "2"]
+    expect shows_numbers(tab)
   })
 }
