@@ -34,25 +34,26 @@ pub fn is_unseated_fairly(was: Game?, now: Game?, user_id: Str) -> Bool {
 // is listed stays so and gets no seat.
 pub fn keeps_removed_out(was: Game?, now: Game?, user_id: Str) -> Bool {
   (some(before), some(after)) = (was, now) else return true
-  before.seats.all(seat => {
+  are_listed = before.seats.all(seat => {
     id = seat.player_id
     after.has_player(id) or id == user_id or is_robot(id) or after.removed_ids.has(id)
   })
-    and before.removed_ids.all(id => {
-      after.removed_ids.has(id)
-        and (is_robot(id) or before.has_player(id) or not after.has_player(id))
-    })
+
+  stay_out = after.seats.all(seat => {
+    id = seat.player_id
+    before.has_player(id) or is_robot(id) or not before.removed_ids.has(id)
+  })
+
+  are_listed and stay_out and after.removed_ids.starts_with(before.removed_ids)
 }
 
-// Whether whoever is newly listed as removed is another person, whom the host has left with no
-// seat.
+// Whether whoever is newly listed as removed is a person whom the host has left with no seat.
 pub fn is_barred_fairly(was: Game?, now: Game?, user_id: Str) -> Bool {
   after = now else return true
   before = was else return after.removed_ids.is_empty()
-  after.removed_ids.all(id => {
-    before.removed_ids.has(id)
-      or (before.host_id == user_id and not is_robot(id) and not after.has_player(id))
-  })
+  before.removed_ids.size <= after.removed_ids.size
+    and after.removed_ids[before.removed_ids.size..]
+      .all(id => before.host_id == user_id and not is_robot(id) and not after.has_player(id))
 }
 
 // Whether the host has kept their seat, and no person has gained a second.

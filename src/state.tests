@@ -109,6 +109,11 @@ test "a person who was removed never sits in that game again" {
   expect not may_change("ann", barring(alone, ["bo"]), alone)
 }
 
+test "the rules stay quick in a game that very many people were removed from" {
+  game = barring(waiting(["ann"]), List.filled_by(100_000, i => "guest{i}"))
+  expect may_change("ann", game, barring(game, game.removed_ids + ["bo"]))
+}
+
 test "only a person whom the host removes is kept out" {
   (alone, both) = (waiting(["ann"]), waiting(["ann", "bo"]))
   expect not may_change("bo", both, barring(alone, ["bo"]))
