@@ -145,8 +145,8 @@ main.flow > .board-header > button { flex: none }
   .rounds tbody td { display: block; height: auto; padding: .2rem .3rem; border: 0; text-align: start }
   .rounds td.player { border-radius: .5rem; background: var(--card); box-shadow: inset 0 0 0 1px var(--border) }
   .rounds .planted { font-size: .85rem }
-  .rounds tbody td[colspan], .plantings .rounds td:first-child { grid-column: 1 / -1 }
-  .rounds td:first-child:not([colspan]) { font-weight: 800 }
+  .plantings .rounds td:first-child { grid-column: 1 / -1 }
+  .rounds td:first-child { font-weight: 800 }
   .plantings .rounds td:first-child .cell-label { display: inline-block; margin-inline-end: .3em; font: inherit; color: inherit }
   .cell-label { display: block; color: var(--muted-foreground); font-size: .8rem; font-weight: 400 }
 }
