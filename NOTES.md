@@ -1,7 +1,9 @@
 # Notes
 
 ## Open questions
-There are none.
+The owner hasn't been asked these, so each has the answer that the game gives today.
+- **Is a guest removed if they leave while the host is confirming?** Yes, or they could dodge every removal by leaving for a moment. Instead, it could count as leaving by choice.
+- **What is a removed person told once that game has started?** The same as anyone else without a seat: that it has started without them. Only its players may see a game by then. Instead, they could still be told that they were removed.
 
 ## Rules that must always hold
 Who may see what:
@@ -46,8 +48,8 @@ The game:
 - The tables of rounds never scroll sideways. On a phone each round is a block with a cell for each player. A name that doesn't fit is shortened, and keeps its number.
 - An account can make 20 calls a second, which keeps codes from being guessed quickly.
 - A code's case, spaces and punctuation don't matter, whether it's typed in the form or in a link.
-- The host confirms before removing a person, and it counts even if that person leaves meanwhile. A robot goes at once.
-- Someone who was removed still sees the waiting room. It says "The host removed you from this game.", as do a try to sit and the rematch button that leads there. Once that game starts, they're told what anyone else without a seat is.
+- The host confirms before removing a person. A robot goes at once.
+- Someone who was removed still sees the waiting room. It says "The host removed you from this game.", as do a try to sit and the rematch button that leads there.
 - A person or a robot who sits under a name that the game has gets a space and the lowest free number from 2, as in "Sam 2", in place of any spaces that the name ended with. The game uses that name everywhere, including the button that joins their rematch. A rematch numbers afresh: its host, then its robots, then whoever joins.
 - Robots are marked as robots in the waiting room, the scores and the final standings. A person never is.
 - The host can't leave a waiting room, but can cancel the game.

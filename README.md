@@ -8,12 +8,14 @@ A host shares a code or a link, and can fill seats with robots. A game can be pl
 It's written in Stet, and needs Node 22.15 or later for the first two of these.
 
     stet run --watch    # serves it at http://127.0.0.1:8081, with no settings
-    stet test           # runs the tests, and with --scripts opens the built page in Chromium
+    stet test           # runs the tests, a few in Chromium, and with --scripts opens the built page
     stet prove          # checks the proofs
     stet accept         # records the saved types, after they change
     stet release        # writes the server, with the page in it, to out/
 
 Create an account, and enter the code that the server prints in place of mailing it. A built server starts with no settings too, but nobody can join it until SMTP is set, if only to `log`. To try a game alone, host one and add some robots.
+
+A name that a game already has gets a number, as in "Sam 2". Names count as the same if they differ only in capitals, spaces or zero-width spaces. Other look-alikes aren't caught, such as a Cyrillic а for a Latin a, and nor are names that look blank. Capitals go by Unicode's usual rules, which don't pair Turkish ı with I, or İ with i. A removal keeps an account out of that game, but not someone who makes another account.
 
 Anyone can join. Staff can invite people and disable them, and admins give roles and can demote or disable each other. The app shows neither any more of a game, but whoever can read the data folder can read every move.
 
@@ -23,11 +25,16 @@ Anyone can join. Staff can invite people and disable them, and admins give roles
 - A round pops only when everyone has moved or its clock has run out, and it doesn't stay open once everyone has moved. Its totals and predictions are the true ones, and never change.
 - A round's clock runs exactly when someone has moved in it, gives the full time, and is never moved. Just those who have moved are marked as locked in (src/agreement.stet).
 - Only you can take a seat in your name. No person gets a second seat, and the host keeps theirs. Only the host changes a game's length or clock, starts or cancels it, seats a robot or removes someone else. Once a game has started, its players, its length and its clock are fixed.
+- A person whom the host removes never has a seat in that game again. Only the host can have someone kept out, and a new game starts with nobody kept out.
+- A new seat's name is unlike every other in that game, and a seat's name never changes. Which names count as the same is only tested.
 - A game is only opened if that leaves its host within the limit for that day.
 - Only a finished game's players can give it a rematch, which is a new game with the same setup. No later game takes that code while the finished one leads to it.
 
 **Of the waiting room** (src/lobby.stet):
 - A game is opened with the setup that its host sent. Its room lists just those who have a seat, and it only starts with the players that were in the room which the host sent back.
+- You get a seat exactly when the game hasn't started, has room and hasn't had you removed. A removal that's accepted leaves that player with no seat.
+- The room shows each seat's name, and marks just the robots as robots.
+- A name that's free is kept as it is, and the number that's found for any other is the lowest that's free (src/seat_names.stet). That this starts from your account's name, or the robot's own, is only tested.
 
 **Of making a move** (src/play.stet):
 - It's accepted exactly when you have a seat and it's legal, which includes fitting in your twelve grains. It's saved just as you sent it, with nothing but robots' moves, which are legal too.
@@ -36,6 +43,7 @@ Anyone can join. Staff can invite people and disable them, and admins give roles
 
 **Of the board that you're sent** (src/true_board.stet):
 - Its totals, predictions, stars, points, places and locks are those that follow from the saved moves. Just the players who are tied for the closest prediction get a point, and somebody does if anyone predicted.
+- Each player has their seat's name, and just the robots are marked as robots.
 - Each grain is counted as popping in just the round that it was timed for, and nothing is left fizzing at the end.
 - It has all of your own grains, and everyone's once the game is over.
 
@@ -61,13 +69,13 @@ The helpers that the code shares with these rules have claims of their own, such
 - That a round pops by itself when its clock runs out, that the three clocks last a minute, five minutes and a day, and that the limit is 500 games a day.
 - That the random numbers which a robot is given owe nothing to anyone's secrets.
 - That no other route gives anything away, and that visitors are refused. Two runs with different secret moves are compared on every route, with a robot, on the clock, in the last round and after the end (src/access.tests).
-- That the waiting room accepts what it should, who is seated in a rematch, each person's record, how well robots play, accounts, and what happens with races, lost replies and crashes. Random games are also compared with a simple model (src/board.tests).
-- Everything on the page (src/scenes/), including the countdown and the list of games on a device whose clock is wrong (site/src/countdown.tests).
+- That the waiting room accepts its other calls, that leaving doesn't dodge a removal, what a removed guest is told, who is seated in a rematch and under what name, each person's record, how well robots play, accounts, and what happens with races, lost replies and crashes. Random games are also compared with a simple model (src/board.tests).
+- Everything on the page (src/scenes/), including the countdown and the list of games on a device whose clock is wrong (site/src/countdown.tests). The countdown's strip, the tables and long names are measured in Chromium, from 320 to 1280 pixels wide (src/scenes/phone.tests).
 
 ## Finding your way
 - share/ has the candy, the scoring and games' codes, as plain functions.
 - src/ is the server. A game's public half is in game.stet and its secret half in tongue.stet. referee.stet carries totals from one to the other, and access.stet says who may see what.
-- site/src/ is the page, which starts in app.stet. It uses Stet's look, data tables, dialogs, toasts, avatars and icons. It leaves widgets/relative_time, which goes by the device's clock and doesn't count seconds.
+- site/src/ is the page, which starts in app.stet. It uses Stet's look, data tables, dialogs, toasts, avatars and icons. It leaves widgets/relative_time, which goes by the device's clock and doesn't count seconds. The tables of rounds leave the data table's cards for a style of their own, since a card gives each player a line and can't shorten a name before its number.
 
 ## Putting it online
 Stet's pages are experimental, and `stet doc KNOWN.pages` lists their known bugs.

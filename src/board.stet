@@ -13,7 +13,14 @@ import ./game { Game, Seat, is_robot }
 import ./state { State }
 
 // Players who are tied share a `place`, which counts from 1.
-pub data Player { key id: Text, name: Text, is_robot: Bool, points: Int, place: Int, has_locked: Bool }
+pub data Player {
+  key id: Text,
+  name: Text,
+  is_robot: Bool,
+  points: Int,
+  place: Int,
+  has_locked: Bool,
+}
 
 // `prediction` is none for a player who missed the round.
 pub data Outcome { key player_id: Text, name: Text, prediction: Int?, has_point: Bool }

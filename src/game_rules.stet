@@ -52,8 +52,9 @@ pub fn is_barred_fairly(was: Game?, now: Game?, user_id: Str) -> Bool {
   after = now else return true
   before = was else return after.removed_ids.is_empty()
   before.removed_ids.size <= after.removed_ids.size
-    and after.removed_ids[before.removed_ids.size..]
-      .all(id => before.host_id == user_id and not is_robot(id) and not after.has_player(id))
+    and after.removed_ids[before.removed_ids.size..].all(
+      id => before.host_id == user_id and not is_robot(id) and not after.has_player(id)
+    )
 }
 
 // Whether the host has kept their seat, and no person has gained a second.

@@ -103,6 +103,10 @@ export mutation leave(user: User, edit db: State, code: Text) {
 }
 
 export mutation remove(user: User, edit db: State, code: Text, player_id: Text) {
+  claim if succeeds {
+    db.games.row(code) is some(after) and not after.has_player(player_id)
+  }
+
   game = access.hosted_game(db, user, code)
   var rest = without_seat(game, player_id)
 

@@ -15,7 +15,13 @@ fn total_columns() -> List<Column> {
 // Each column's field is the player's id.
 pub fn player_columns(board: Board) -> List<Column> {
   board.players.map(
-    player => data_table.column(player.id, player.name, numeric: true, cell_class: "player", has_data: false)
+    player => data_table.column(
+      player.id,
+      player.name,
+      numeric: true,
+      cell_class: "player",
+      has_data: false,
+    )
   )
 }
 
