@@ -7,6 +7,7 @@ import ./access
 import ./account
 import ./chance
 import ./game { Game, Seat, is_robot, max_games_a_day }
+import ./game_rules { keeps_seats_sound }
 import ./robots
 import ./seat_names
 import ./state { State }
@@ -113,6 +114,7 @@ export mutation remove(user: User, edit db: State, code: Text, player_id: Text) 
   // Someone who leaves while the host is confirming is removed all the same.
   is_person = not is_robot(player_id) and (game.has_player(player_id) or db.names.has(player_id))
   if is_person and not rest.removed_ids.has(player_id) { rest.removed_ids.push(player_id) }
+  prove keeps_seats_sound(game, rest)
   db.games.put(code, rest)
 }
 
@@ -204,6 +206,8 @@ fn seat_for(db: State, user: User) -> Seat {
 }
 
 fn with_seat(game: Game, seat: Seat) -> Game {
+  claim game.has_player(seat.player_id) or keeps_seats_sound(game, result)
+
   Game { ..game, seats: seat_names.add(game.seats, seat) }
 }
 
