@@ -2,8 +2,7 @@
 
 ## Open questions
 The owner hasn't been asked these, so each has the answer that the game gives today.
-- **Is a guest removed if they leave while the host is confirming?** Yes, or they could dodge every removal by leaving for a moment. Instead, it could count as leaving by choice.
-- **What is a removed person told once that game has started?** The same as anyone else without a seat: that it has started without them. Only its players may see a game by then. Instead, they could still be told that they were removed.
+- **Does "I'm back" wipe out a missed round?** No. Someone who misses two rounds, comes back and misses the very next has again missed two in a row, and is away again. Their board warns them when they come back. Instead, coming back could start the count afresh.
 
 ## Rules that must always hold
 Who may see what:
@@ -13,7 +12,9 @@ Who may see what:
 - Nobody sees a round's totals, or a rival's prediction for it, while anyone can still lock in for that round.
 
 Who may do what:
-- Only you can take a seat in your name, and only you can make your move.
+- Only you can take a seat in your name, and only you or your stand-in can make your move.
+- A stand-in only ever moves for someone who is away, and just its moves are marked as a stand-in's.
+- Only your own choice or your own two missed clocks make you away, and during the game only you bring yourself back. The host can do neither.
 - Nobody hosts more than 500 games that were opened on one day, in UTC. Rematches count, and cancelled games don't.
 - Only the host sets a game's length and clock, starts or cancels it, adds a robot or removes someone else.
 - Once the host has removed a person from a game, they never have a seat in it again. Nobody else is kept out: someone who left may come back, a robot may be added again, and a rematch starts with nobody removed.
@@ -31,7 +32,9 @@ The game:
 - A round pops when everyone has locked in or its clock has run out, and only then. Its totals are the true counts, and never change.
 - A round's clock runs exactly when someone has locked in for it.
 - Everyone who is tied for the closest prediction gets one point, and nobody else does.
-- A robot knows only what a person in its seat would.
+- A robot or a stand-in knows only what a person in its seat would.
+- Packets, totals, points and secrets follow the same rules, whoever made a move.
+- A stand-in never starts a clock, so a game never plays itself out.
 
 ## Other rules
 - A game has 2 to 8 players, robots included, and lasts 3 to 12 rounds. Two are enough, though the totals then show how many grains your rival planted, and often their timers.
@@ -40,16 +43,24 @@ The game:
 - A prediction runs from 0 to the most that could pop as far as everyone knows: what's still fizzing, and three more for each player.
 - Too high and too low are equally far off.
 - Everyone who is tied for the most points wins the game.
-- A round that nobody has locked in for waits for ever. Robots lock in along with the first person.
-- A round's clock is 1 minute, 5 minutes or 1 day. It starts at the first lock-in, even if everyone else is away, and it runs while the server is down. Only those who are looking at the app are told.
+- A round that nobody has locked in for waits for ever. Robots and stand-ins lock in along with the first person.
+- A round's clock is 1 minute, 5 minutes or 1 day. It starts at the first lock-in, even if nobody else is looking, and it runs while the server is down. Only those who are looking at the app are told.
 - Whoever misses the clock plants nothing and scores nothing in that round, and their earlier grains still pop. Nobody can end a game early, not even its host.
+- Any person can step away from a game that's being played, once they've confirmed. It's refused before the start and after the end, and doing it twice changes nothing. It covers that one game, and nobody is away in a finished game or its rematch.
+- Whoever misses the clock in two rounds in a row is away once the second pops, and both stay missed. After a miss their board warns them, until they lock in. In a game from before stand-ins, a miss in the latest round counts as the first of two.
+- A stand-in plants and predicts as a robot does, from its player's packet. If the clock is running when someone steps away without having moved, it locks in at once, which may pop the round. If the time is already up, that round is missed. A move that's been made stands, whoever made it.
+- "I'm back" or a legal move of your own brings you back at once, however often you go. Looking doesn't, and nor does a move that's refused. "I'm back" changes nothing if you aren't away.
+- While you're away, your board has "A stand-in is playing for you" and "I'm back" in place of the move form, or above a round's result. You see your stand-in's move as soon as it's made.
+- The scores mark who is "Away". A stand-in's moves are marked for good in a round's result, "Round by round" and "Who planted what", even if it planted nothing.
+- A stand-in's points are its player's. The final standings and their record say how many it won, as in "3 points, 1 by stand-in", unless it won none.
+- Your list has the games that need your move, then waiting rooms, then those that you're locked in for. Last come those that say "You're away".
 - The countdown and the list of games go by the server's clock, which they check every 30 seconds. Both round down, and the list gives seconds in a round's last minute.
 - On a phone the countdown has a strip under the top bar, which stays in view. It's there before the clock starts, so nothing moves or gets covered when it does.
-- The tables of rounds never scroll sideways. On a phone each round is a block with a cell for each player. A name that doesn't fit is shortened, and keeps its number.
+- The tables of rounds never scroll sideways. On a phone each round is a block with a cell for each player. A name that doesn't fit is shortened, and keeps its number. In a phone's scores, a line sets that apart from the points.
 - An account can make 20 calls a second, which keeps codes from being guessed quickly.
 - A code's case, spaces and punctuation don't matter, whether it's typed in the form or in a link.
-- The host confirms before removing a person. A robot goes at once.
-- Someone who was removed still sees the waiting room. It says "The host removed you from this game.", as do a try to sit and the rematch button that leads there.
+- The host confirms before removing a person. A robot goes at once. A guest who leaves while the host is confirming is removed all the same.
+- Someone who was removed still sees the waiting room. It says "The host removed you from this game.", as do a try to sit and the rematch button that leads there. Once that game has started, they're told what any stranger is.
 - A person or a robot who sits under a name that the game has gets a space and the lowest free number from 2, as in "Sam 2", in place of any spaces that the name ended with. The game uses that name everywhere, including the button that joins their rematch. A rematch numbers afresh: its host, then its robots, then whoever joins.
 - Robots are marked as robots in the waiting room, the scores and the final standings. A person never is.
 - The host can't leave a waiting room, but can cancel the game.
