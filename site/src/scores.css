@@ -20,7 +20,10 @@ strong { font: 800 1.35rem var(--font-heading) }
 
 @media (max-width: 44rem) {
   .scores { grid-template-columns: repeat(auto-fill, minmax(6.75rem, 1fr)); gap: .35rem; font-size: .85rem }
-  li { gap: .25rem; padding: .3rem .5rem; border-radius: var(--radius) }
+  li { gap: .4rem; padding: .3rem .25rem .3rem .5rem; border-radius: var(--radius) }
   li > :global(.avatar) { display: none }
   small { font-size: .75rem }
+
+  /* The points have a cell of their own, or a name's number would read as their first digit. */
+  strong { display: grid; place-items: center; align-self: stretch; flex: none; min-width: 1.5rem; padding-inline-start: .2rem; border-inline-start: 1px solid var(--border); font-size: 1.1rem }
 }

@@ -146,3 +146,25 @@ test "a long name keeps its number in the waiting room, the scores and a round's
     expect shows_numbers(tab)
   })
 }
+
+test "in a phone's scores, a shortened name's number is set apart from its points" {
+  set_time_limit(2m)
+  play(() => {
+    players = List.filled_by(8, i => joined_as("player{i}", "Wolfeschlegelsteinhausen"))
+    code = started(players, rounds: 12)
+    for round in 1..=10 {
+      for seat, player in players { player.send(lock(code, round, [], seat % 2)) }
+    }
+
+    for player in players[1..] { player.send(lock(code, 11, [], 0)) }
+    tab = players[0].open_tab("/games/{code}")
+    expect tab.texts(css(".scores strong"))[..2] == ["10", "0"]
+    for width in [320, 375, 390, 600] {
+      tab.resize(width, 800)
+      numbers = tab.bounding_boxes(css(".scores .name-number"))
+      points = tab.bounding_boxes(css(".scores strong"))[1..]
+      expect numbers.size == 7 and shows_numbers(tab)
+      for i, number in numbers { expect points[i].x - (number.x + number.width) >= 6.0 }
+    }
+  })
+}
