@@ -25,7 +25,13 @@ pub type Timers = List<Timer> where it.size <= max_per_round, "Plant up to three
 pub type Prediction = Int
   where 0 <= it <= 3 * max_per_round * max_players, "Predict a number of grains that could pop."
 
-pub data Move { player_id: Text, round: RoundNumber, timers: Timers, prediction: Prediction }
+pub data Move {
+  player_id: Text,
+  round: RoundNumber,
+  timers: Timers,
+  prediction: Prediction,
+  by_stand_in: Bool = false,
+}
 
 pub fn Timer.pops_in(self, planted_in: RoundNumber) -> Int {
   claim if self is :now { result == planted_in }

@@ -1,7 +1,15 @@
 // What a round shows everyone once it has popped, and who gets its points.
 import ./candy { Count, Move, Prediction }
 
-pub data Guess { player_id: Text, prediction: Prediction }
+pub data Guess { player_id: Text, prediction: Prediction, by_stand_in: Bool = false }
+
+// The part of a move that's shown once its round has popped.
+pub fn guess_of(move: Move) -> Guess {
+  claim (result.player_id, result.prediction, result.by_stand_in)
+    == (move.player_id, move.prediction, move.by_stand_in)
+
+  Guess { player_id: move.player_id, prediction: move.prediction, by_stand_in: move.by_stand_in }
+}
 
 // Someone who missed the round has no guess.
 pub data Tally { added: Count, popped: Count, guesses: List<Guess> }
@@ -15,9 +23,7 @@ pub spec fn true_popped(moves: [Move], round: Int) -> Int {
 }
 
 pub spec fn true_guesses(moves: [Move], round: Int) -> [Guess] {
-  moves
-    .filter(move => move.round == round)
-    .map(move => Guess { player_id: move.player_id, prediction: move.prediction })
+  moves.filter(move => move.round == round).map(guess_of)
 }
 
 pub fn tally(moves: [Move], round: Int) -> Tally {
@@ -26,9 +32,7 @@ pub fn tally(moves: [Move], round: Int) -> Tally {
   // The guesses are just the predictions that were made for this round.
   claim result.guesses == true_guesses(moves, round)
   claim every move in moves {
-    if move.round == round {
-      result.guesses.has(Guess { player_id: move.player_id, prediction: move.prediction })
-    }
+    if move.round == round { result.guesses.has(guess_of(move)) }
   }
 
   claim result.guesses.size == moves.count(move => move.round == round)
@@ -36,9 +40,7 @@ pub fn tally(moves: [Move], round: Int) -> Tally {
   Tally {
     added: candy.planted_in(moves, round),
     popped: candy.popping_in(moves, round),
-    guesses: moves
-      .filter(move => move.round == round)
-      .map(move => Guess { player_id: move.player_id, prediction: move.prediction }),
+    guesses: moves.filter(move => move.round == round).map(guess_of),
   }
 }
 

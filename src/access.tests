@@ -5,7 +5,7 @@ import ../share/candy { Timers }
 import ../share/setup { Length, Setup }
 import ./account { joined, signed_in }
 import ./main { play }
-import ./party { finished, gathered, id_of, lock, refusal, started, starting }
+import ./party { come_back, finished, gathered, id_of, lock, refusal, started, starting, step_away }
 import ./people { invited }
 import ./board
 import ./lobby
@@ -207,6 +207,8 @@ fn set_up_games(name: Str, host: TestClient, friend: TestClient) {
   host.send(Server.lobby.remove(codes[2], id_of(host, codes[2], 1)))
   host.send(starting(host, codes[0]))
   host.send(lock(codes[0], 1, [:next_round], 1))
+  host.send(step_away(codes[0]))
+  host.send(come_back(codes[0]))
   _ = host.send(Server.lobby.rematch(finished([host, friend])))
 }
 

@@ -17,13 +17,20 @@ pub data Player {
   key id: Text,
   name: Text,
   is_robot: Bool,
+  is_away: Bool,
   points: Int,
   place: Int,
   has_locked: Bool,
 }
 
 // `prediction` is none for a player who missed the round.
-pub data Outcome { key player_id: Text, name: Text, prediction: Int?, has_point: Bool }
+pub data Outcome {
+  key player_id: Text,
+  name: Text,
+  prediction: Int?,
+  by_stand_in: Bool,
+  has_point: Bool,
+}
 
 // `fizzing` is what was left on the tongue afterward.
 pub data PoppedRound {
@@ -100,6 +107,7 @@ fn player(game: Game, seat: Seat) -> Player {
     id: seat.player_id,
     name: seat.name,
     is_robot: is_robot(seat.player_id),
+    is_away: game.is_away(seat.player_id),
     points: game.points(seat.player_id),
     place: game.place(seat.player_id),
     has_locked: game.locked_ids.has(seat.player_id),
@@ -127,10 +135,12 @@ fn popped_round(game: Game, index: Int) -> PoppedRound {
 }
 
 fn outcome(tally: Tally, seat: Seat) -> Outcome {
+  guess = tally.guesses.first_where(it => it.player_id == seat.player_id)
   Outcome {
     player_id: seat.player_id,
     name: seat.name,
-    prediction: tally.guesses.first_where(guess => guess.player_id == seat.player_id)?.prediction,
+    prediction: guess?.prediction,
+    by_stand_in: guess?.by_stand_in == true,
     has_point: tally.gives_point_to(seat.player_id),
   }
 }

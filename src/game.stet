@@ -28,6 +28,7 @@ pub data Game {
   deadline: Moment? = none,     // It's set by that round's first move.
   rematch_code: Text? = none,
   removed_ids: List<Text> = [],  // The people whom the host has removed.
+  away_ids: List<Text> = [],     // The people who have gone away, and haven't come back.
 }
   where seats.size <= max_players
     and (seats.size >= min_players or not is_started)
@@ -52,6 +53,22 @@ pub fn Game.is_over(self) -> Bool {
   claim result == (@round() > @setup.rounds)
 
   @tallies.size == @setup.rounds
+}
+
+// Nobody is away in a finished game, even if they never came back.
+pub fn Game.is_away(self, player_id: Str) -> Bool {
+  claim result == (@away_ids.has(player_id) and @tallies.size < @setup.rounds)
+
+  not @is_over() and @away_ids.has(player_id)
+}
+
+pub fn Game.with_back(self, player_id: Str) -> Game {
+  claim identical(result, Game { ..self, away_ids: result.away_ids })
+  claim every id: Text {
+    result.away_ids.has(id) == (@away_ids.has(id) and id != player_id)
+  }
+
+  Game { ..self, away_ids: @away_ids.filter(id => id != player_id) }
 }
 
 pub fn Game.points(self, player_id: Str) -> Int { scoring.points(@tallies, player_id) }

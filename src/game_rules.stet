@@ -95,6 +95,16 @@ pub fn stays_as_started(was: Game?, now: Game?) -> Bool {
     and after.setup == before.setup
 }
 
+// Whether whoever is newly away has chosen that, in a game that they're playing, and whoever is
+// back has chosen that too.
+pub fn is_away_fairly(was: Game?, now: Game?, user_id: Str) -> Bool {
+  after = now else return true
+  before = was else return after.away_ids.is_empty()
+  may_go = before.is_started and not before.is_over() and before.has_player(user_id)
+  after.away_ids.all(id => before.away_ids.has(id) or (id == user_id and may_go))
+    and before.away_ids.all(id => after.away_ids.has(id) or id == user_id)
+}
+
 // Whether a game's rematch is as it was, or else is `next`, which one of its players has just
 // opened.
 pub fn is_rematched_fairly(was: Game?, now: Game?, next: Game?, user_id: Str) -> Bool {

@@ -36,6 +36,10 @@ pub fn lock(code: Str, round: Int, timers: Timers, prediction: Int) -> ExportCal
   Server.play.lock_in(code, round, timers, prediction)
 }
 
+pub fn step_away(code: Str) -> ExportCall<()> { Server.play.step_away(code) }
+
+pub fn come_back(code: Str) -> ExportCall<()> { Server.play.come_back(code) }
+
 // Returns the code of a game of three rounds in which nothing was planted, and everyone tied.
 pub fn finished(players: [TestClient]) -> Text {
   code = started(players)

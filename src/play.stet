@@ -1,9 +1,11 @@
-// Making a move.
+// Making a move, or leaving that to a stand-in.
+import calls
 import server/backend { Now, Tx, User }
 import ../share/candy { Move, Prediction, RoundNumber, Timers }
 import ./access
 import ./agreement
 import ./announcements
+import ./game { Game }
 import ./referee
 import ./state { State }
 
@@ -25,17 +27,18 @@ export mutation lock_in(
       and saved.has_player(user.id)
       and referee.is_legal(saved, earlier, sent, (old tx).now))
 
-  // It's saved just as it was sent, and only robots' moves are saved along with it.
+  // It's saved just as it was sent, and only robots' and stand-ins' moves are saved along with it.
   claim if succeeds and (old db).games.row(code) is some(saved) {
-    referee.only_robots_follow(saved, earlier + [sent], db.secret_moves(code))
+    referee.only_robots_follow(saved.with_back(user.id), earlier + [sent], db.secret_moves(code))
   }
 
-  // All that the others are told is who has locked in, and the round's tally if that's everyone.
+  // All that the others are told is that you're back, who has locked in, and the round's tally if
+  // that's everyone.
   claim if succeeds
       and (old db).games.row(code) is some(before)
       and agreement.holds(before, earlier) {
     db.games.row(code) is some(after)
-      and announcements.shows_lock(before, after, user.id, (old tx).now)
+      and announcements.shows_lock(before.with_back(user.id), after, user.id, (old tx).now)
   }
 
   claim if succeeds {
@@ -46,7 +49,20 @@ export mutation lock_in(
 
   game = access.game(db, user, code)
   move = Move { player_id: user.id, round, timers, prediction }
-  referee.lock_in(edit db, edit tx, code, game, move)
+  referee.lock_in(edit db, edit tx, code, game.with_back(user.id), move)
+}
+
+export mutation step_away(user: User, edit db: State, edit tx: Tx, code: Text) {
+  game = access.game(db, user, code)
+  if not game.is_started { fail calls.invalid("This game hasn't started yet.") }
+  if game.is_over() { fail calls.invalid("This game is over.") }
+  if game.is_away(user.id) { return }
+  referee.step_in(edit db, edit tx, code, Game { ..game, away_ids: game.away_ids + [user.id] })
+}
+
+export mutation come_back(user: User, edit db: State, code: Text) {
+  game = access.game(db, user, code)
+  if game.is_away(user.id) { db.games.put(code, game.with_back(user.id)) }
 }
 
 // A countdown goes by this, since a device's clock may be wrong.

@@ -9,7 +9,7 @@ import server/saved_state { Tx }
 import ../share/candy { Move, grains_left, has_moved }
 import ../share/scoring
 import ./agreement { movers_in }
-import ./announcements { shows_lock, shows_pop, with_robots }
+import ./announcements { shows_lock, shows_pop, shows_step_in, with_robots }
 import ./chance
 import ./game { Game, is_robot }
 import ./robots
@@ -59,12 +59,45 @@ pub fn lock_in(edit db: State, edit tx: Tx, code: Str, take saved: Game, move: M
   proof agreement.past_stays_true(game, earlier, moves)
   prove moves[earlier.size] == move
   prove movers_in(moves, game.round())
-    == with_robots(movers_in(earlier, game.round()) + [move.player_id], game.seats)
+    == with_robots(movers_in(earlier, game.round()) + [move.player_id], game.seats, game.away_ids)
   announce(edit game, moves, tx.now)
   spec all_moves = moves
   db.tongues.put(code, Private<Tongue>(code, moves))
   db.games.put(code, game)
   prove identical(db.secret_moves(code), all_moves)
+}
+
+// Saves a game that someone has just stepped away from. If the clock is running, their stand-in
+// locks in, unless they've moved. play.step_away says what these claims come to.
+pub fn step_in(edit db: State, edit tx: Tx, code: Str, take saved: Game) {
+  proved require saved.is_started and not saved.is_over()
+
+  spec before = old saved
+  spec earlier = (old db).secret_moves(code)
+  spec now = (old tx).now
+  claim succeeds
+  claim only_robots_follow(before, earlier, db.secret_moves(code))
+  claim every added in db.secret_moves(code)[earlier.size..] {
+    robots.choose_move(game: before) returned added
+  } and robots.choose_move.calls.size == db.secret_moves(code).size - earlier.size
+
+  claim pops_truly(before, db.games.row(code), db.secret_moves(code), now)
+  claim if agreement.holds(before, earlier) {
+    agreement.holds(db.games.row(code), db.secret_moves(code))
+      and db.games.row(code) is some(after)
+      and shows_step_in(before, after, now)
+  }
+
+  var game = saved
+  if game.deadline is not none and not game.is_out_of_time(tx.now) {
+    var moves = db.secret_moves(code), rng = chance.new_rng(edit tx)
+    move_robots(game, edit moves, edit rng, tx.now)
+    proof agreement.past_stays_true(game, earlier, moves)
+    announce(edit game, moves, tx.now)
+    db.tongues.put(code, Private<Tongue>(code, moves))
+  }
+
+  db.games.put(code, game)
 }
 
 // Pops each round whose clock runs out, for as long as the server runs.
@@ -111,16 +144,19 @@ fn announce(edit game: Game, moves: [Move], now: Moment) {
   if game.seats.all(seat => has_moved(moves, seat.player_id, round)) { pop_round(edit game, moves) }
 }
 
-// Whether `moves` is `earlier`, and then just robots' moves that fit the open round.
+// Whether `moves` is `earlier`, and then just robots' and stand-ins' moves that fit the open round.
 pub spec fn only_robots_follow(game: Game, earlier: [Move], moves: [Move]) -> Bool {
   earlier.size <= moves.size
     and moves[..earlier.size] == earlier
     and every added in moves[earlier.size..] {
-      is_robot(added.player_id) and added.round == game.round() and agreement.fits(game, added)
+      (is_robot(added.player_id) or game.away_ids.has(added.player_id))
+        and added.by_stand_in == not is_robot(added.player_id)
+        and added.round == game.round()
+        and agreement.fits(game, added)
     }
 }
 
-// Robots move along with the first person, so that they never start the clock.
+// Robots and stand-ins move along with the first person, so that they never start the clock.
 fn move_robots(game: Game, edit moves: List<Move>, edit rng: Rng, now: Moment) {
   // A robot's move is always legal. If it were refused, the person would be told why.
   claim if game.is_started and not game.is_over() and not game.is_out_of_time(now) { succeeds }
@@ -132,12 +168,13 @@ fn move_robots(game: Game, edit moves: List<Move>, edit rng: Rng, now: Moment) {
   }
 
   claim if succeeds {
-    movers_in(moves, game.round()) == with_robots(movers_in(old moves, game.round()), game.seats)
+    movers_in(moves, game.round())
+      == with_robots(movers_in(old moves, game.round()), game.seats, game.away_ids)
   }
 
   for done, seat in game.seats {
     invariant movers_in(moves, game.round())
-      == with_robots(movers_in(old moves, game.round()), game.seats[..done])
+      == with_robots(movers_in(old moves, game.round()), game.seats[..done], game.away_ids)
     invariant only_robots_follow(game, old moves, moves)
     invariant every added in moves[(old moves).size..] {
       robots.choose_move(game: game) returned added
@@ -146,7 +183,10 @@ fn move_robots(game: Game, edit moves: List<Move>, edit rng: Rng, now: Moment) {
     invariant robots.choose_move.calls.size == moves.size - (old moves).size
 
     id = seat.player_id
-    if not is_robot(id) or has_moved(moves, id, game.round()) { continue }
+    if not (is_robot(id) or game.away_ids.has(id)) or has_moved(moves, id, game.round()) {
+      continue
+    }
+
     own = own_moves(moves, id)
     move = robots.choose_move(game, id, own, edit rng)
     check_move(game, own, move, now)
@@ -184,7 +224,9 @@ fn check_move(game: Game, moves: [Move], move: Move, now: Moment) {
   if game.is_over() { fail calls.invalid("This game is over.") }
   if move.round > game.round() { fail calls.invalid("Round {move.round} hasn't begun yet.") }
   if has_moved(moves, move.player_id, move.round) {
-    fail calls.invalid("You've already locked in for this round, and that can't be changed.")
+    is_stand_ins = moves.any(it => it.round == move.round and it.by_stand_in)
+    who: Str = if is_stand_ins { "Your stand-in has" } else { "You've" }
+    fail calls.invalid("{who} already locked in for this round, and that can't be changed.")
   }
 
   if game.is_out_of_time(now) { fail calls.invalid("Time ran out for round {move.round}.") }

@@ -1,8 +1,9 @@
-// Robots fill a small party, or give a newcomer someone to practice with.
+// Robots fill a small party, or give a newcomer someone to practice with. A stand-in is a robot in
+// the seat of a person who is away.
 import random { Rng }
 import ../share/candy { Move, Timer, Timers, max_per_round, packet_size }
 import ../share/scoring
-import ./game { Game, Seat, robot_prefix }
+import ./game { Game, Seat, is_robot, robot_prefix }
 
 const names: [Str] = ["Fizzbot", "Zapbot", "Snapbot", "Sourbot", "Mintbot", "Gumbot", "Popbot"]
 
@@ -28,6 +29,7 @@ pub fn choose_move(game: Game, player_id: Str, own_moves: [Move], edit rng: Rng)
   claim candy.grains_planted_by(own_moves, player_id) + result.timers.size <= 12
   claim result.is_spent_by(game.setup.rounds)
   claim result.prediction <= game.most_that_could_pop()
+  claim result.by_stand_in == not is_robot(player_id)
 
   round = game.round()
   timers = choose_timers(game, candy.grains_left(own_moves, player_id), edit rng)
@@ -36,7 +38,7 @@ pub fn choose_move(game: Game, player_id: Str, own_moves: [Move], edit rng: Rng)
   // Without the noise, robots would nearly always agree about the rest.
   rest = max(0.0, rivals_share(game, own_moves) + rng.float() - 0.5).round()
   prediction = min(own_share + rest.to_int_clamped(0, 99), game.most_that_could_pop())
-  Move { player_id, round, timers, prediction }
+  Move { player_id, round, timers, prediction, by_stand_in: not is_robot(player_id) }
 }
 
 fn rounds_left(game: Game) -> Int { game.setup.rounds - game.tallies.size }

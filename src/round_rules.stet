@@ -7,8 +7,8 @@ pub fn keeps_moves(before: [Move], after: [Move]) -> Bool {
   before.size <= after.size and after[..before.size] == before
 }
 
-// Whether each move that has been added is `user_id`'s own or a robot's, and fits the game as it
-// was.
+// Whether each move that has been added is `user_id`'s own, a robot's or a stand-in's, and fits
+// the game as it was.
 pub fn adds_fair_moves(
   before: [Move],
   after: [Move],
@@ -21,11 +21,31 @@ pub fn adds_fair_moves(
   after[before.size..].all(move => {
     game.is_started
       and not game.is_out_of_time(time)
-      and (move.player_id == user_id or is_robot(move.player_id))
+      and (move.player_id == user_id or is_robot(move.player_id) or move.by_stand_in)
       and game.has_player(move.player_id)
       and move.round == game.round()
       and move.round <= game.setup.rounds
       and move.is_spent_by(game.setup.rounds)
+  })
+}
+
+// Whether just the moves that have been added for people who are away are marked as a stand-in's,
+// and those came with the clock running, or along with `user_id`'s own.
+pub fn stands_in_fairly(
+  before: [Move],
+  after: [Move],
+  was: Game?,
+  now: Game?,
+  user_id: Str,
+) -> Bool {
+  if after.size <= before.size { return true }
+  game = now else return false
+  added = after[before.size..]
+  is_under_way = was?.deadline is not none
+    or added.any(move => move.player_id == user_id and not move.by_stand_in)
+  added.all(move => {
+    move.by_stand_in == (game.away_ids.has(move.player_id) and not is_robot(move.player_id))
+      and (is_under_way or not move.by_stand_in)
   })
 }
 

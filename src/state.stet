@@ -145,6 +145,13 @@ pub State is saved_state.Stored {
     )
     proved require kept_as_started
 
+    by_choice = games.all_changes(
+      before.games,
+      (_, was, now) => game_rules.is_away_fairly(was, now, tx.user_id),
+    )
+    kept_by_choice = tx.keeps_rule("nobody else sends you away, or brings you back", by_choice)
+    proved require kept_by_choice
+
     are_linked = games.all_changes(before.games, (code, was, now) => {
       game_rules.is_rematched_fairly(was, now, new_rematch(before, after, now), tx.user_id)
         and (was is not none or before.games.count_by(it => it.rematch, code) == 0)
@@ -174,6 +181,22 @@ pub State is saved_state.Stored {
     kept_are_fair =
       tx.keeps_rule("you make only your own move, in the open round, and it pops in time", are_fair)
     proved require kept_are_fair
+
+    are_marked = tongues.all_changes(before.tongues, (code, was, now) => {
+      round_rules.stands_in_fairly(
+        moves_in(was),
+        moves_in(now),
+        before.games.get(code),
+        games.get(code),
+        tx.user_id,
+      )
+    })
+
+    kept_are_marked = tx.keeps_rule(
+      "a stand-in moves only for someone who is away, is marked, and never starts a clock",
+      are_marked,
+    )
+    proved require kept_are_marked
 
     are_true = games.all_changes(
       before.games,

@@ -196,6 +196,7 @@ test "a move is never changed or taken back" {
   expect not may_move("ann", game, [move("ann")], [])
   expect not may_move("ann", game, [move("ann")], [move("ann", timers: [:next_round])])
   expect not may_move("ann", game, [move("ann")], [Move { ..move("ann"), prediction: 2 }])
+  expect not may_move("ann", game, [stand_in("ann")], [move("ann")])
 }
 
 test "you make only your own move, in the open round, and it pops in time" {
@@ -209,6 +210,37 @@ test "you make only your own move, in the open round, and it pops in time" {
   later = Game { ..game, tallies: [scoring.tally([], 1)] }
   expect not may_move("ann", later, [], [move("ann", round: 1)])
   expect not may_move("ann", later, [], [move("ann", round: 2, timers: [:round_after])])
+}
+
+fn without(game: Game, away_ids: List<Text>) -> Game { Game { ..game, away_ids } }
+
+test "nobody else sends you away, or brings you back" {
+  (user_id, game) = (each("ann", "bo", ""), playing(["ann", "bo"]))
+  expect may_change(user_id, game, without(game, ["bo"])) == (user_id == "bo")
+  expect may_change(user_id, without(game, ["bo"]), game) == (user_id == "bo")
+}
+
+test "you only step away from a game that you're playing" {
+  game = playing(["ann", "bo"])
+  over = Game { ..game, tallies: List.filled_by(3, i => scoring.tally([], i + 1)) }
+  for other in [waiting(["ann", "bo"]), over, playing(["ann", "cy"])] {
+    expect not may_change("bo", other, without(other, ["bo"]))
+  }
+
+  expect not may_change("bo", none, without(waiting(["bo"]), ["bo"]))
+}
+
+fn stand_in(player_id: Str) -> Move { Move { ..move(player_id), by_stand_in: true } }
+
+test "a stand-in moves only for someone who is away, is marked, and never starts a clock" {
+  game = playing(["ann", "bo", "robot-Zap"])
+  bo_away = without(game, ["bo"])
+  expect may_move("ann", bo_away, [], [move("ann"), stand_in("bo")])
+  expect not may_move("ann", game, [], [move("ann"), stand_in(each("bo", "robot-Zap"))])
+  expect not may_move("ann", bo_away, [], [move("ann"), move("bo")])
+  expect not may_move("bo", bo_away, [], [move("bo")])
+  expect not may_move(each("ann", "bo"), bo_away, [], [stand_in("bo")])
+  expect may_move("bo", locked(bo_away, ["ann"]), [move("ann")], [move("ann"), stand_in("bo")])
 }
 
 test "a tongue can't hold a second move for a round, or a thirteenth grain" {

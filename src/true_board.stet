@@ -164,9 +164,7 @@ proof fn outcome_is_true(tally: Tally, moves: [Move], round: Int, seat: Seat) {
 proof fn guesses_are_moves(tally: Tally, moves: [Move], round: Int) {
   require agreement.is_tally_of(tally, moves, round)
   claim every move in moves {
-    if move.round == round {
-      tally.guesses.has(scoring.Guess { player_id: move.player_id, prediction: move.prediction })
-    }
+    if move.round == round { tally.guesses.has(scoring.guess_of(move)) }
   }
 
   claim every guess in tally.guesses {

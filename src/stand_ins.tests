@@ -1,0 +1,157 @@
+// Stepping away and coming back, with calls that are sent straight to the server.
+import server/scenarios { TestClient, anonymous, kill, start, wait }
+import ../share/candy { Timer }
+import ./account { joined, signed_in }
+import ./board { Board }
+import ./lobby
+import ./main { play }
+import ./party { come_back, gathered, lock, refusal, started, starting, step_away }
+
+with scenarios
+
+fn board_of(client: TestClient, code: Str) -> Board { client.send(Server.board.show(code)) }
+
+fn away(shown: Board) -> List<Bool> { shown.players.map(it => it.is_away) }
+
+fn locks(shown: Board) -> List<Bool> { shown.players.map(it => it.has_locked) }
+
+// Whose predictions are marked as a stand-in's, in each round that has popped.
+fn marks(shown: Board) -> List<List<Text>> {
+  shown.history.map(round => round.outcomes.filter(it => it.by_stand_in).map(it => it.name))
+}
+
+test "a stand-in locks in with the first person, and never starts the clock" {
+  play(() => {
+    (ann, bo, cy) = (joined("ann"), joined("bo"), joined("cy"))
+    (code, other) = (started([ann, bo, cy]), started([ann, bo]))
+    bo.send(step_away(code))
+    gone = board_of(ann, code)
+    expect away(gone) == [false, true, false] and locks(gone) == [false, false, false]
+    expect gone.deadline is none and not gone.players[1].is_robot
+    expect away(board_of(ann, other)) == [false, false]
+
+    bo.send(step_away(code))
+    kill()
+    start([])
+    expect board_of(ann, code) == gone
+
+    ann.send(lock(code, 1, [], 0))
+    expect locks(board_of(ann, code)) == [true, true, false]
+    expect board_of(ann, code).deadline is not none
+    cy.send(lock(code, 1, [], 0))
+    expect marks(board_of(ann, code)) == [["bo"]]
+  })
+}
+
+test "a move that you've made stands, and a stand-in makes one at once if the clock is running" {
+  play(() => {
+    (ann, bo, cy) = (joined("ann"), joined("bo"), joined("cy"))
+    code = started([ann, bo, cy])
+    ann.send(lock(code, 1, [], 0))
+    bo.send(lock(code, 1, [:round_after], 9))
+    before = board_of(bo, code)
+    bo.send(step_away(code))
+    expect Board { ..board_of(bo, code), players: before.players } == before
+
+    cy.send(step_away(code))
+    expect marks(board_of(bo, code)) == [["cy"]]
+    expect board_of(bo, code).history[0].outcomes[1].prediction == 9
+    ann.send(lock(code, 2, [], 0))
+    expect marks(board_of(bo, code)) == [["cy"], ["bo", "cy"]]
+  })
+}
+
+test "a stand-in has just what's left of your packet, and times none of it past the end" {
+  play(() => {
+    (ann, bo, cy) = (joined("ann"), joined("bo"), joined("cy"))
+    for _ in 0..5 {
+      code = started([ann, bo, cy], rounds: 6)
+      for round in 1..=6 {
+        for player in [copy ann, copy cy] { player.send(lock(code, round, [], 0)) }
+        if round <= 4 {
+          bo.send(lock(code, round, List.filled(if round == 4 { 2 } else { 3 }, Timer.now), 0))
+        }
+
+        if round == 4 { bo.send(step_away(code)) }
+      }
+
+      over = board_of(bo, code)
+      expect marks(over)[3..] == [[], ["bo"], ["bo"]]
+      expect over.grains.count(it => it.planted_in > 4) <= 1
+      expect over.grains.all(it => it.pops_in <= 6)
+    }
+  })
+}
+
+test "a stand-in's move stands when you come back, and you play from the next round" {
+  play(() => {
+    (ann, bo, cy) = (joined("ann"), joined("bo"), joined("cy"))
+    code = started([ann, bo, cy])
+    bo.send(step_away(code))
+    ann.send(lock(code, 1, [], 0))
+    too_late = "Your stand-in has already locked in for this round, and that can't be changed."
+    expect refusal(bo, lock(code, 1, [], 0)) == too_late
+    expect away(board_of(bo, code)) == [false, true, false]
+
+    bo.send(come_back(code))
+    back = board_of(bo, code)
+    expect away(back) == [false, false, false] and back.your_prediction is not none
+    expect back.grains.size >= 2 and back.grains_left == 12 - back.grains.size
+    expect refusal(bo, lock(code, 1, [], 0)) == too_late
+    expect board_of(ann, code).grains.is_empty() and board_of(cy, code).grains.is_empty()
+    expect board_of(cy, code).your_prediction is none and board_of(cy, code).history.is_empty()
+
+    cy.send(lock(code, 1, [], 0))
+    for player in [copy ann, cy] { player.send(lock(code, 2, [], 0)) }
+    expect locks(board_of(ann, code)) == [true, false, true]
+    bo.send(lock(code, 2, [], 0))
+    expect marks(board_of(ann, code)) == [["bo"], []]
+    expect board_of(ann, code).history[0].outcomes[1].prediction == back.your_prediction
+  })
+}
+
+test "a game that everyone has left waits, until a move from an old tab brings someone back" {
+  play(() => {
+    (ann, bo) = (joined("ann"), joined("bo"))
+    code = gathered([ann, bo])
+    ann.send(Server.lobby.add_robot(code))
+    ann.send(starting(ann, code))
+    ann.send(lock(code, 1, [], 0))
+    ann.send(step_away(code))
+    bo.send(step_away(code))
+    wait(24h * 7)
+    idle = board_of(ann, code)
+    expect marks(idle) == [["bo"]] and idle.deadline is none
+    expect locks(idle) == [false, false, false] and away(idle) == [true, true, false]
+
+    bo.send(lock(code, 2, [], 0))
+    expect away(board_of(ann, code)) == [true, false, false]
+    expect marks(board_of(ann, code)) == [["bo"], ["ann"]]
+  })
+}
+
+test "nobody is away in a finished game or its rematch, and a stranger can't go or come back" {
+  play(() => {
+    (ann, bo) = (joined("ann"), joined("bo"))
+    code = started([ann, bo])
+    bo.send(step_away(code))
+    call = each(step_away(code), come_back(code))
+    for stranger in [joined("cy"), signed_in("admin")] {
+      expect refusal(stranger, call)
+        == "There's no game with that code, or it has started without you."
+    }
+
+    expect anonymous().send(call) fails e and e.kind is :signed_out
+    ann.send(come_back(code))
+    for round in 1..=3 { ann.send(lock(code, round, [], 0)) }
+    expect board_of(bo, code).is_over and away(board_of(bo, code)) == [false, false]
+    expect refusal(bo, step_away(code)) == "This game is over."
+
+    next = ann.send(Server.lobby.rematch(code))
+    expect party.names(ann, next) == ["ann"]
+    _ = bo.send(Server.lobby.rematch(code))
+    expect refusal(bo, step_away(next)) == "This game hasn't started yet."
+    ann.send(starting(ann, next))
+    expect away(board_of(bo, next)) == [false, false]
+  })
+}
