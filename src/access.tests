@@ -110,8 +110,8 @@ test "a rival can't tell any of your moves while the last round is open" with sc
     _ = worlds.secretly_either(
       owner: ann,
       outsiders: [bo, anonymous()],
-      () => play_alone(ann, code, [[:round_after], [:now], [:now, :now, :now]], 5),
-      () => play_alone(ann, code, [[:next_round], [:next_round], []], 0),
+      () => play_alone(ann, [bo, cy], code, [[:round_after], [:now], [:now, :now, :now]], 5),
+      () => play_alone(ann, [bo, cy], code, [[:next_round], [:next_round], []], 0),
     )
     expect bo.send(Server.board.show(code)).history.size == 2
     try_illegal_moves(bo, code, 3)
@@ -131,8 +131,8 @@ test "strangers and staff can't tell how a game went, even once it's over" with 
     _ = worlds.secretly_either(
       owner: ann,
       outsiders: [bo, anonymous()],
-      () => play_alone(ann, code, [[:now, :round_after], [:now], [:now]], 5),
-      () => play_alone(ann, code, [[], [], []], 0),
+      () => play_alone(ann, [cy], code, [[:now, :round_after], [:now], [:now]], 5),
+      () => play_alone(ann, [cy], code, [[], [], []], 0),
     )
     cy.send(lock(code, 3, [], 0))
     expect ann.send(Server.board.show(code)).is_over
@@ -151,13 +151,21 @@ fn let_the_clock_run_out() {
   wait(3s)
 }
 
-// Makes a game's three moves. The other people miss the first two rounds, and the last stays open.
-fn play_alone(player: TestClient, code: Str, moves: [Timers; 3], last_prediction: Int) -> Reply {
+// Makes a game's three moves. The others miss the first two rounds and then come back, so the last
+// stays open.
+fn play_alone(
+  player: TestClient,
+  others: [TestClient],
+  code: Str,
+  moves: [Timers; 3],
+  last_prediction: Int,
+) -> Reply {
   for round in 1..=2 {
     player.send(lock(code, round, moves[round - 1], 1))
     let_the_clock_run_out()
   }
 
+  for other in others { other.send(come_back(code)) }
   player.post_call(lock(code, 3, moves[2], last_prediction))
 }
 

@@ -33,6 +33,16 @@ pub spec fn shows_pop(before: Game, after: Game) -> Bool {
     and identical(after, Game { ..before, tallies: after.tallies, locked_ids: [], deadline: none })
 }
 
+// `after` is what `before` has to become when its clock runs out. The round pops, and the people
+// who have now missed two in a row are away.
+pub spec fn shows_time_up(before: Game, after: Game) -> Bool {
+  gone_ids = before.seats
+    .map(seat => seat.player_id)
+    .filter(id => not is_robot(id) and not before.away_ids.has(id) and after.has_missed_twice(id))
+  after.away_ids == before.away_ids + gone_ids
+    and shows_pop(Game { ..before, away_ids: after.away_ids }, after)
+}
+
 // Adds the robots and stand-ins that aren't in `locked_ids` yet, in the order of their seats.
 pub spec fn with_robots(locked_ids: [Text], seats: [Seat], away_ids: [Text]) -> [Text] {
   last = seats.last() else return locked_ids
@@ -48,7 +58,7 @@ pub spec fn with_robots(locked_ids: [Text], seats: [Seat], away_ids: [Text]) -> 
 pub proof fn leave_no_choice(before: Game, one: Game, other: Game, player_id: Text, now: Moment) {
   require (shows_lock(before, one, player_id, now) and shows_lock(before, other, player_id, now))
     or (shows_step_in(before, one, now) and shows_step_in(before, other, now))
-    or (shows_pop(before, one) and shows_pop(before, other))
+    or (shows_time_up(before, one) and shows_time_up(before, other))
   claim one.tallies.size == other.tallies.size
   claim if one.tallies.last() == other.tallies.last() { one == other }
 }

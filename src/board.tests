@@ -5,7 +5,7 @@ import ../share/candy { Timer }
 import ./account { joined, signed_in }
 import ./home
 import ./main { play }
-import ./party { gathered, lock, refusal, started }
+import ./party { come_back, gathered, lock, refusal, started, step_away }
 
 with scenarios
 
@@ -61,8 +61,9 @@ test "a round's last move counts once, even if the server crashes or its disk fa
   })
 }
 
-// The model keeps a plain list of the grains on the tongue, and counts each one down.
-test "whole games, with missed rounds and restarts, match a simple model" {
+// The model keeps a plain list of the grains on the tongue, and counts each one down. It learns a
+// stand-in's move from its player's board.
+test "whole games, with missed rounds, stand-ins and restarts, match a simple model" {
   set_time_limit(2m)
   var rng = random.new(each(0..12))
   (size, rounds) = (rng.between(2, 5), rng.between(3, 12))
@@ -70,20 +71,51 @@ test "whole games, with missed rounds and restarts, match a simple model" {
     players = List.filled_by(size, i => joined("player{i}"))
     code = started(players, rounds, pace: :brisk)
     var fuses = List<Int>(), packets = List.filled(size, 12), points = List.filled(size, 0)
+    var away = List.filled(size, false), misses = List.filled(size, 0)
     for round in 1..=rounds {
       (before, most) = (fuses.size, fuses.size + 3 * size)
       expect players[0].send(Server.board.show(code)).most_that_could_pop == most
-      var predictions = Map<Int, Int>()
+      var predictions = Map<Int, Int>(), stood_in = List.filled(size, false)
+
+      // Each takes a turn to be first, and moves then even if they're away.
+      for turn in 0..size {
+        i = (round + turn) % size
+        if turn == 0 or (not stood_in[i] and rng.chance(0.6)) {
+          delays = List.filled_by(
+            rng.below(min(3, packets[i]) + 1),
+            _ => rng.below(min(2, rounds - round) + 1),
+          )
+          predictions[i] = rng.below(most / 2 + 1)
+          players[i].send(lock(code, round, delays.map(delay => Timer.all[delay]), predictions[i]))
+          fuses.extend(delays)
+          packets[i] -= delays.size
+          away[i] = false
+        }
+
+        for seat in 0..size {
+          if away[seat] and not predictions.has(seat) { stood_in[seat] = true }
+        }
+
+        is_over = round == rounds and predictions.size + stood_in.count(it => it) == size
+        if not is_over and rng.chance(0.25) {
+          away[i] = not away[i]
+          players[i].send(if away[i] { step_away(code) } else { come_back(code) })
+          if away[i] and not predictions.has(i) { stood_in[i] = true }
+        }
+      }
+
       for i, client in players {
-        if i != round % size and rng.chance(0.2) { continue }
-        delays = List.filled_by(
-          rng.below(min(3, packets[i]) + 1),
-          _ => rng.below(min(2, rounds - round) + 1),
-        )
-        predictions[i] = rng.below(most / 2 + 1)
-        client.send(lock(code, round, delays.map(delay => Timer.all[delay]), predictions[i]))
-        fuses.extend(delays)
-        packets[i] -= delays.size
+        misses[i] = if predictions.has(i) or stood_in[i] { 0 } else { misses[i] + 1 }
+        if misses[i] >= 2 { away[i] = true }
+        if not stood_in[i] { continue }
+        own = client.send(Server.board.show(code))
+        predictions[i] = own.your_prediction
+          else own.history[round - 1].outcomes[i].prediction
+          else panic("a stand-in predicts")
+        grains = own.grains.filter(it => it.player_id == own.your_id and it.planted_in == round)
+        fuses.extend(grains.map(grain => grain.pops_in - round))
+        packets[i] -= grains.size
+        expect grains.size <= 3 and packets[i] >= 0 and predictions[i] <= most
       }
 
       if rng.chance(0.1) {
@@ -104,6 +136,8 @@ test "whole games, with missed rounds and restarts, match a simple model" {
       expect (shown.added, shown.popped, shown.fizzing) == (added, popped, fuses.size)
       expect shown.outcomes.map(it => it.prediction)
         == List.filled_by(size, i => predictions.get(i))
+      expect shown.outcomes.map(it => it.by_stand_in) == stood_in
+      expect board.players.map(it => it.is_away) == away.map(it => it and round < rounds)
       expect board.players.map(it => it.points) == points
       expect board.players.map(it => it.place)
         == points.map(own => 1 + points.count(it => it > own))

@@ -71,6 +71,19 @@ pub fn Game.with_back(self, player_id: Str) -> Game {
   Game { ..self, away_ids: @away_ids.filter(id => id != player_id) }
 }
 
+// Whether they made no move in either of the last two rounds that popped.
+pub fn Game.has_missed_twice(self, player_id: Str) -> Bool {
+  claim result
+    == (@tallies.size >= 2 and every i in @tallies.size - 2..@tallies.size {
+      every guess in @tallies[i].guesses { guess.player_id != player_id }
+    })
+
+  @tallies.size >= 2
+    and @tallies[@tallies.size - 2..].all(
+      it => not it.guesses.any(guess => guess.player_id == player_id)
+    )
+}
+
 pub fn Game.points(self, player_id: Str) -> Int { scoring.points(@tallies, player_id) }
 
 // Players who are tied share a place, and everyone in first place at the end is a winner.

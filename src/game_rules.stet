@@ -95,14 +95,20 @@ pub fn stays_as_started(was: Game?, now: Game?) -> Bool {
     and after.setup == before.setup
 }
 
-// Whether whoever is newly away has chosen that, in a game that they're playing, and whoever is
-// back has chosen that too.
+// Whether whoever is newly away has stepped away from a game that they're playing, or is a person
+// who has just missed a second round in a row, and whoever is back has chosen that.
 pub fn is_away_fairly(was: Game?, now: Game?, user_id: Str) -> Bool {
   after = now else return true
   before = was else return after.away_ids.is_empty()
-  may_go = before.is_started and not before.is_over() and before.has_player(user_id)
-  after.away_ids.all(id => before.away_ids.has(id) or (id == user_id and may_go))
-    and before.away_ids.all(id => after.away_ids.has(id) or id == user_id)
+  is_under_way = before.is_started and not before.is_over()
+  has_popped = after.tallies.size > before.tallies.size
+  went_fairly = after.away_ids.all(id => {
+    has_chosen = id == user_id and is_under_way
+    has_lapsed = has_popped and not is_robot(id) and after.has_missed_twice(id)
+    before.away_ids.has(id) or (before.has_player(id) and (has_chosen or has_lapsed))
+  })
+
+  went_fairly and before.away_ids.all(id => after.away_ids.has(id) or id == user_id)
 }
 
 // Whether a game's rematch is as it was, or else is `next`, which one of its players has just

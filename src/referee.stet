@@ -9,7 +9,7 @@ import server/saved_state { Tx }
 import ../share/candy { Move, grains_left, has_moved }
 import ../share/scoring
 import ./agreement { movers_in }
-import ./announcements { shows_lock, shows_pop, shows_step_in, with_robots }
+import ./announcements { shows_lock, shows_step_in, shows_time_up, with_robots }
 import ./chance
 import ./game { Game, is_robot }
 import ./robots
@@ -109,7 +109,7 @@ fn call_time(edit db: State, edit tx: Tx, code: Str) {
   claim if (old db).games.row(code) is some(before) {
     db.games.row(code) is some(after)
       and if before.is_out_of_time(tx.now) {
-        shows_pop(before, after)
+        shows_time_up(before, after)
       } else {
         identical(after, before)
       }
@@ -121,6 +121,10 @@ fn call_time(edit db: State, edit tx: Tx, code: Str) {
   var game = db.games.get(code) else panic("a game that's due is there")
   if not game.is_out_of_time(tx.now) { return }
   pop_round(edit game, db.secret_moves(code))
+  gone_ids = game.seats
+    .map(seat => seat.player_id)
+    .filter(id => not is_robot(id) and not game.away_ids.has(id) and game.has_missed_twice(id))
+  game.away_ids.extend(gone_ids)
   db.games.put(code, game)
 }
 

@@ -61,6 +61,40 @@ test "a move that you've made stands, and a stand-in makes one at once if the cl
   })
 }
 
+test "two missed clocks in a row make you away, and both rounds stay missed" {
+  play(() => {
+    (ann, bo) = (joined("ann"), joined("bo"))
+    code = started([ann, bo], rounds: 6, pace: :brisk)
+    for round in 1..=4 {
+      ann.send(lock(code, round, [], 0))
+      if round == 2 { bo.send(lock(code, round, [], 0)) }
+      wait(61s)
+      expect away(board_of(ann, code)) == [false, round == 4]
+    }
+
+    kill()
+    start([])
+    expect away(board_of(bo, code)) == [false, true]
+    ann.send(lock(code, 5, [], 0))
+    expect board_of(bo, code).history.map(it => it.outcomes[1].prediction is none)
+      == [true, false, true, true, false]
+    expect marks(board_of(bo, code)) == [[], [], [], [], ["bo"]]
+  })
+}
+
+test "coming back doesn't wipe out a miss, but a stand-in's move comes between two" {
+  play(() => {
+    (ann, bo) = (joined("ann"), joined("bo"))
+    code = started([ann, bo], rounds: 7, pace: :brisk)
+    for round in 1..=6 {
+      ann.send(lock(code, round, [], 0))
+      wait(61s)
+      expect away(board_of(ann, code)) == [false, round is 2 | 3 | 4 | 6]
+      if round is 2 | 4 { bo.send(come_back(code)) }
+    }
+  })
+}
+
 test "a stand-in has just what's left of your packet, and times none of it past the end" {
   play(() => {
     (ann, bo, cy) = (joined("ann"), joined("bo"), joined("cy"))

@@ -230,6 +230,22 @@ test "you only step away from a game that you're playing" {
   expect not may_change("bo", none, without(waiting(["bo"]), ["bo"]))
 }
 
+// Returns the game once that many of its rounds have popped.
+fn after_rounds(game: Game, moves: [Move], rounds: Int) -> Game {
+  Game { ..game, tallies: List.filled_by(rounds, i => scoring.tally(moves, i + 1)) }
+}
+
+test "the clock sends away only a person who has just missed a second round in a row" {
+  game = playing(["ann", "bo", "cy", "di", "robot-Zap"])
+  moves = [move("ann"), move("cy"), move("ann", 2), move("di", 2)]
+  (id, round) = (each("ann", "bo", "cy", "di", "robot-Zap", "stranger"), each(1, 2))
+  due = Game { ..after_rounds(game, moves, round - 1), deadline: Moment.epoch() }
+  popped = after_rounds(game, moves, round)
+  expect is_allowed("", state_with(due, moves), state_with(without(popped, [id]), moves))
+    == (id == "bo" and round == 2)
+  expect not may_change("", popped, without(popped, [id]))
+}
+
 fn stand_in(player_id: Str) -> Move { Move { ..move(player_id), by_stand_in: true } }
 
 test "a stand-in moves only for someone who is away, is marked, and never starts a clock" {
