@@ -75,6 +75,10 @@ main.flow > .board-header > button { flex: none }
 .big-number { font: 800 4.5rem / 1 var(--font-heading); color: var(--primary-text) }
 .locked-in { display: grid; gap: .6rem; place-content: center; justify-items: center; text-align: center; overflow-wrap: anywhere }
 .locked-in > * { margin: 0 }
+.away-notice { display: flex; flex-wrap: wrap; align-items: center; justify-content: center; gap: .6rem 1.25rem; text-align: center }
+.away-notice h2 { margin: 0 }
+.locked-in > .away-notice { flex-direction: column }
+.away-notice + svg { margin-top: 1rem }
 .reveal > [role=status] { text-align: center }
 .reveal > [role=status] > * { margin: 0 }
 .reveal h2 { font-size: 1.75rem }

@@ -60,6 +60,7 @@ pub data Board {
   grains: List<Grain>,  // Just your own, until the game is over.
   grains_left: Int,
   your_prediction: Int?,  // For the open round, once you've locked in.
+  is_locked_by_stand_in: Bool,
   rematch: Rematch,
 }
 
@@ -86,6 +87,7 @@ fn draw(code: Str, game: Game, your_id: Str, moves: [Move], take rematch: Rematc
     grains: moves.flat_map(grains_of),
     grains_left: candy.grains_left(moves, your_id),
     your_prediction: your_move?.prediction,
+    is_locked_by_stand_in: your_move?.by_stand_in == true,
     rematch,
   }
 }

@@ -2,26 +2,28 @@
 import icons { Icon }
 import ../../share/codes
 import ../../src/board { Board }
+import ./away { AwayNotice, MissWarning, StepAwayButton }
 import ./countdown { Countdown }
 import ./finale { Finale }
 import ./history { History }
 import ./how_to_play { HowToPlayButton }
 import ./layout { Shell }
 import ./move_form { YourTurn }
-import ./plantings { Plantings }
+import ./plantings { Planted, Plantings }
 import ./reveal { Reveal }
 import ./scores { Scores }
 import ./tongue_panel { TonguePanel, open_round }
 
 view BoardScreen(code: Text) at "/games/{code}" in Shell {
   live board = await Server.board.show(codes.tidy(code))
+  live is_away = @board.players.any(player => player.id == @board.your_id and player.is_away)
 
   // The latest round stays on the screen until the player goes on from it.
   var rounds_seen = if @board.is_over { @board.history.size } else { 0 }
   live unseen = if @board.history.size > @rounds_seen { @board.history.last() } else { none }
 
   // The move's form is long, so on a phone whatever takes its place could be out of view.
-  live moment = (@board.history.size, @rounds_seen, @board.your_prediction)
+  live moment = (@board.history.size, @rounds_seen, @board.your_prediction, @is_away)
   task show_the_top {
     restart on @moment
 
@@ -29,11 +31,18 @@ view BoardScreen(code: Text) at "/games/{code}" in Shell {
   }
 
   <title>{@board.setup.title}</title>
-  <BoardHeader board={@board}/>
+  <BoardHeader board={@board} is_away={@is_away}/>
   if not @board.is_over { <Scores board={@board}/> }
+  if not @board.is_over and @board.your_prediction is none {
+    if not @is_away {
+      <MissWarning board={@board}/>
+    } else if @unseen is not none {
+      <div class="card"><AwayNotice code={@board.code}/></div>
+    }
+  }
   <div class="play-area" tabindex="-1">
     if @board.your_prediction is some(prediction) {
-      <LockedIn board={@board} prediction={prediction}/>
+      <LockedIn board={@board} prediction={prediction} is_away={@is_away}/>
     } else if @unseen is some(round) {
       <Reveal
         key={round.number}
@@ -43,6 +52,12 @@ view BoardScreen(code: Text) at "/games/{code}" in Shell {
       />
     } else if @board.is_over {
       <Finale board={@board}/>
+    } else if @is_away {
+      <TonguePanel board={@board}/>
+      <div class="card locked-in">
+        <AwayNotice code={@board.code}/>
+        <p class="muted">"It locks in along with the round's first person."</p>
+      </div>
     } else {
       <YourTurn key={open_round(@board)} board={@board}/>
     }
@@ -51,7 +66,7 @@ view BoardScreen(code: Text) at "/games/{code}" in Shell {
   <History board={@board}/>
 }
 
-view BoardHeader(board: Board) {
+view BoardHeader(board: Board, is_away: Bool) {
   <header id="board-top" class="board-header">
     <hgroup>
       <h1>{board.setup.title}</h1>
@@ -68,18 +83,28 @@ view BoardHeader(board: Board) {
     } else if not board.is_over {
       <p class="no-countdown">"The clock starts when someone locks in"</p>
     }
+    if not board.is_over and not is_away { <StepAwayButton code={board.code}/> }
     <HowToPlayButton/>
   </header>
 }
 
-view LockedIn(board: Board, prediction: Int) {
+view LockedIn(board: Board, prediction: Int, is_away: Bool) {
   live awaited = board.players.filter(player => not player.has_locked).map(player => player.name)
 
   <TonguePanel board={board}/>
   <div class="card locked-in">
+    if is_away { <AwayNotice code={board.code}/> }
     <Icon name={icons.lock}/>
-    <h2>"You're locked in"</h2>
-    <p>"You predicted"</p>
+    if board.is_locked_by_stand_in {
+      <h2>"Your stand-in has locked in"</h2>
+      <p>
+        "It planted " <Planted board={board} player_id={board.your_id} round={open_round(board)}/>
+      </p>
+      <p>"It predicted"</p>
+    } else {
+      <h2>"You're locked in"</h2>
+      <p>"You predicted"</p>
+    }
     <p class="big-number">"{prediction}"</p>
     <p role="status">"Waiting for {@awaited.join(", ")}"</p>
     <p class="muted">

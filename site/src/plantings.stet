@@ -34,7 +34,7 @@ pub view Plantings(board: Board) {
   </section>
 }
 
-view Planted(board: Board, player_id: Str, round: Int) {
+pub view Planted(board: Board, player_id: Str, round: Int) {
   live grains = board.grains
     .filter(grain => grain.player_id == player_id and grain.planted_in == round)
     .sorted_by(grain => grain.pops_in)

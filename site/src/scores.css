@@ -15,7 +15,7 @@ li :global(.name) { font-weight: 600 }
 small { display: flex; align-items: center; gap: .2rem; white-space: nowrap }
 small:not(.success) { color: var(--muted-foreground) }
 small :global(svg) { width: .85em; height: .85em }
-li :global(.robot) { justify-self: start; padding-block: 0; font-size: .7rem }
+li :global(.badge) { justify-self: start; padding-block: 0; font-size: .7rem }
 strong { font: 800 1.35rem var(--font-heading) }
 
 @media (max-width: 44rem) {

@@ -12,9 +12,16 @@ pub view Scores(board: Board) {
         <div>
           <PlayerName name={player.name}/>
           <small class.success={player.has_locked}>
-            if player.has_locked { <Icon name={icons.lock}/>"Locked in" } else { "Thinking" }
+            if player.has_locked {
+              <Icon name={icons.lock}/>"Locked in"
+            } else if player.is_away {
+              "Waiting"
+            } else {
+              "Thinking"
+            }
           </small>
           if player.is_robot { <RobotBadge/> }
+          if player.is_away { <span class="badge warning away">"Away"</span> }
         </div>
         <strong aria-label={player.points.with_noun("point", "points")} role="img">
           "{player.points}"

@@ -1,0 +1,103 @@
+// Stepping away and coming back, through the page.
+import test_tabs { BrowserTab, css }
+import server/scenarios { becomes_true, wait }
+import ../account { joined }
+import ../board
+import ../main { play }
+import ../party { lock, started, step_away }
+
+with scenarios, test_tabs
+
+fn is_shown_away(tab: BrowserTab) -> Bool {
+  tab.is_visible("A stand-in is playing for you")
+    and tab.is_visible("I'm back")
+    and not tab.is_visible("Lock it in")
+    and not tab.is_visible("Step away")
+}
+
+test "a player confirms before stepping away, and then the scores mark them" {
+  play(() => {
+    (ann, bo, cy) = (joined("ann"), joined("bo"), joined("cy"))
+    code = started([ann, bo, cy])
+    (anns, bos) = (ann.open_tab("/games/{code}"), bo.open_tab("/games/{code}"))
+    bos.click("Step away")
+    expect bos.has_text(css("dialog"), "A stand-in will play for you, and will spend your grains.")
+    bos.click("Keep playing")
+    wait(2s)
+    expect bos.is_visible("Lock it in") and not anns.is_visible("Away")
+
+    bos.click("Step away")
+    bos.click("Yes, step away")
+    expect becomes_true(2s, () => anns.is_visible("Away"))
+    expect anns.texts(css(".scores li:has(.badge) .name")) == ["bo"]
+    expect anns.texts(css(".scores .badge")) == ["Away"] and anns.is_visible("Lock it in")
+    expect anns.texts(css(".scores small")) == ["Thinking", "Waiting", "Thinking"]
+    bos.reload()
+    expect is_shown_away(bos) and bos.count(css(".countdown")) == 0
+
+    ann.send(lock(code, 1, [], 0))
+    expect becomes_true(2s, () => bos.is_visible(css(".countdown")))
+    expect bos.texts(css(".scores small")) == ["Locked in", "Locked in", "Thinking"]
+    expect is_shown_away(bos)
+  })
+}
+
+test "a player who comes back sees their stand-in's move, and plays from the next round" {
+  play(() => {
+    (ann, bo, cy) = (joined("ann"), joined("bo"), joined("cy"))
+    code = started([ann, bo, cy])
+    bo.send(step_away(code))
+    ann.send(lock(code, 1, [], 0))
+    tab = bo.open_tab("/games/{code}")
+    tab.click("I'm back")
+    expect not tab.is_visible("Away") and not tab.is_visible("A stand-in is playing for you")
+    expect tab.is_visible("Your stand-in has locked in") and not tab.is_visible("Lock it in")
+
+    own = bo.send(Server.board.show(code))
+    expect tab.texts(css(".big-number")) == ["{own.your_prediction else panic("it moved")}"]
+    expect tab.texts(css(".locked-in .planted text"))
+      == own.grains.map(grain => "{grain.pops_in}").sorted()
+    expect tab.is_visible("You have {12 - own.grains.size} grains left in your packet.")
+
+    cy.send(lock(code, 1, [], 0))
+    wait(2s)
+    tab.click("On to round 2")
+    expect tab.is_visible("Lock it in") and tab.is_visible("Step away")
+  })
+}
+
+test "your own move is still shown as yours once you've stepped away" {
+  play(() => {
+    ann = joined("ann")
+    code = started([ann, joined("bo")])
+    ann.send(lock(code, 1, [], 4))
+    tab = ann.open_tab("/games/{code}")
+    tab.click("Step away")
+    tab.click("Yes, step away")
+    expect is_shown_away(tab) and tab.is_visible("You predicted")
+    expect tab.texts(css(".big-number")) == ["4"]
+  })
+}
+
+test "a first miss warns you until you lock in, and after two you can come straight back" {
+  play(() => {
+    (ann, bo) = (joined("ann"), joined("bo"))
+    code = started([ann, bo], rounds: 6, pace: :brisk)
+    (anns, bos) = (ann.open_tab("/games/{code}"), bo.open_tab("/games/{code}"))
+    for round in 1..=4 {
+      ann.send(lock(code, round, [], 0))
+      if round == 2 { bo.send(lock(code, round, [], 0)) }
+      wait(63s)
+      warning = "You missed round {round}. Miss two in a row, and a stand-in plays for you."
+      expect bos.is_visible(warning) == (round is 1 | 3) and anns.count(css(".miss-warning")) == 0
+      expect is_shown_away(bos) == (round == 4)
+    }
+
+    expect bos.texts(css(".history td:last-child")) == ["missed", "missed", "★ 0", "missed"]
+    bos.click("I'm back")
+    expect bos.count(css(".miss-warning")) == 1
+    bo.send(lock(code, 5, [], 0))
+    expect becomes_true(2s, () => bos.is_visible("You're locked in"))
+    expect bos.count(css(".miss-warning")) == 0
+  })
+}
