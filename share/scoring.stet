@@ -58,8 +58,19 @@ pub fn Tally.gives_point_to(self, player_id: Str) -> Bool {
   @guesses.any(guess => guess.player_id == player_id and @miss(guess) == least)
 }
 
+pub fn Tally.had_stand_in(self, player_id: Str) -> Bool {
+  @guesses.any(guess => guess.player_id == player_id and guess.by_stand_in)
+}
+
 pub fn points(tallies: [Tally], player_id: Str) -> Int {
   tallies.count(round => round.gives_point_to(player_id))
+}
+
+// How many of those points their stand-in won.
+pub fn stand_in_points(tallies: [Tally], player_id: Str) -> Int {
+  claim 0 <= result <= points(tallies, player_id)
+
+  tallies.count(round => round.gives_point_to(player_id) and round.had_stand_in(player_id))
 }
 
 // How many grains are on the tongue after these rounds.

@@ -86,6 +86,7 @@ main.flow > .board-header > button { flex: none }
 .stack > .large { margin-top: auto }
 .outcomes > li { flex-wrap: nowrap; padding-block: .4rem }
 .said { color: var(--muted-foreground); white-space: nowrap }
+.stand-in { display: block; color: var(--muted-foreground); font-size: .75rem; font-style: italic; line-height: 1.2; white-space: nowrap }
 .scored { color: var(--primary-text); font-weight: 800 }
 .countdown {
   display: flex;

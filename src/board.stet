@@ -19,6 +19,7 @@ pub data Player {
   is_robot: Bool,
   is_away: Bool,
   points: Int,
+  stand_in_points: Int,  // These are among `points`.
   place: Int,
   has_locked: Bool,
 }
@@ -111,6 +112,7 @@ fn player(game: Game, seat: Seat) -> Player {
     is_robot: is_robot(seat.player_id),
     is_away: game.is_away(seat.player_id),
     points: game.points(seat.player_id),
+    stand_in_points: scoring.stand_in_points(game.tallies, seat.player_id),
     place: game.place(seat.player_id),
     has_locked: game.locked_ids.has(seat.player_id),
   }
@@ -137,12 +139,11 @@ fn popped_round(game: Game, index: Int) -> PoppedRound {
 }
 
 fn outcome(tally: Tally, seat: Seat) -> Outcome {
-  guess = tally.guesses.first_where(it => it.player_id == seat.player_id)
   Outcome {
     player_id: seat.player_id,
     name: seat.name,
-    prediction: guess?.prediction,
-    by_stand_in: guess?.by_stand_in == true,
+    prediction: tally.guesses.first_where(guess => guess.player_id == seat.player_id)?.prediction,
+    by_stand_in: tally.had_stand_in(seat.player_id),
     has_point: tally.gives_point_to(seat.player_id),
   }
 }

@@ -72,6 +72,7 @@ test "whole games, with missed rounds, stand-ins and restarts, match a simple mo
     code = started(players, rounds, pace: :brisk)
     var fuses = List<Int>(), packets = List.filled(size, 12), points = List.filled(size, 0)
     var away = List.filled(size, false), misses = List.filled(size, 0)
+    var stand_in_points = List.filled(size, 0)
     for round in 1..=rounds {
       (before, most) = (fuses.size, fuses.size + 3 * size)
       expect players[0].send(Server.board.show(code)).most_that_could_pop == most
@@ -128,7 +129,10 @@ test "whole games, with missed rounds, stand-ins and restarts, match a simple mo
       fuses = fuses.filter(fuse => fuse > 0).map(fuse => fuse - 1)
       for i, prediction in predictions {
         miss = (prediction - popped).abs()
-        if predictions.all((_, other) => (other - popped).abs() >= miss) { points[i] += 1 }
+        if predictions.all((_, other) => (other - popped).abs() >= miss) {
+          points[i] += 1
+          if stood_in[i] { stand_in_points[i] += 1 }
+        }
       }
 
       board = players[0].send(Server.board.show(code))
@@ -139,6 +143,7 @@ test "whole games, with missed rounds, stand-ins and restarts, match a simple mo
       expect shown.outcomes.map(it => it.by_stand_in) == stood_in
       expect board.players.map(it => it.is_away) == away.map(it => it and round < rounds)
       expect board.players.map(it => it.points) == points
+      expect board.players.map(it => it.stand_in_points) == stand_in_points
       expect board.players.map(it => it.place)
         == points.map(own => 1 + points.count(it => it > own))
       expect board.grains_left == packets[0]
@@ -147,8 +152,9 @@ test "whole games, with missed rounds, stand-ins and restarts, match a simple mo
 
     expect fuses.is_empty()
     for i, client in players {
-      expect client.send(Server.home.show()).past.map(it => (it.points, it.place))
-        == [(points[i], 1 + points.count(it => it > points[i]))]
+      expect client.send(Server.home.show()).past
+          .map(it => (it.points, it.stand_in_points, it.place))
+        == [(points[i], stand_in_points[i], 1 + points.count(it => it > points[i]))]
     }
   })
 }

@@ -1,6 +1,7 @@
 // The games that someone is in, and how their earlier ones went.
 import fields
 import server/backend { User }
+import ../share/scoring
 import ./access
 import ./game { Game }
 import ./state { State }
@@ -25,6 +26,7 @@ pub data PastGame {
   players: Int,
   place: Int,
   points: Int,
+  stand_in_points: Int,  // These are among `points`.
 }
 
 pub PastGame is fields.Fields
@@ -69,5 +71,6 @@ fn past_game(code: Str, game: Game, player_id: Str) -> PastGame {
     players: game.seats.size,
     place: game.place(player_id),
     points: game.points(player_id),
+    stand_in_points: scoring.stand_in_points(game.tallies, player_id),
   }
 }

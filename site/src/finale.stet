@@ -5,7 +5,7 @@ import router
 import ../../share/setup { removed_notice }
 import ../../src/board { Board, Player }
 import ../../src/lobby
-import ./players { PlayerName, RobotBadge }
+import ./players { PlayerName, RobotBadge, points_text }
 
 pub view Finale(board: Board) {
   live standings = board.players.sorted_by(player => player.place)
@@ -63,7 +63,7 @@ view Standing(board: Board, player: Player) {
       </div>
       <small>"{@planted} planted, {@exact} spot on"</small>
     </div>
-    <strong>{player.points.with_noun("point", "points")}</strong>
+    <strong>{points_text(player.points, player.stand_in_points)}</strong>
   </li>
 }
 

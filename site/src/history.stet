@@ -1,7 +1,7 @@
 // The totals and predictions of every round so far, newest first.
 import extra/data_table { Column }
 import ../../src/board { Board, Outcome }
-import ./players { PlayerName }
+import ./players { PlayerName, StandInMark }
 
 fn total_columns() -> List<Column> {
   [
@@ -77,4 +77,5 @@ view PredictionCell(outcome: Outcome) {
     </span>
     some(prediction) => "{prediction}"
   }
+  if outcome.by_stand_in { <StandInMark/> }
 }

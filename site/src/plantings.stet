@@ -3,6 +3,7 @@ import extra/data_table
 import ../../src/board { Board }
 import ./history { CellLabel, PlayerHeader, player_columns }
 import ./mouth { Chip }
+import ./players { StandInMark }
 
 pub view Plantings(board: Board) {
   live columns =
@@ -28,6 +29,7 @@ pub view Plantings(board: Board) {
           "{round.number}"
         } else {
           <Planted board={board} player_id={field} round={round.number}/>
+          if round.outcomes.any(it => it.player_id == field and it.by_stand_in) { <StandInMark/> }
         }
       }
     </data_table.Table>

@@ -6,6 +6,14 @@ pub view RobotBadge() {
   <span class="badge robot"><Icon name={icons.bot}/>"Robot"</span>
 }
 
+// This goes under a move that a stand-in made.
+pub view StandInMark() { <small class="stand-in">"stand-in"</small> }
+
+pub fn points_text(points: Int, stand_in_points: Int) -> Text {
+  total = points.with_noun("point", "points")
+  if stand_in_points == 0 { total } else { "{total}, {stand_in_points} by stand-in" }
+}
+
 // A name that doesn't fit is shortened before its number, which is what tells namesakes apart.
 pub view PlayerName(name: Str) {
   live end = number_start(name)

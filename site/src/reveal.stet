@@ -1,7 +1,7 @@
 // The moment that a round pops: its totals, and everyone's predictions from best to worst.
 import avatar { Avatar }
 import ../../src/board { Board, Outcome, PoppedRound }
-import ./players { PlayerName }
+import ./players { PlayerName, StandInMark }
 import ./tongue_panel { TonguePanel }
 
 pub view Reveal(board: Board, round: PoppedRound, on.done) {
@@ -20,7 +20,10 @@ pub view Reveal(board: Board, round: PoppedRound, on.done) {
       for outcome in @ranked {
         <li>
           <Avatar name={outcome.name}/>
-          <div><PlayerName name={outcome.name}/></div>
+          <div>
+            <PlayerName name={outcome.name}/>
+            if outcome.by_stand_in { <StandInMark/> }
+          </div>
           if outcome.has_point { <span class="badge success">"+1 point"</span> }
           <span class="said">{describe(round, outcome)}</span>
         </li>
@@ -46,6 +49,7 @@ fn describe(round: PoppedRound, outcome: Outcome) -> Text {
 fn verdict(round: PoppedRound, yours: Outcome) -> Str {
   if yours.prediction is none { return "You missed this round." }
   if not yours.has_point { return "No point for you this time." }
+  if yours.by_stand_in { return "Your stand-in won you a point!" }
   if round.outcomes.count(it => it.has_point) > 1 {
     "You tied for closest, and get a point!"
   } else {

@@ -4,7 +4,7 @@ import server/scenarios { becomes_true, wait }
 import ../account { joined }
 import ../board
 import ../main { play }
-import ../party { lock, started, step_away }
+import ../party { come_back, finished, lock, started, step_away }
 
 with scenarios, test_tabs
 
@@ -99,5 +99,36 @@ test "a first miss warns you until you lock in, and after two you can come strai
     bo.send(lock(code, 5, [], 0))
     expect becomes_true(2s, () => bos.is_visible("You're locked in"))
     expect bos.count(css(".miss-warning")) == 0
+  })
+}
+
+test "a stand-in's move stays marked, and its point is counted as yours and as its own" {
+  play(() => {
+    (ann, bo) = (joined("ann"), joined("bo"))
+    _ = finished([ann, bo])
+    code = started([ann, bo])
+    for player in [copy ann, copy bo] { player.send(lock(code, 1, [], 0)) }
+    bo.send(step_away(code))
+    ann.send(lock(code, 2, [], 6))
+    bo.send(come_back(code))
+    tab = bo.open_tab("/games/{code}")
+    expect tab.texts(css(".outcomes li:has(.stand-in) .name")) == ["bo"]
+    expect tab.is_visible("Your stand-in won you a point!")
+
+    due = bo.send(Server.board.show(code)).grains.count(grain => grain.pops_in == 3)
+    ann.send(lock(code, 3, [], 6))
+    bo.send(lock(code, 3, [], due))
+    tab.reload()
+    expect tab.is_visible("You win!")
+    expect tab.texts(css(".standings strong")) == ["3 points, 1 by stand-in", "1 point"]
+    for table in [".history", ".plantings"] {
+      expect tab.count(css("{table} .stand-in")) == 1
+      expect tab.texts(css("{table} tr:nth-child(2) td:last-child .stand-in")) == ["stand-in"]
+    }
+
+    tab.visit("/")
+    expect tab.texts(css(".past-games td:nth-child(4)")) == ["3 points, 1 by stand-in", "3"]
+    expect tab.texts(css(".stats dd")) == ["2", "2", "6", "1 by stand-in"]
+    expect not ann.open_tab("/").has_text(css(".past-games"), "stand-in")
   })
 }
