@@ -7,7 +7,7 @@ import ./game { Game }
 import ./state { State }
 
 // These are in the order that they're listed in, with what needs attention first.
-pub type Status = your_move | gathering | waiting_for_others
+pub type Status = your_move | gathering | waiting_for_others | away
 
 pub data CurrentGame {
   key code: Text,
@@ -60,6 +60,7 @@ fn current_game(code: Str, game: Game, player_id: Str) -> CurrentGame {
 
 fn status(game: Game, player_id: Str) -> Status {
   if not game.is_started { return :gathering }
+  if game.is_away(player_id) { return :away }
   if game.locked_ids.has(player_id) { :waiting_for_others } else { :your_move }
 }
 

@@ -53,6 +53,7 @@ view GameCard(game: CurrentGame, now: Moment) {
           :your_move => <span class="badge primary">"Your move"</span>
           :gathering => <span class="badge">"Waiting room"</span>
           :waiting_for_others => <span class="badge success">"Locked in"</span>
+          :away => <span class="badge warning">"You're away"</span>
         }
         if game.status is not :gathering {
           <small class="progress">

@@ -33,6 +33,10 @@ pub view Steps() {
       </p>
     </li>
   </ol>
+  <p class="muted">
+    <strong>"Need to go?"</strong>
+    " Step away, and a stand-in plays for you as a robot would. It takes over too if you miss the clock in two rounds in a row. It spends your grains, its points are yours, and its moves are marked. Come back whenever you like, but a move that it has made stands. If everyone is away, the game waits."
+  </p>
 }
 
 pub view HowToPlayButton() {

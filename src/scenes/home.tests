@@ -4,7 +4,7 @@ import server/scenarios { becomes_true, wait }
 import ../account { joined }
 import ../lobby
 import ../main { play }
-import ../party { finished, gathered, lock, started }
+import ../party { finished, gathered, lock, started, step_away }
 
 with scenarios, test_tabs
 
@@ -41,6 +41,20 @@ test "the games that need your move come first, and one that you left is gone" {
     tab.back()
     tab.click(css(".game-card", showing: "Nobody else yet"))
     expect tab.is_visible("Add a robot")
+  })
+}
+
+test "the games that you're away from come last, whether or not you're locked in" {
+  play(() => {
+    (ann, bo, cy) = (joined("ann"), joined("bo"), joined("cy"))
+    bo.send(lock(started([ann, bo]), 1, [], 0))
+    _ = gathered([ann, bo])
+    (idle, running) = (started([ann, bo]), started([ann, bo, cy]))
+    for code in [idle, copy running] { bo.send(step_away(code)) }
+    ann.send(lock(running, 1, [], 0))
+    expect bo.open_tab("/").texts(css(".game-card .badge"))
+      == ["Waiting room", "Locked in", "You're away", "You're away"]
+    expect cy.open_tab("/").texts(css(".game-card .badge")) == ["Your move"]
   })
 }
 

@@ -111,6 +111,7 @@ test "reading the rules doesn't lose a half-made move" {
     tab.click("One more to pop next round")
     tab.click("How to play")
     expect tab.is_visible("Closest scores")
+    expect tab.has_text(css("dialog"), "Step away, and a stand-in plays for you")
     tab.click("Got it")
     expect tab.texts(css(".timer output")) == ["0", "1", "0"]
   })
