@@ -65,7 +65,7 @@ main.flow > .ways-in { align-items: start; margin-top: 1.75rem }
 
 /* A round */
 .board-header { scroll-margin-top: 6rem }
-.play-area:focus { outline: none }
+.play-area:focus, dialog h2:focus { outline: none }
 main.flow > .board-header { flex-wrap: nowrap }
 main.flow > .board-header > button { flex: none }
 .play-area { display: grid; grid-template-columns: repeat(auto-fit, minmax(min(21rem, 100%), 1fr)); gap: 1.25rem }
@@ -162,7 +162,7 @@ main.flow > .board-header > button { flex: none }
 .winners h2 { margin: 0; font-size: 2.25rem; line-height: 1.15; overflow-wrap: anywhere }
 .standings > li { flex-wrap: nowrap }
 .standings .row { flex-wrap: nowrap; gap: .4rem }
-.standings strong { white-space: nowrap }
+.standings strong { white-space: nowrap; text-align: end }
 .place { display: grid; place-items: center; flex: none; width: 1.75rem; height: 1.75rem; border-radius: 50%; font-weight: 800 }
 .place.first { background: var(--lemon); color: var(--plum) }
 .planted { display: inline-flex; flex-wrap: wrap; vertical-align: middle }

@@ -5,7 +5,7 @@ import router
 import ../../share/setup { removed_notice }
 import ../../src/board { Board, Player }
 import ../../src/lobby
-import ./players { PlayerName, RobotBadge, points_text }
+import ./players { PlayerName, Points, RobotBadge }
 
 pub view Finale(board: Board) {
   live standings = board.players.sorted_by(player => player.place)
@@ -63,7 +63,7 @@ view Standing(board: Board, player: Player) {
       </div>
       <small>"{@planted} planted, {@exact} spot on"</small>
     </div>
-    <strong>{points_text(player.points, player.stand_in_points)}</strong>
+    <strong><Points total={player.points} by_stand_in={player.stand_in_points}/></strong>
   </li>
 }
 

@@ -48,7 +48,8 @@ pub view HowToPlayButton() {
   if @is_open {
     <dialog.Dialog aria-label="How to play" on.close={@is_open = false}>
       <div class="stack">
-        <h2>"How to play"</h2>
+        // With the focus on the button, a phone would start at the bottom.
+        <h2 tabindex="-1" autofocus>"How to play"</h2>
         <Steps/>
         <p class="muted">
           "A round's clock starts when the first person locks in. If you miss it you can't score, but your earlier grains still pop. Grains left in your packet cost nothing."

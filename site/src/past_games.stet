@@ -2,7 +2,7 @@
 import locale
 import extra/data_table
 import ../../src/home { PastGame }
-import ./players { points_text }
+import ./players { Points }
 
 pub view PastGames(games: List<PastGame>) {
   live columns = [
@@ -31,7 +31,10 @@ pub view PastGames(games: List<PastGame>) {
           "title" => <a class="row-link" href="/games/{game.code}">{game.title}</a>
           "opened" => "{locale.date_time(game.opened)}"
           "place" => <span class.scored={game.place == 1}>"{game.place} of {game.players}"</span>
-          "points" if game.stand_in_points > 0 => "{points_text(game.points, game.stand_in_points)}"
+          "points" if game.stand_in_points > 0 => <Points
+            total={game.points}
+            by_stand_in={game.stand_in_points}
+          />
           else => "{@table.cell_text(game, field)}"
         }
       }

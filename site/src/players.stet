@@ -9,9 +9,12 @@ pub view RobotBadge() {
 // This goes under a move that a stand-in made.
 pub view StandInMark() { <small class="stand-in">"stand-in"</small> }
 
-pub fn points_text(points: Int, stand_in_points: Int) -> Text {
-  total = points.with_noun("point", "points")
-  if stand_in_points == 0 { total } else { "{total}, {stand_in_points} by stand-in" }
+// The stand-in's share has a line of its own, which leaves room for a name on a phone.
+pub view Points(total: Int, by_stand_in: Int) {
+  {total.with_noun("point", "points")}
+  if by_stand_in > 0 {
+    ", " <span class="stand-in">"{by_stand_in} by stand-in"</span>
+  }
 }
 
 // A name that doesn't fit is shortened before its number, which is what tells namesakes apart.

@@ -2,8 +2,9 @@
 import test_tabs { BoundingBox, BrowserTab, css }
 import server/scenarios { TestClient, becomes_true, wait }
 import ../account { joined, joined_as }
+import ../board
 import ../main { play }
-import ../party { gathered, lock, started }
+import ../party { gathered, lock, started, step_away }
 
 with scenarios, test_tabs
 
@@ -166,5 +167,54 @@ test "in a phone's scores, a shortened name's number is set apart from its point
       expect numbers.size == 7 and shows_numbers(tab)
       for i, number in numbers { expect points[i].x - (number.x + number.width) >= 6.0 }
     }
+  })
+}
+
+fn expect_fits(tab: BrowserTab) {
+  for width in [320, 390, 705, 1280] {
+    tab.resize(width, 800)
+    expect not tab.overflows_horizontally(
+      css("html, .board-header, .card, .scores li, .list > li, td, *:has(> .stand-in)")
+    )
+  }
+}
+
+test "stand-ins' notices, marks and points fit with eight players" {
+  set_time_limit(2m)
+  play(() => {
+    players = List.filled_by(8, i => joined_as("player{i}", "Wolfeschlegelsteinhausen"))
+    code = started(players)
+    for player in players[2..] { player.send(step_away(code)) }
+    players[0].send(lock(code, 1, [], 24))
+    wait(5m + 1s)
+    tab = players[1].open_tab("/games/{code}")
+    expect tab.count(css(".miss-warning")) == 1 and tab.count(css(".outcomes .stand-in")) == 6
+    expect_fits(tab)
+
+    players[1].send(step_away(code))
+    expect becomes_true(2s, () => tab.count(css(".scores .away")) == 7)
+    expect_fits(tab)
+    tab.click("On to round 2")
+    expect_fits(tab)
+
+    for round in 2..=3 { players[0].send(lock(code, round, [], 24)) }
+    tab.reload()
+    expect tab.has_text(css(".standings"), "by stand-in")
+    expect_fits(tab)
+    tab.resize(390, 800)
+    expect shows_numbers(tab) and not tab.overflows_horizontally(css(".standings small"))
+
+    winner =
+      players[0].send(Server.board.show(code)).players.find_where(it => it.stand_in_points > 0)
+    record = players[winner else panic("a stand-in scored")].open_tab("/")
+    expect_fits(record)
+  })
+}
+
+test "the rules open at their top, though they're longer than a phone's screen" {
+  play(() => {
+    (_, tab) = in_second_round([joined("ann"), joined("bo")])
+    tab.click("How to play")
+    expect tab.bounding_box(css("dialog h2")).y >= tab.bounding_box(css("dialog")).y
   })
 }
