@@ -100,6 +100,25 @@ test "neither a robot nor the clock gives your timers away, late in a game" with
   })
 }
 
+// Bo sees his stand-in's move at once, so that would show it if the stand-in had peeked.
+test "your stand-in can't tell a rival's move, and nor can stepping away" with scenarios {
+  set_time_limit(5m)
+  two_worlds.run(play, worlds => {
+    (ann, (bo, _), cy) = (joined("ann"), invited("bo"), joined("cy"))
+    visit_a_game(cy, bo)
+    code = started([ann, bo, cy], pace: :slow)
+    _ = worlds.secretly_either(
+      owner: ann,
+      outsiders: [bo, anonymous()],
+      () => ann.post_call(lock(code, 1, [:now, :now, :now], 9)),
+      () => ann.post_call(lock(code, 1, [], 0)),
+    )
+    bo.send(step_away(code))
+    expect bo.send(Server.board.show(code)).is_locked_by_stand_in
+    bo.send(come_back(code))
+  })
+}
+
 // Ann's first two moves give the same totals either way, and her last may be anything.
 test "a rival can't tell any of your moves while the last round is open" with scenarios {
   set_time_limit(5m)

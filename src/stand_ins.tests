@@ -1,4 +1,5 @@
 // Stepping away and coming back, with calls that are sent straight to the server.
+import tasks
 import server/scenarios { TestClient, anonymous, kill, start, wait }
 import ../share/candy { Timer }
 import ./account { joined, signed_in }
@@ -187,5 +188,61 @@ test "nobody is away in a finished game or its rematch, and a stranger can't go 
     expect refusal(bo, step_away(next)) == "This game hasn't started yet."
     ann.send(starting(ann, next))
     expect away(board_of(bo, next)) == [false, false]
+  })
+}
+
+test "players who move and step away all at once get one move each" {
+  play(() => {
+    (ann, bo, cy, di) = (joined("ann"), joined("bo"), joined("cy"), joined("di"))
+    code = started([ann, bo, cy, di])
+    di.send(step_away(code))
+    simulate(only: [], () => {
+      refusals = tasks.map_index(5, i => match i {
+        0 => refusal(ann, lock(code, 1, [], 0))
+        1 => refusal(bo, lock(code, 1, [], 12))
+        2 => refusal(bo, step_away(code))
+        3 => refusal(cy, step_away(code))
+        else => refusal(di, step_away(code))
+      })
+
+      // Bo's move is refused just if his stand-in got there first.
+      shown = board_of(ann, code)
+      expect refusals.count(it => it is not none) == if refusals[1] is none { 0 } else { 1 }
+      expect marks(shown) == if refusals[1] is none { [["cy", "di"]] } else { [["bo", "cy", "di"]] }
+      expect (shown.history[0].outcomes[1].prediction == 12) == (refusals[1] is none)
+      expect shown.deadline is none and locks(shown) == [false, false, false, false]
+    })
+  })
+}
+
+test "coming back as the first person locks in leaves you either your move or your stand-in's" {
+  play(() => {
+    (ann, bo) = (joined("ann"), joined("bo"))
+    code = started([ann, bo])
+    bo.send(step_away(code))
+    simulate(only: [], () => {
+      _ = tasks.map_index(2, i => if i == 0 {
+        ann.send(lock(code, 1, [], 0))
+      } else {
+        bo.send(come_back(code))
+      })
+
+      expect away(board_of(bo, code)) == [false, false]
+      is_accepted = refusal(bo, lock(code, 1, [], 0)) is none
+      expect marks(board_of(bo, code)) == if is_accepted { [[]] } else { [["bo"]] }
+    })
+  })
+}
+
+test "stepping away pops a round once, even if the server crashes or its disk fails" {
+  play(() => {
+    (ann, bo) = (joined("ann"), joined("bo"))
+    code = started([ann, bo], pace: :slow)
+    ann.send(lock(code, 1, [], 0))
+    _ = simulate(() => bo.post_call(step_away(code)))
+    bo.send(step_away(code))
+    shown = board_of(bo, code)
+    expect marks(shown) == [["bo"]] and away(shown) == [false, true] and shown.deadline is none
+    expect shown.grains_left == 12 - shown.history[0].added
   })
 }
