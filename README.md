@@ -2,7 +2,7 @@
 
 A prediction game for two to eight friends. Everyone gets twelve grains of popping candy. Each round you put up to three on a shared tongue, secretly timed to pop now, next round or the round after, and predict how many will pop in all. The closest predictions score, and every timer is shown at the end.
 
-A host shares a code or a link, and can fill seats with robots. A game can be played in one sitting, or with a day for each round. SPEC.md is the brief, and NOTES.md has the rules in full.
+A host shares a code or a link, and can fill seats with robots. A game can be played in one sitting, or with a day for each round. A stand-in plays for anyone who steps away, or misses two rounds in a row. SPEC.md is the brief, and NOTES.md has the rules in full.
 
 ## Starting it
 It's written in Stet, and needs Node 22.15 or later for the first two of these.
@@ -21,7 +21,9 @@ Anyone can join. Staff can invite people and disable them, and admins give roles
 
 ## What's proved
 **For every mutation and job,** including any that's added later (src/state.stet):
-- A move is never changed or taken back. It's your own or a robot's, it's for the open round, it's made before the deadline, and none of its grains outlasts the game.
+- A move is never changed or taken back. It's your own, a robot's or a stand-in's, it's for the open round, it's made before the deadline, and none of its grains outlasts the game.
+- A stand-in only moves for a person who is away, and just its moves are marked as a stand-in's. It only moves when the clock is running or along with a person's own move, so it never starts a clock.
+- You're only made away by your own call during a game that you're in, or as a second round in a row pops without your move. Only your own call brings you back, and a new game starts with nobody away.
 - A round pops only when everyone has moved or its clock has run out, and it doesn't stay open once everyone has moved. Its totals and predictions are the true ones, and never change.
 - A round's clock runs exactly when someone has moved in it, gives the full time, and is never moved. Just those who have moved are marked as locked in (src/agreement.stet).
 - Only you can take a seat in your name. No person gets a second seat, and the host keeps theirs. Only the host changes a game's length or clock, starts or cancels it, seats a robot or removes someone else. Once a game has started, its players, its length and its clock are fixed.
@@ -37,19 +39,25 @@ Anyone can join. Staff can invite people and disable them, and admins give roles
 - A name that's free is kept as it is, and the number that's found for any other is the lowest that's free (src/seat_names.stet). That this starts from your account's name, or the robot's own, is only tested.
 
 **Of making a move** (src/play.stet):
-- It's accepted exactly when you have a seat and it's legal, which includes fitting in your twelve grains. It's saved just as you sent it, with nothing but robots' moves, which are legal too.
-- A robot is asked once for its move, about the public game and only its own earlier moves, and that move is saved as it chose it (src/referee.stet).
+- It's accepted exactly when you have a seat and it's legal, which includes fitting in your twelve grains. It's saved just as you sent it, with nothing but robots' and stand-ins' moves, which are legal too. It brings you back if you were away.
+- A robot or a stand-in is asked once for its move, about the public game and only its own seat's earlier moves, and that move is saved as it chose it (src/referee.stet).
 - The number that will really pop is always one that you may predict. Until time is up, anyone who is still to move may pass, even with an empty packet (src/fair_chance.stet).
+
+**Of being away** (src/play.stet):
+- Stepping away is accepted exactly when you have a seat in a game that has started and isn't over, and doing it again changes nothing. If the clock is running and has time left, your stand-in locks in, unless you've moved.
+- Coming back is accepted whenever you have a seat. It works at once, and changes nothing else.
+- When a clock runs out, every person who has now missed two rounds in a row is away (src/referee.stet).
 
 **Of the board that you're sent** (src/true_board.stet):
 - Its totals, predictions, stars, points, places and locks are those that follow from the saved moves. Just the players who are tied for the closest prediction get a point, and somebody does if anyone predicted.
-- Each player has their seat's name, and just the robots are marked as robots.
+- Just a stand-in's moves are marked as such, and the points that it's said to have won are those that its moves won.
+- Each player has their seat's name. Just the robots are marked as robots, and just those who are away as away, which is nobody once the game is over.
 - Each grain is counted as popping in just the round that it was timed for, and nothing is left fizzing at the end.
 - It has all of your own grains, and everyone's once the game is over.
 
 **Of secrets:**
-- Until a game ends, your board is the same whatever your rivals' saved moves are, given the totals, the past predictions and who has locked in. Given those, their moves don't change whether yours is refused, or in what words (src/secrecy.stet).
-- When someone moves or time runs out, all that's made public is who has locked in, the deadline, and the totals and predictions of a round that pops (src/announcements.stet).
+- Until a game ends, your board is the same whatever your rivals' saved moves are, given the totals, the past predictions and who has locked in or is away. Given those, their moves don't change whether yours is refused, or in what words (src/secrecy.stet).
+- When someone moves or steps away, or time runs out, all that's made public is who has locked in, who is away, the deadline, and the totals, predictions and stand-ins' marks of a round that pops (src/announcements.stet).
 - Only the board, the referee and the rules can read the moves (src/main.stet).
 - A board is sent to just its players, and a waiting room to whoever has its code until the game starts, whatever their role. The games that are looked up for your home screen are just those that you have a seat in.
 
@@ -59,7 +67,7 @@ The helpers that the code shares with these rules have claims of their own, such
 - They're about calls that don't panic, and they trust Stet's store, sign-in, clock and random ids. A panic saves nothing. The biggest possible round is tested, since a count that outgrew its type would cause one.
 - Those about locks, clocks and totals take it that the saved games agreed with their moves beforehand. That's proved of a new server and of every change, and checked at run time for rows from another release.
 - They end at the server's reply, and say nothing of how long it takes. All that's claimed of the page is that one function reads the device's clock (site/src/app.stet).
-- The totals are public, and with few players they can show much of a rival's move.
+- The totals are public, and with few players they can show much of a rival's move. A stand-in predicts honestly, as a robot does, so its prediction hints at how many of its player's grains were due.
 
 ## What's checked at run time
 - Each save is checked against the first list above, and against the limits of three grains in a move, twelve in a game and one move in a round, which are on the saved types. A release whose saved games don't agree with their moves won't start.
@@ -67,10 +75,10 @@ The helpers that the code shares with these rules have claims of their own, such
 
 ## What's only tested
 - That a round pops by itself when its clock runs out, that the three clocks last a minute, five minutes and a day, and that the limit is 500 games a day.
-- That the random numbers which a robot is given owe nothing to anyone's secrets.
-- That no other route gives anything away, and that visitors are refused. Two runs with different secret moves are compared on every route, with a robot, on the clock, in the last round and after the end (src/access.tests).
-- That the waiting room accepts its other calls, that leaving doesn't dodge a removal, what a removed guest is told, who is seated in a rematch and under what name, each person's record, how well robots play, accounts, and what happens with races, lost replies and crashes. Random games are also compared with a simple model (src/board.tests).
-- Everything on the page (src/scenes/), including the countdown and the list of games on a device whose clock is wrong (site/src/countdown.tests). The countdown's strip, the tables and long names are measured in Chromium, from 320 to 1280 pixels wide (src/scenes/phone.tests).
+- That the random numbers which a robot or a stand-in is given owe nothing to anyone's secrets.
+- That no other route gives anything away, and that visitors are refused. Two runs with different secret moves are compared on every route, with a robot, with a stand-in, on the clock, in the last round and after the end (src/access.tests).
+- That the waiting room accepts its other calls, that leaving doesn't dodge a removal, what a removed guest is told, who is seated in a rematch and under what name, each person's record, the order of their games and what each says, how well robots play, accounts, and what happens with races, lost replies and crashes. Random games are also compared with a simple model (src/board.tests).
+- Everything on the page (src/scenes/), including the countdown and the list of games on a device whose clock is wrong (site/src/countdown.tests). The countdown's strip, the tables, the scores, stand-ins' marks and long names are measured in Chromium, from 320 to 1280 pixels wide (src/scenes/phone.tests).
 
 ## Finding your way
 - share/ has the candy, the scoring and games' codes, as plain functions.

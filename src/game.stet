@@ -62,6 +62,13 @@ pub fn Game.is_away(self, player_id: Str) -> Bool {
   not @is_over() and @away_ids.has(player_id)
 }
 
+pub fn Game.with_away(self, player_id: Text) -> Game {
+  claim identical(result, Game { ..self, away_ids: result.away_ids })
+  claim result.away_ids == @away_ids + [player_id]
+
+  Game { ..self, away_ids: @away_ids + [player_id] }
+}
+
 pub fn Game.with_back(self, player_id: Str) -> Game {
   claim identical(result, Game { ..self, away_ids: result.away_ids })
   claim every id: Text {

@@ -212,6 +212,8 @@ fn with_seat(game: Game, seat: Seat) -> Game {
 }
 
 fn without_seat(game: Game, player_id: Str) -> Game {
+  claim if succeeds { keeps_seats_sound(game, result) }
+
   check_not_started(game)
   if player_id == game.host_id {
     fail calls.invalid("The host can't leave, but can cancel the game.")

@@ -5,7 +5,6 @@ import ../share/candy { Move, Prediction, RoundNumber, Timers }
 import ./access
 import ./agreement
 import ./announcements
-import ./game { Game }
 import ./referee
 import ./state { State }
 
@@ -53,14 +52,55 @@ export mutation lock_in(
 }
 
 export mutation step_away(user: User, edit db: State, edit tx: Tx, code: Text) {
+  spec earlier = (old db).secret_moves(code)
+  claim succeeds
+    == ((old db).games.row(code) is some(saved)
+      and saved.has_player(user.id)
+      and saved.is_started
+      and saved.tallies.size < saved.setup.rounds)
+
+  claim if succeeds and (old db).games.row(code) is some(before) and before.away_ids.has(user.id) {
+    identical(db, old db)
+  }
+
+  // Otherwise you're away, and your stand-in locks in if the clock is running. The others are told
+  // just that, and the round's tally if it pops.
+  claim if succeeds
+      and (old db).games.row(code) is some(before)
+      and not before.away_ids.has(user.id)
+      and agreement.holds(before, earlier) {
+    db.games.row(code) is some(after)
+      and announcements.shows_step_in(before.with_away(user.id), after, (old tx).now)
+      and referee.only_robots_follow(before.with_away(user.id), earlier, db.secret_moves(code))
+  }
+
+  claim if succeeds {
+    identical(db, State { ..old db, games: db.games, tongues: db.tongues })
+      and (db.games.differs_only_at((old db).games, code) or identical(db.games, (old db).games))
+      and (db.tongues.differs_only_at((old db).tongues, code)
+        or identical(db.tongues, (old db).tongues))
+  }
+
   game = access.game(db, user, code)
   if not game.is_started { fail calls.invalid("This game hasn't started yet.") }
   if game.is_over() { fail calls.invalid("This game is over.") }
   if game.is_away(user.id) { return }
-  referee.step_in(edit db, edit tx, code, Game { ..game, away_ids: game.away_ids + [user.id] })
+  referee.step_in(edit db, edit tx, code, game.with_away(user.id))
 }
 
 export mutation come_back(user: User, edit db: State, code: Text) {
+  claim succeeds == ((old db).games.row(code) is some(saved) and saved.has_player(user.id))
+
+  // You're back at once, and nothing else changes.
+  claim if succeeds and (old db).games.row(code) is some(before) {
+    db.games.row(code) is some(after)
+      and not after.is_away(user.id)
+      and (identical(after, before) or identical(after, before.with_back(user.id)))
+  }
+
+  claim identical(db, State { ..old db, games: db.games })
+  claim db.games.differs_only_at((old db).games, code) or identical(db.games, (old db).games)
+
   game = access.game(db, user, code)
   if game.is_away(user.id) { db.games.put(code, game.with_back(user.id)) }
 }

@@ -115,6 +115,10 @@ fn call_time(edit db: State, edit tx: Tx, code: Str) {
       }
   }
 
+  claim if agreement.holds((old db).games.row(code), db.secret_moves(code)) {
+    agreement.holds(db.games.row(code), db.secret_moves(code))
+  }
+
   claim db.games.differs_only_at((old db).games, code) or identical(db.games, (old db).games)
   claim identical(db, State { ..old db, games: db.games })
 

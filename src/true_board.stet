@@ -21,6 +21,17 @@ spec fn true_points(moves: [Move], rounds: Int, player_id: Str) -> Int {
   range_list(0, rounds).count(i => is_closest(moves, i + 1, player_id))
 }
 
+spec fn is_by_stand_in(moves: [Move], round: Int, player_id: Str) -> Bool {
+  any move in moves {
+    move.player_id == player_id and move.round == round and move.by_stand_in
+  }
+}
+
+spec fn true_stand_in_points(moves: [Move], rounds: Int, player_id: Str) -> Int {
+  range_list(0, rounds)
+    .count(i => is_closest(moves, i + 1, player_id) and is_by_stand_in(moves, i + 1, player_id))
+}
+
 spec fn is_prediction_of(shown: Int?, moves: [Move], round: Int, player_id: Str) -> Bool {
   prediction = shown else return not has_moved(moves, player_id, round)
   any move in moves {
@@ -33,7 +44,9 @@ spec fn is_true_player(shown: Player, seat: Seat, game: Game, moves: [Move]) -> 
   shown.id == seat.player_id
     and shown.name == seat.name
     and shown.is_robot == seat.player_id.starts_with("robot-")
+    and shown.is_away == (game.away_ids.has(seat.player_id) and rounds < game.setup.rounds)
     and shown.points == true_points(moves, rounds, seat.player_id)
+    and shown.stand_in_points == true_stand_in_points(moves, rounds, seat.player_id)
     and shown.place
       == 1 + game.seats.count(it => true_points(moves, rounds, it.player_id) > shown.points)
     and shown.has_locked == has_moved(moves, seat.player_id, rounds + 1)
@@ -43,6 +56,7 @@ spec fn is_true_outcome(shown: Outcome, seat: Seat, moves: [Move], round: Int) -
   shown.player_id == seat.player_id
     and shown.name == seat.name
     and is_prediction_of(shown.prediction, moves, round, seat.player_id)
+    and shown.by_stand_in == is_by_stand_in(moves, round, seat.player_id)
     and shown.has_point == is_closest(moves, round, seat.player_id)
 }
 
@@ -64,7 +78,7 @@ spec fn true_grains(move: Move) -> [Grain] {
   })
 }
 
-// The points, places, locks, totals, predictions and stars that `show` sends.
+// The points, places, locks, totals, predictions, marks and stars that `show` sends.
 pub proof fn scores_are_true(db: State, user: User, code: Text, game: Game, shown: Board) {
   require db.is_valid()
   require db.games.row(code) is some(saved) and identical(saved, game)
@@ -110,10 +124,12 @@ pub proof fn grains_are_true(db: State, user: User, code: Text, game: Game, show
   spec moves = db.secret_moves(code)
   spec visible =
     moves.filter(it => it.player_id == user.id or game.tallies.size == game.setup.rounds)
+  spec open_move = moves.first_where(it => it.player_id == user.id and it.round == game.round())
 
   claim shown.grains == visible.flat_map(true_grains)
   claim shown.grains_left == 12 - candy.grains_planted_by(moves, user.id)
   claim is_prediction_of(shown.your_prediction, moves, game.tallies.size + 1, user.id)
+  claim shown.is_locked_by_stand_in == (open_move?.by_stand_in == true)
   claim (shown.code, shown.your_id, shown.setup) == (code, user.id, game.setup)
   claim (shown.deadline, shown.most_that_could_pop) == (game.deadline, game.most_that_could_pop())
 
@@ -172,6 +188,7 @@ proof fn guesses_are_moves(tally: Tally, moves: [Move], round: Int) {
       move.round == round
         and move.player_id == guess.player_id
         and move.prediction == guess.prediction
+        and move.by_stand_in == guess.by_stand_in
     }
   }
 }
@@ -179,6 +196,7 @@ proof fn guesses_are_moves(tally: Tally, moves: [Move], round: Int) {
 proof fn point_is_true(tally: Tally, moves: [Move], round: Int, player_id: Str) {
   require agreement.is_tally_of(tally, moves, round)
   claim tally.gives_point_to(player_id) == is_closest(moves, round, player_id)
+  claim tally.had_stand_in(player_id) == is_by_stand_in(moves, round, player_id)
 
   guesses_are_moves(tally, moves, round)
 }
@@ -186,6 +204,8 @@ proof fn point_is_true(tally: Tally, moves: [Move], round: Int, player_id: Str) 
 proof fn points_are_true(tallies: [Tally], moves: [Move], player_id: Str) {
   require every i in 0..tallies.size { agreement.is_tally_of(tallies[i], moves, i + 1) }
   claim scoring.points(tallies, player_id) == true_points(moves, tallies.size, player_id)
+  claim scoring.stand_in_points(tallies, player_id)
+    == true_stand_in_points(moves, tallies.size, player_id)
 
   if tallies.size == 0 { return }
   points_are_true(tallies[..tallies.size - 1], moves, player_id)
