@@ -2,7 +2,7 @@
 
 ## Open questions
 The owner hasn't been asked these, so each has the answer that the game gives today.
-- **Does "I'm back" wipe out a missed round?** No. Someone who misses two rounds, comes back and misses the very next has again missed two in a row, and is away again. Their board warns them when they come back. Instead, coming back could start the count afresh.
+- **Should "At least 3 of them pop" count a grain that has waited two rounds, if the totals don't show that it has?** No, since that would give away a rival's timer. Say Bo plants a grain in round 1 for the round after, and Cy plants one in round 2 to pop now. The totals are just as if Bo's had popped in round 2, and Cy's were waiting for round 4. So Ann has no line in round 3, though Bo's grain does pop. Counting it would need an exception to the rule about timers below.
 
 ## Rules that must always hold
 Who may see what:
@@ -32,6 +32,7 @@ The game:
 - A round pops when everyone has locked in or its clock has run out, and only then. Its totals are the true counts, and never change.
 - A round's clock runs exactly when someone has locked in for it.
 - Everyone who is tied for the closest prediction gets one point, and nobody else does.
+- The number in "At least 3 of them pop" is never more than how many of the rivals' fizzing grains really pop in that round. It's only a hint, and changes neither which moves are allowed nor how they score.
 - A robot or a stand-in knows only what a person in its seat would.
 - Packets, totals, points and secrets follow the same rules, whoever made a move.
 - A stand-in never starts a clock, so a game never plays itself out.
@@ -41,6 +42,8 @@ The game:
 - Grains that stay in the packet never pop, and cost nothing.
 - Predictions are shown once their round has popped, so that everyone can check the points.
 - A prediction runs from 0 to the most that could pop as far as everyone knows: what's still fizzing, and three more for each player.
+- Wherever the tongue says "5 still fizzing from rivals", a line under it says how many of those are sure to pop in the open round, unless that's 0. In the last round it's all of them. Before that it's those that are fizzing, less all that rivals added in the latest round, since the rest must have waited two rounds. It stays the same until the round pops. Robots and others' stand-ins are rivals, and your own stand-in's grains are yours.
+- In the move form, the predictions below your own share plus that number are faint, and can still be chosen. "Your own share" counts only yours.
 - Too high and too low are equally far off.
 - Everyone who is tied for the most points wins the game.
 - A round that nobody has locked in for waits for ever. Robots and stand-ins lock in along with the first person.
@@ -50,6 +53,7 @@ The game:
 - Whoever misses the clock in two rounds in a row is away once the second pops, and both stay missed. After a miss their board warns them, until they lock in. In a game from before stand-ins, a miss in the latest round counts as the first of two.
 - A stand-in plants and predicts as a robot does, from its player's packet. If the clock is running when someone steps away without having moved, it locks in at once, which may pop the round. If the time is already up, that round is missed. A move that's been made stands, whoever made it.
 - "I'm back" or a legal move of your own brings you back at once, however often you go. Looking doesn't, and nor does a move that's refused. "I'm back" changes nothing if you aren't away.
+- Coming back doesn't wipe out a miss. Someone who misses two rounds, comes back and misses the very next is away again. Their board warns them when they come back.
 - While you're away, your board has "A stand-in is playing for you" and "I'm back" in place of the move form, or above a round's result. You see your stand-in's move as soon as it's made.
 - The scores mark who is "Away". A stand-in's moves are marked for good in a round's result, "Round by round" and "Who planted what", even if it planted nothing.
 - A stand-in's points are its player's. The final standings and their record say how many it won, as in "3 points, 1 by stand-in", unless it won none.
