@@ -58,7 +58,9 @@ pub data Board {
   is_over: Bool,
   deadline: Moment?,
   most_that_could_pop: Int,
-  grains: List<Grain>,  // Just your own, until the game is over.
+  rivals_fizzing: Int,      // As of the latest round that popped.
+  rivals_sure_to_pop: Int,  // At least this many of those pop in the open round.
+  grains: List<Grain>,      // Just your own, until the game is over.
   grains_left: Int,
   your_prediction: Int?,  // For the open round, once you've locked in.
   is_locked_by_stand_in: Bool,
@@ -76,6 +78,7 @@ export query show(user: User, db: State, code: Text) -> Board {
 
 fn draw(code: Str, game: Game, your_id: Str, moves: [Move], take rematch: Rematch) -> Board {
   your_move = moves.first_where(move => move.player_id == your_id and move.round == game.round())
+  own_moves = moves.filter(move => move.player_id == your_id)
   Board {
     code,
     setup: game.setup,
@@ -85,12 +88,32 @@ fn draw(code: Str, game: Game, your_id: Str, moves: [Move], take rematch: Rematc
     is_over: game.is_over(),
     deadline: game.deadline,
     most_that_could_pop: game.most_that_could_pop(),
+    rivals_fizzing: rivals_fizzing(game, own_moves),
+    rivals_sure_to_pop: rivals_sure_to_pop(game, own_moves),
     grains: moves.flat_map(grains_of),
     grains_left: candy.grains_left(moves, your_id),
     your_prediction: your_move?.prediction,
     is_locked_by_stand_in: your_move?.by_stand_in == true,
     rematch,
   }
+}
+
+// What's fizzing, less your share of it. The open round's grains aren't in any total yet.
+fn rivals_fizzing(game: Game, own_moves: [Move]) -> Int {
+  round = game.round()
+  scoring.fizzing(game.tallies) - own_moves.sum(move => {
+    move.timers.count(timer => move.round < round <= timer.pops_in(move.round))
+  })
+}
+
+// This goes by the totals, since counting the rivals' grains would give their timers away. Only
+// those that were added in the latest round can wait any longer, and none outlasts the game.
+fn rivals_sure_to_pop(game: Game, own_moves: [Move]) -> Int {
+  latest = game.tallies.last() else return 0
+  fizzing = rivals_fizzing(game, own_moves)
+  if game.round() == game.setup.rounds { return fizzing }
+  rivals_added = latest.added - candy.planted_in(own_moves, game.tallies.size)
+  max(0, fizzing - rivals_added)
 }
 
 fn rematch_for(db: State, user: User, game: Game) -> Rematch {

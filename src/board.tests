@@ -1,6 +1,6 @@
 import random
 import tasks
-import server/scenarios { anonymous, kill, start, wait }
+import server/scenarios { TestClient, anonymous, kill, start, wait }
 import ../share/candy { Timer }
 import ./account { joined, signed_in }
 import ./home
@@ -61,6 +61,43 @@ test "a round's last move counts once, even if the server crashes or its disk fa
   })
 }
 
+// For each player, how many of their rivals' grains are fizzing, and how many are sure to pop.
+fn hints(players: [TestClient], code: Str) -> List<(Int, Int)> {
+  players.map(player => {
+    board = player.send(Server.board.show(code))
+    (board.rivals_fizzing, board.rivals_sure_to_pop)
+  })
+}
+
+// Only Bo and Cy can tell these games apart, so Ann is told the same in each.
+test "a grain that has waited two rounds isn't counted if the totals don't show it" {
+  (bos, cys) = each((Timer.round_after, Timer.now), (:next_round, :round_after))
+  play(() => {
+    (ann, bo, cy) = (joined("ann"), joined("bo"), joined("cy"))
+    code = started([ann, bo, cy], rounds: 6)
+    bo.send(lock(code, 1, [bos], 0))
+    for player in [copy ann, copy cy] { player.send(lock(code, 1, [], 0)) }
+    cy.send(lock(code, 2, [cys], 0))
+    for player in [copy ann, copy bo] { player.send(lock(code, 2, [], 0)) }
+    expect ann.send(Server.board.show(code)).history.map(it => (it.added, it.popped))
+      == [(1, 0), (1, 1)]
+    expect hints([ann, bo, cy], code)
+      == if cys is :now { [(1, 0), (0, 0), (1, 1)] } else { [(1, 0), (1, 0), (0, 0)] }
+  })
+}
+
+data Planting { seat: Int, round: Int, pops_in: Int }
+
+// What `seat` can work out before `round`. Rivals' grains can put off popping for longest if the
+// oldest always go first, so the model deals out each round's pops that way and sees what's left.
+fn model_hint(planted: [Planting], seat: Int, round: Int, rounds: Int) -> (Int, Int) {
+  rivals = planted.filter(it => it.seat != seat and it.round < round)
+  left = rivals.map(it => it.round).sorted()[rivals.count(it => it.pops_in < round)..]
+  sure = left.count(planted_in => planted_in + 2 == round or round == rounds)
+  expect sure <= rivals.count(it => it.pops_in == round)
+  (left.size, sure)
+}
+
 // The model keeps a plain list of the grains on the tongue, and counts each one down. It learns a
 // stand-in's move from its player's board.
 test "whole games, with missed rounds, stand-ins and restarts, match a simple model" {
@@ -72,7 +109,7 @@ test "whole games, with missed rounds, stand-ins and restarts, match a simple mo
     code = started(players, rounds, pace: :brisk)
     var fuses = List<Int>(), packets = List.filled(size, 12), points = List.filled(size, 0)
     var away = List.filled(size, false), misses = List.filled(size, 0)
-    var stand_in_points = List.filled(size, 0)
+    var stand_in_points = List.filled(size, 0), planted = List<Planting>()
     for round in 1..=rounds {
       (before, most) = (fuses.size, fuses.size + 3 * size)
       expect players[0].send(Server.board.show(code)).most_that_could_pop == most
@@ -89,6 +126,7 @@ test "whole games, with missed rounds, stand-ins and restarts, match a simple mo
           predictions[i] = rng.below(most / 2 + 1)
           players[i].send(lock(code, round, delays.map(delay => Timer.all[delay]), predictions[i]))
           fuses.extend(delays)
+          planted.extend(delays.map(delay => Planting { seat: i, round, pops_in: round + delay }))
           packets[i] -= delays.size
           away[i] = false
         }
@@ -115,9 +153,14 @@ test "whole games, with missed rounds, stand-ins and restarts, match a simple mo
           else panic("a stand-in predicts")
         grains = own.grains.filter(it => it.player_id == own.your_id and it.planted_in == round)
         fuses.extend(grains.map(grain => grain.pops_in - round))
+        planted.extend(grains.map(grain => Planting { seat: i, round, pops_in: grain.pops_in }))
         packets[i] -= grains.size
         expect grains.size <= 3 and packets[i] >= 0 and predictions[i] <= most
       }
+
+      // The round is still open if someone hasn't moved, and the moves in it change no hint.
+      open = if predictions.size == size { round + 1 } else { round }
+      expect hints(players, code) == List.filled_by(size, i => model_hint(planted, i, open, rounds))
 
       if rng.chance(0.1) {
         kill()
@@ -148,6 +191,8 @@ test "whole games, with missed rounds, stand-ins and restarts, match a simple mo
         == points.map(own => 1 + points.count(it => it > own))
       expect board.grains_left == packets[0]
       expect board.is_over == (round == rounds)
+      expect hints(players, code)
+        == List.filled_by(size, i => model_hint(planted, i, round + 1, rounds))
     }
 
     expect fuses.is_empty()
@@ -165,6 +210,7 @@ test "eight players empty their packets, and the biggest possible pop can be pre
     players = List.filled_by(8, i => joined("player{i}"))
     code = started(players, rounds: 4)
     for i, timer in [Timer.round_after, :next_round, :now, :now] {
+      expect hints(players, code) == List.filled(8, [(0, 0), (21, 0), (42, 21), (0, 0)][i])
       for seat, player in players {
         player.send(lock(code, i + 1, List.filled(3, timer), if i == 2 { 72 - seat } else { 24 }))
       }

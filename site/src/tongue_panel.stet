@@ -17,18 +17,10 @@ pub fn own_due(board: Board, due: Timer) -> Int {
   board.grains.count(grain => grain.player_id == board.your_id and grain.pops_in == round)
 }
 
-// What's fizzing, less your share of it. This round's grains aren't in any total yet.
-pub fn rivals_fizzing(board: Board) -> Int {
-  last = board.history.last() else return 0
-  last.fizzing - board.grains.count(grain => {
-    grain.player_id == board.your_id and grain.planted_in <= last.number < grain.pops_in
-  })
-}
-
 // `draft` is the grains that you've chosen and not yet locked in.
 pub view TonguePanel(board: Board, draft: List<Timer> = [], bursts: Int = 0) {
   live own = Timer.all.map(due => (due, own_due(board, due) + draft.count(it => it == due)))
-  live hidden = rivals_fizzing(board)
+  live hidden = board.rivals_fizzing
   live pieces = List.filled(bursts, Piece.burst)
     + List.filled(@hidden, Piece.hidden)
     + @own.flat_map(((due, count)) => List.filled(count, own_piece(board, due)))
