@@ -72,6 +72,7 @@ main.flow > .board-header > button { flex: none }
 .tongue-panel { display: grid; gap: 1rem; align-content: center }
 .legend { display: flex; flex-wrap: wrap; justify-content: center; align-content: start; gap: .35rem 1.25rem; min-height: 3.75rem; margin: 0; padding: 0; list-style: none }
 .legend li { display: flex; align-items: center; gap: .4rem }
+.legend .sure { display: block; color: var(--lemon) }
 .big-number { font: 800 4.5rem / 1 var(--font-heading); color: var(--primary-text) }
 .locked-in { display: grid; gap: .6rem; place-content: center; justify-items: center; text-align: center; overflow-wrap: anywhere }
 .locked-in > * { margin: 0 }

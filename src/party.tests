@@ -40,6 +40,11 @@ pub fn step_away(code: Str) -> ExportCall<()> { Server.play.step_away(code) }
 
 pub fn come_back(code: Str) -> ExportCall<()> { Server.play.come_back(code) }
 
+// Everyone locks in, in the order of `players`, with their own list of timers.
+pub fn play_round(players: [TestClient], code: Str, round: Int, timers: [Timers]) {
+  for seat, player in players { player.send(lock(code, round, timers[seat], 0)) }
+}
+
 // Returns the code of a game of three rounds in which nothing was planted, and everyone tied.
 pub fn finished(players: [TestClient]) -> Text {
   code = started(players)

@@ -22,7 +22,7 @@ pub view Steps() {
       </span>
       <h3>"Predict the crackle"</h3>
       <p>
-        "Say how many grains will pop this round, counting everyone's. You know your own timers, and only the earlier totals for the rest."
+        "Say how many grains will pop this round, counting everyone's. You know your own timers, and only the earlier totals for the rest. When those show that some of your rivals' grains are sure to pop, the tongue says how many."
       </p>
     </li>
     <li>

@@ -40,7 +40,11 @@ pub view YourTurn(board: Board) {
     <fieldset>
       <legend>"How many will pop this round?"</legend>
       <p class="muted">"Count everyone's. Your own share is {@certain}."</p>
-      <NumberPicker chosen={edit @prediction} least={@certain} most={board.most_that_could_pop}/>
+      <NumberPicker
+        chosen={edit @prediction}
+        least={@certain + board.rivals_sure_to_pop}
+        most={board.most_that_could_pop}
+      />
     </fieldset>
     <button class="primary large" disabled={@prediction is none}>
       <Icon name={icons.lock}/>"Lock it in"

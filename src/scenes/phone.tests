@@ -1,10 +1,11 @@
 // How a game is laid out, mostly on a small screen. These run in Chromium.
 import test_tabs { BoundingBox, BrowserTab, css }
 import server/scenarios { TestClient, becomes_true, wait }
+import ../../share/candy { Timer }
 import ../account { joined, joined_as }
 import ../board
 import ../main { play }
-import ../party { gathered, lock, started, step_away }
+import ../party { gathered, lock, play_round, started, step_away }
 
 with scenarios, test_tabs
 
@@ -208,6 +209,30 @@ test "stand-ins' notices, marks and points fit with eight players" {
       players[0].send(Server.board.show(code)).players.find_where(it => it.stand_in_points > 0)
     record = players[winner else panic("a stand-in scored")].open_tab("/")
     expect_fits(record)
+  })
+}
+
+test "the line about what's sure to pop is whole, under the rivals' count and beside the tongue" {
+  play(() => {
+    players = ["ann", "bo", "cy"].map(name => joined(name))
+    code = started(players, rounds: 6)
+    play_round(players, code, 1, [[:round_after], List.filled(3, Timer.round_after), []])
+    play_round(players, code, 2, [[], [], [:round_after, :round_after]])
+    tab = players[0].open_tab("/games/{code}")
+    tab.click("On to round 3")
+    for width in [320, 390, 705, 1280] {
+      tab.resize(width, 800)
+      count = tab.bounding_box(css("span", text: "5 still fizzing from rivals"))
+      line = tab.bounding_box(css("span", text: "At least 3 of them pop in round 3"))
+      mouth = tab.bounding_box(css(".mouth"))
+      expect line.x == count.x and line.y >= count.y + count.height - 1.0
+      expect is_within(line, width) and not line.overlaps(mouth)
+      expect not tab.overflows_horizontally(css("html, .tongue-panel, .legend, .legend li, .sure"))
+      if width <= 390 {
+        expect line.x >= mouth.x + mouth.width
+        expect mouth.y <= line.y and line.y + line.height <= mouth.y + mouth.height
+      }
+    }
   })
 }
 

@@ -112,6 +112,7 @@ test "reading the rules doesn't lose a half-made move" {
     tab.click("How to play")
     expect tab.is_visible("Closest scores")
     expect tab.has_text(css("dialog"), "Step away, and a stand-in plays for you")
+    expect tab.has_text(css("dialog"), "rivals' grains are sure to pop, the tongue says how many.")
     tab.click("Got it")
     expect tab.texts(css(".timer output")) == ["0", "1", "0"]
   })

@@ -1,0 +1,131 @@
+// The line that says how many of the rivals' grains are sure to pop.
+import test_tabs { BrowserTab, css }
+import server/scenarios { TestClient, becomes_true, kill, start, wait }
+import ../../share/candy { Timer }
+import ../account { joined }
+import ../board
+import ../lobby
+import ../main { play }
+import ../party { gathered, lock, play_round, started, starting, step_away }
+
+with scenarios, test_tabs
+
+fn friends() -> List<TestClient> { ["ann", "bo", "cy"].map(name => joined(name)) }
+
+fn about_rivals(tab: BrowserTab) -> List<Text> {
+  tab.texts(css(".legend span")).filter(line => line.contains("rivals") or line.contains("of them"))
+}
+
+fn seen_by(player: TestClient, code: Str) -> List<Text> {
+  about_rivals(player.open_tab("/games/{code}"))
+}
+
+test "grains that have waited two rounds are sure to pop, on every screen until they do" {
+  play(() => {
+    players = friends()
+    [ann, bo, cy] = players else panic("there are three")
+    code = started(players, rounds: 6)
+    play_round(players, code, 1, [[], [:round_after, :round_after], []])
+    expect seen_by(ann, code) == ["2 still fizzing from rivals"]
+
+    play_round(players, code, 2, [[], [], []])
+    lines: List<Text> = ["2 still fizzing from rivals", "At least 2 of them pop in round 3"]
+    tabs = players.map(player => player.open_tab("/games/{code}"))
+    expect tabs.map(about_rivals) == [lines, [], lines]
+    for tab in tabs { tab.click("On to round 3") }
+    expect tabs.all(tab => tab.is_visible("Lock it in"))
+    expect tabs.map(about_rivals) == [lines, [], lines]
+
+    anns = tabs[0]
+    bo.send(lock(code, 3, [], 0))
+    expect becomes_true(2s, () => anns.is_visible("Locked in")) and about_rivals(anns) == lines
+    wait(1s)
+    anns.click("Predict 2")
+    anns.click("Lock it in")
+    expect anns.is_visible("You're locked in") and about_rivals(anns) == lines
+    anns.click("Step away")
+    anns.click("Yes, step away")
+    expect anns.is_visible("A stand-in is playing for you") and about_rivals(anns) == lines
+
+    cy.send(lock(code, 3, [], 0))
+    expect becomes_true(2s, () => tabs.all(tab => tab.is_visible("Round 4 of 6")))
+    expect tabs.all(tab => about_rivals(tab).is_empty())
+  })
+}
+
+test "each player has their own number, which makes more predictions faint but refuses none" {
+  play(() => {
+    players = friends()
+    [ann, bo, cy] = players else panic("there are three")
+    code = started(players, rounds: 6)
+    play_round(players, code, 1, [[:round_after], List.filled(3, Timer.round_after), []])
+    play_round(players, code, 2, [[], [], [:round_after, :round_after]])
+    expect players.map(player => seen_by(player, code)) == [
+      ["5 still fizzing from rivals", "At least 3 of them pop in round 3"],
+      ["3 still fizzing from rivals", "At least 1 of them pops in round 3"],
+      ["4 still fizzing from rivals", "At least 4 of them pop in round 3"],
+    ]
+
+    tab = ann.open_tab("/games/{code}")
+    tab.click("On to round 3")
+    expect tab.is_visible("Count everyone's. Your own share is 1.")
+    expect tab.texts(css(".too-low")) == ["0", "1", "2", "3"]
+    tab.click("One more to pop now")
+    expect tab.is_visible("Count everyone's. Your own share is 2.")
+    expect tab.texts(css(".too-low")) == ["0", "1", "2", "3", "4"]
+    tab.click("One fewer to pop now")
+    tab.click("Predict 0")
+    tab.click("Lock it in")
+    expect tab.is_visible("You're locked in") and tab.texts(css(".big-number")) == ["0"]
+
+    // A faint prediction scores like any other, if it's the closest.
+    for player in [copy bo, copy cy] { player.send(lock(code, 3, [], 9)) }
+    expect ann.send(Server.board.show(code)).history[2].outcomes.map(it => it.has_point)
+      == [true, false, false]
+
+    lines: List<Text> = ["2 still fizzing from rivals", "At least 2 of them pop in round 4"]
+    expect seen_by(ann, code) == lines and seen_by(bo, code) == lines
+    kill()
+    start([])
+    expect seen_by(ann, code) == lines and seen_by(bo, code) == lines
+  })
+}
+
+test "in the last round all of the rivals' grains are sure to pop, and its result has no line" {
+  play(() => {
+    players = friends()
+    code = started(players, rounds: 3)
+    play_round(players, code, 1, [[], [:round_after], []])
+    play_round(players, code, 2, [[], [], [:next_round, :next_round]])
+    tabs = players.map(player => player.open_tab("/games/{code}"))
+    expect tabs.map(about_rivals) == [
+      ["3 still fizzing from rivals", "At least 3 of them pop in round 3"],
+      ["2 still fizzing from rivals", "At least 2 of them pop in round 3"],
+      ["1 still fizzing from rivals", "At least 1 of them pops in round 3"],
+    ]
+
+    play_round(players, code, 3, [[], [], []])
+    expect becomes_true(2s, () => tabs.all(tab => tab.is_visible("3 popped")))
+    expect tabs.all(tab => about_rivals(tab).is_empty())
+  })
+}
+
+test "robots are rivals, and the line is there while you're away and yet to move" {
+  play(() => {
+    players = [joined("ann"), joined("bo")]
+    code = gathered(players, rounds: 3)
+    for _ in 0..6 { players[0].send(Server.lobby.add_robot(code)) }
+    players[0].send(starting(players[0], code))
+    play_round(players, code, 1, [[], [:round_after, :round_after]])
+    play_round(players, code, 2, [[], []])
+    players[0].send(step_away(code))
+    fizzing = players[0].send(Server.board.show(code)).history[1].fizzing
+    expect fizzing > 2
+
+    tab = players[0].open_tab("/games/{code}")
+    tab.click("On to round 3")
+    expect tab.is_visible("It locks in along with the round's first person.")
+    expect about_rivals(tab)
+      == ["{fizzing} still fizzing from rivals", "At least {fizzing} of them pop in round 3"]
+  })
+}
