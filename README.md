@@ -1,6 +1,6 @@
 # Count the Crackle
 
-A prediction game for two to eight friends. Everyone gets twelve grains of popping candy. Each round you put up to three on a shared tongue, secretly timed to pop now, next round or the round after, and predict how many will pop in all. The closest predictions score, and every timer is shown at the end.
+A prediction game for two to eight friends. Everyone gets twelve grains of popping candy. Each round you put up to three on a shared tongue, secretly timed to pop now, next round or the round after, and predict how many will pop in all. The tongue says how many of your rivals' grains are sure to pop, going by the totals. The closest predictions score, and every timer is shown at the end.
 
 A host shares a code or a link, and can fill seats with robots. A game can be played in one sitting, or with a day for each round. A stand-in plays for anyone who steps away, or misses two rounds in a row. SPEC.md is the brief, and NOTES.md has the rules in full.
 
@@ -54,6 +54,7 @@ Anyone can join. Staff can invite people and disable them, and admins give roles
 - Each player has their seat's name. Just the robots are marked as robots, and just those who are away as away, which is nobody once the game is over.
 - Each grain is counted as popping in just the round that it was timed for, and nothing is left fizzing at the end.
 - It has all of your own grains, and everyone's once the game is over.
+- Its count of the rivals' fizzing grains is the true one. The number that it says are sure to pop is never more than really do, and no move in the open round changes it. In the last round it's all of them. Before that it's those that have waited two rounds, less any that rivals planted in the latest round to pop at once, which the totals can't tell from them.
 
 **Of secrets:**
 - Until a game ends, your board is the same whatever your rivals' saved moves are, given the totals, the past predictions and who has locked in or is away. Given those, their moves don't change whether yours is refused, or in what words (src/secrecy.stet).
@@ -77,8 +78,8 @@ The helpers that the code shares with these rules have claims of their own, such
 - That a round pops by itself when its clock runs out, that the three clocks last a minute, five minutes and a day, and that the limit is 500 games a day.
 - That the random numbers which a robot or a stand-in is given owe nothing to anyone's secrets.
 - That no other route gives anything away, and that visitors are refused. Two runs with different secret moves are compared on every route, with a robot, with a stand-in, on the clock, in the last round and after the end (src/access.tests).
-- That the waiting room accepts its other calls, that leaving doesn't dodge a removal, what a removed guest is told, who is seated in a rematch and under what name, each person's record, the order of their games and what each says, how well robots play, accounts, and what happens with races, lost replies and crashes. Random games are also compared with a simple model (src/board.tests).
-- Everything on the page (src/scenes/), including the countdown and the list of games on a device whose clock is wrong (site/src/countdown.tests). The countdown's strip, the tables, the scores, stand-ins' marks and long names are measured in Chromium, from 320 to 1280 pixels wide (src/scenes/phone.tests).
+- That the waiting room accepts its other calls, that leaving doesn't dodge a removal, what a removed guest is told, who is seated in a rematch and under what name, each person's record, the order of their games and what each says, how well robots play, accounts, and what happens with races, lost replies and crashes. Random games are also compared with a simple model, which checks too that the number sure to pop is as high as the totals allow (src/board.tests).
+- Everything on the page (src/scenes/), including which predictions are faint, and the countdown and the list of games on a device whose clock is wrong (site/src/countdown.tests). The countdown's strip, the tables, the scores, stand-ins' marks, the line about what's sure to pop and long names are measured in Chromium, from 320 to 1280 pixels wide (src/scenes/phone.tests).
 
 ## Finding your way
 - share/ has the candy, the scoring and games' codes, as plain functions.

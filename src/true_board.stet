@@ -143,6 +143,95 @@ pub proof fn grains_are_true(db: State, user: User, code: Text, game: Game, show
   }
 }
 
+// How many of your rivals' grains were on the tongue as `round` opened, to pop `delay` rounds
+// later.
+spec fn rivals_due(moves: [Move], your_id: Str, round: Int, delay: Int) -> Int {
+  moves.sum(move => move.timers.count(timer => {
+    move.player_id != your_id and move.round < round and move.round + timer.delay == round + delay
+  }))
+}
+
+// How many grains your rivals planted in `round` with that timer.
+spec fn rivals_planted(moves: [Move], your_id: Str, round: Int, timer: Timer) -> Int {
+  moves.sum(move => move.timers.count(it => {
+    move.player_id != your_id and move.round == round and it == timer
+  }))
+}
+
+// What it says of your rivals' grains. No move in the open round counts toward any of this.
+pub proof fn hint_is_true(db: State, user: User, code: Text, game: Game, shown: Board) {
+  require db.is_valid()
+  require db.games.row(code) is some(saved) and identical(saved, game)
+  require show(user, db, code) returns sent and identical(sent, shown)
+
+  spec moves = db.secret_moves(code)
+  spec round = game.tallies.size + 1
+
+  // The hint never promises more than will pop.
+  claim 0 <= shown.rivals_sure_to_pop <= rivals_due(moves, user.id, round, 0)
+
+  claim shown.rivals_fizzing
+    == rivals_due(moves, user.id, round, 0) + rivals_due(moves, user.id, round, 1)
+
+  // In the totals, a grain that has just popped at once can pass for one that is still waiting.
+  spec waited = rivals_planted(moves, user.id, round - 2, :round_after)
+  spec decoys = rivals_planted(moves, user.id, round - 1, :now)
+  claim shown.rivals_sure_to_pop
+    == if round == game.setup.rounds { shown.rivals_fizzing } else { max(0, waited - decoys) }
+
+  prove agreement.holds(game, moves)
+  if access.moves_shown_to(db, user, code) returns given {
+    own = given.filter(move => move.player_id == user.id)
+    prove own == moves.filter(move => move.player_id == user.id)
+    prove shown.rivals_fizzing == rivals_fizzing(game, own)
+    prove shown.rivals_sure_to_pop == rivals_sure_to_pop(game, own)
+    hint_follows_from_totals(game, moves, user.id, own)
+  }
+}
+
+proof fn hint_follows_from_totals(game: Game, moves: [Move], your_id: Str, own: [Move]) {
+  require agreement.holds(game, moves)
+  require own == moves.filter(move => move.player_id == your_id)
+
+  spec round = game.tallies.size + 1
+  spec due = rivals_due(moves, your_id, round, 0)
+  spec later = rivals_due(moves, your_id, round, 1)
+  spec waited = rivals_planted(moves, your_id, round - 2, :round_after)
+  spec decoys = rivals_planted(moves, your_id, round - 1, :now)
+
+  claim if rivals_fizzing(game, own) returns fizzing { fizzing == due + later }
+  claim if rivals_sure_to_pop(game, own) returns sure {
+    0 <= sure <= due
+      and sure == if round == game.setup.rounds { due + later } else { max(0, waited - decoys) }
+  }
+
+  grains_add_up.fizzing_is_what_waits(game.tallies, moves)
+  rivals_share_of_totals(moves, your_id, round)
+  prove own.sum(move => {
+    move.timers.count(timer => move.round < round <= timer.pops_in(move.round))
+  }) == waiting_after(own, round - 1)
+
+  prove candy.planted_in(own, round - 1) == true_added(own, round - 1)
+  prove every move in moves { move.is_spent_by(game.setup.rounds) }
+}
+
+// Your rivals' part of the totals before `round`, grain by grain.
+proof fn rivals_share_of_totals(moves: [Move], your_id: Str, round: Int) {
+  spec own = moves.filter(move => move.player_id == your_id)
+  spec due = rivals_due(moves, your_id, round, 0)
+  spec later = rivals_due(moves, your_id, round, 1)
+  spec waited = rivals_planted(moves, your_id, round - 2, :round_after)
+  spec decoys = rivals_planted(moves, your_id, round - 1, :now)
+
+  claim waiting_after(moves, round - 1) - waiting_after(own, round - 1) == due + later
+  claim true_added(moves, round - 1) - true_added(own, round - 1) == due + later - waited + decoys
+  claim waited <= due
+  claim if every move in moves { move.is_spent_by(round) } { later == 0 }
+
+  if moves.size == 0 { return }
+  rivals_share_of_totals(moves[..moves.size - 1], your_id, round)
+}
+
 proof fn player_is_true(game: Game, moves: [Move], seat: Seat) {
   require agreement.holds(game, moves)
   claim if player(game, seat) returns shown { is_true_player(shown, seat, game, moves) }
