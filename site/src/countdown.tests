@@ -32,6 +32,7 @@ fn board_json(deadline: Moment) -> Text {
   """
     \{"code":"ABC234", "setup":\{"title":"Friday fizz", "rounds":3, "pace":"easy"\}, "your_id":"ann",
     "players":[], "history":[], "is_over":false, "deadline":"{deadline}", "most_that_could_pop":6,
+    "rivals_fizzing":0, "rivals_sure_to_pop":0,
     "grains":[], "grains_left":12, "is_locked_by_stand_in":false, "rematch":"not_opened"\}
     """
 }
