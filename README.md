@@ -20,27 +20,27 @@ A name that a game already has gets a number, as in "Sam 2". Names count as the 
 Anyone can join. Staff can invite people and disable them, and admins give roles and can demote or disable each other. The app shows neither any more of a game, but whoever can read the data folder can read every move.
 
 ## What's proved
-**For every mutation and job,** including any that's added later (src/state.stet):
-- A move is never changed or taken back. It's your own, a robot's or a stand-in's, it's for the open round, it's made before the deadline, and none of its grains outlasts the game.
-- A stand-in only moves for a person who is away, and just its moves are marked as a stand-in's. It only moves when the clock is running or along with a person's own move, so it never starts a clock.
-- You're only made away by your own call during a game that you're in, or as a second round in a row pops without your move. Only your own call brings you back, and a new game starts with nobody away.
+**Of every change that the server saves,** even by code that's added later (src/state.stet):
+- Only you or your stand-in can make your move. It's made for the open round, before the deadline, and is never changed or taken back. None of its grains outlasts the game.
+- A stand-in only moves for a person who is away, and just its moves are marked as a stand-in's. It never starts a clock.
+- Nobody else can send you away. That takes your own action, or two missed rounds in a row. Only you can bring yourself back, and a new game starts with nobody away.
 - A round pops only when everyone has moved or its clock has run out, and it doesn't stay open once everyone has moved. Its totals and predictions are the true ones, and never change.
 - A round's clock runs exactly when someone has moved in it, gives the full time, and is never moved. Just those who have moved are marked as locked in (src/agreement.stet).
 - Only you can take a seat in your name. No person gets a second seat, and the host keeps theirs. Only the host changes a game's length or clock, starts or cancels it, seats a robot or removes someone else. Once a game has started, its players, its length and its clock are fixed.
 - A person whom the host removes never has a seat in that game again. Only the host can have someone kept out, and a new game starts with nobody kept out.
 - A new seat's name is unlike every other in that game, and a seat's name never changes. Which names count as the same is only tested.
-- A game is only opened if that leaves its host within the limit for that day.
-- Only a finished game's players can give it a rematch, which is a new game with the same setup. No later game takes that code while the finished one leads to it.
+- Nobody goes over the daily limit on hosting games.
+- Only a finished game's players can give it a rematch, which is a new game with the same name, length and clock. Even if that's cancelled, the finished game never leads to a stranger's.
 
 **Of the waiting room** (src/lobby.stet):
-- A game is opened with the setup that its host sent. Its room lists just those who have a seat, and it only starts with the players that were in the room which the host sent back.
-- You get a seat exactly when the game hasn't started, has room and hasn't had you removed. A removal that's accepted leaves that player with no seat.
+- A game opens with the name, length and clock that its host chose. Its room lists just those who have a seat, and it only starts with the players that the host was shown.
+- You can take a seat unless the game has started or is full, or the host has removed you. A removal that's accepted leaves that player with no seat.
 - The room shows each seat's name, and marks just the robots as robots.
-- A name that's free is kept as it is, and the number that's found for any other is the lowest that's free (src/seat_names.stet). That this starts from your account's name, or the robot's own, is only tested.
+- You sit under your own name if it's free, and otherwise with the lowest free number. Only the search for that name and number is proved (src/seat_names.stet). That your seat then gets them is tested.
 
 **Of making a move** (src/play.stet):
-- It's accepted exactly when you have a seat and it's legal, which includes fitting in your twelve grains. It's saved just as you sent it, with nothing but robots' and stand-ins' moves, which are legal too. It brings you back if you were away.
-- A robot or a stand-in is asked once for its move, about the public game and only its own seat's earlier moves, and that move is saved as it chose it (src/referee.stet).
+- It's accepted exactly when you have a seat and it's legal, which includes fitting in your twelve grains. It's saved just as you sent it, and brings you back if you were away. Only robots and stand-ins move along with you, and their moves are legal too.
+- A robot or a stand-in is shown only what a person in its seat would see. It chooses once, and its move is saved as it chose it (src/referee.stet).
 - The number that will really pop is always one that you may predict. Until time is up, anyone who is still to move may pass, even with an empty packet (src/fair_chance.stet).
 
 **Of being away** (src/play.stet):
@@ -49,26 +49,28 @@ Anyone can join. Staff can invite people and disable them, and admins give roles
 - When a clock runs out, every person who has now missed two rounds in a row is away (src/referee.stet).
 
 **Of the board that you're sent** (src/true_board.stet):
-- Its totals, predictions, stars, points, places and locks are those that follow from the saved moves. Just the players who are tied for the closest prediction get a point, and somebody does if anyone predicted.
+- Its totals, predictions, points and places, and who has locked in, all follow from the saved moves. Just the players who are tied for the closest prediction get a point, and somebody does if anyone predicted.
 - Just a stand-in's moves are marked as such, and the points that it's said to have won are those that its moves won.
 - Each player has their seat's name. Just the robots are marked as robots, and just those who are away as away, which is nobody once the game is over.
 - Each grain is counted as popping in just the round that it was timed for, and nothing is left fizzing at the end.
 - It has all of your own grains, and everyone's once the game is over.
-- Its count of the rivals' fizzing grains is the true one. The number that it says are sure to pop is never more than really do, and no move in the open round changes it. In the last round it's all of them. Before that it's those that have waited two rounds, less any that rivals planted in the latest round to pop at once, which the totals can't tell from them.
+- Its count of the rivals' fizzing grains is the true one. "At least 3 of them pop" never promises more than really do, and stays the same until the round pops.
+- In the last round, that line counts all of them. Before that it counts those that have waited two rounds, less one for each grain that rivals timed to pop at once in the round just gone. Counting more would give timers away.
 
 **Of secrets:**
-- Until a game ends, your board is the same whatever your rivals' saved moves are, given the totals, the past predictions and who has locked in or is away. Given those, their moves don't change whether yours is refused, or in what words (src/secrecy.stet).
-- When someone moves or steps away, or time runs out, all that's made public is who has locked in, who is away, the deadline, and the totals, predictions and stand-ins' marks of a round that pops (src/announcements.stet).
-- Only the board, the referee and the rules can read the moves (src/main.stet).
-- A board is sent to just its players, and a waiting room to whoever has its code until the game starts, whatever their role. The games that are looked up for your home screen are just those that you have a seat in.
+- Until a game ends, your board tells you nothing of your rivals' moves beyond what's public. Nor does the server's reason for refusing your move (src/secrecy.stet).
+- During play, all that becomes public is who has locked in, who is away and the deadline. When a round pops, so do its totals, its predictions and which moves were a stand-in's (src/announcements.stet).
+- That doesn't prove that a timer can't be worked out from what's public. With few players, the totals can show a rival's whole move. A robot or a stand-in never bluffs, so its prediction can give away its seat's timers, including those that you chose before you went away.
+- No code can read the saved moves, except to make your board, referee a round or check a save (src/main.stet).
+- A board is sent to just its players, and a waiting room to whoever has its code until the game starts, whatever their role. The search for your games finds just those that you have a seat in. What the home screen makes of them is only tested.
 
 The helpers that the code shares with these rules have claims of their own, such as how many grains someone has left, whether they have a seat or have moved, whether time is up, and the most that could pop.
 
 ### Where the proofs stop
-- They're about calls that don't panic, and they trust Stet's store, sign-in, clock and random ids. A panic saves nothing. The biggest possible round is tested, since a count that outgrew its type would cause one.
-- Those about locks, clocks and totals take it that the saved games agreed with their moves beforehand. That's proved of a new server and of every change, and checked at run time for rows from another release.
-- They end at the server's reply, and say nothing of how long it takes. All that's claimed of the page is that one function reads the device's clock (site/src/app.stet).
-- The totals are public, and with few players they can show much of a rival's move. A stand-in predicts honestly, as a robot does, so its prediction hints at how many of its player's grains were due.
+- They don't cover a call that panics, or that the server turns away because it's busy or full. Such a call saves nothing. The biggest possible round is tested, since too large a count would panic.
+- They trust Stet's store, sign-in, clock and random ids. A person means an account, and anyone can make another.
+- Many assume that each saved game already agrees with its moves. That's proved for games that this release saved, and checked at start-up for any others.
+- They end at the server's reply, and say nothing of how long it takes. Nothing that the page shows or sends is proved. Its one claim is that it reads the device's clock in just one place (site/src/app.stet).
 
 ## What's checked at run time
 - Each save is checked against the first list above, and against the limits of three grains in a move, twelve in a game and one move in a round, which are on the saved types. A release whose saved games don't agree with their moves won't start.
