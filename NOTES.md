@@ -1,8 +1,7 @@
 # Notes
 
 ## Open questions
-The owner hasn't been asked these, so each has the answer that the game gives today.
-- **Should "At least 3 of them pop" count a grain that has waited two rounds, if the totals don't show that it has?** No, since that would give away a rival's timer. Say Bo plants a grain in round 1 for the round after, and Cy plants one in round 2 to pop now. The totals are just as if Bo's had popped in round 2, and Cy's were waiting for round 4. So Ann has no line in round 3, though Bo's grain does pop. Counting it would need an exception to the rule about timers below.
+None.
 
 ## Rules that must always hold
 Who may see what:
@@ -43,6 +42,7 @@ The game:
 - Predictions are shown once their round has popped, so that everyone can check the points.
 - A prediction runs from 0 to the most that could pop as far as everyone knows: what's still fizzing, and three more for each player.
 - Wherever the tongue says "5 still fizzing from rivals", a line under it says how many of those are sure to pop in the open round, unless that's 0. In the last round it's all of them. Before that it's those that are fizzing, less all that rivals added in the latest round, since the rest must have waited two rounds. It stays the same until the round pops. Robots and others' stand-ins are rivals, and your own stand-in's grains are yours.
+- That number goes by the totals, even where a grain has really waited two rounds, since counting it would give away a timer. Say Bo plants a grain in round 1 for the round after, and Cy plants one in round 2 to pop now. The totals are just as if Bo's had popped in round 2, and Cy's were waiting for round 4. So Ann has no line in round 3, though Bo's grain does pop.
 - In the move form, the predictions below your own share plus that number are faint, and can still be chosen. "Your own share" counts only yours.
 - Too high and too low are equally far off.
 - Everyone who is tied for the most points wins the game.
@@ -62,7 +62,7 @@ The game:
 - On a phone the countdown has a strip under the top bar, which stays in view. It's there before the clock starts, so nothing moves or gets covered when it does.
 - The tables of rounds never scroll sideways. On a phone each round is a block with a cell for each player. A name that doesn't fit is shortened, and keeps its number. In a phone's scores, a line sets that apart from the points.
 - An account can make 20 calls a second, which keeps codes from being guessed quickly.
-- A code's case, spaces and punctuation don't matter, whether it's typed in the form or in a link.
+- A code's case, spaces and punctuation don't matter, whether it's typed in the form or in a link. But an address that's opened in the browser needn't work with a slash or a stray % in its code.
 - The host confirms before removing a person. A robot goes at once. A guest who leaves while the host is confirming is removed all the same.
 - Someone who was removed still sees the waiting room. It says "The host removed you from this game.", as do a try to sit and the rematch button that leads there. Once that game has started, they're told what any stranger is.
 - A person or a robot who sits under a name that the game has gets a space and the lowest free number from 2, as in "Sam 2", in place of any spaces that the name ended with. The game uses that name everywhere, including the button that joins their rematch. A rematch numbers afresh: its host, then its robots, then whoever joins.
