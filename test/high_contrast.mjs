@@ -131,20 +131,34 @@ async function inkShares() {
   }, data);
 }
 
+// All that can set a number apart if its colors don't, and that a faint one doesn't use already.
+function shapes() {
+  return inPage(() => [...document.querySelectorAll(".numbers span")].map(number => {
+    const style = getComputedStyle(number);
+    return [style.borderRadius, style.borderWidth, style.fontSize, style.textDecorationLine].join();
+  }));
+}
+
 async function expectStandsOut(chosen, where) {
-  const ink = await inkShares();
+  const [ink, shape] = [await inkShares(), await shapes()];
   const strong = [...ink.keys()].filter(number => ink[number] > ink[chosen] / 2);
+  const alike = [...shape.keys()].filter(number => shape[number] === shape[chosen]);
   assert.deepEqual(strong, [chosen], `${where}, ${chosen} is chosen, and ${strong} stand out alike`);
+  assert.deepEqual(alike, [chosen], `${where}, ${chosen} is chosen, and ${alike} have one shape`);
 }
 
 try {
   await openMoveForm();
-  for (const scheme of ["light", "dark"]) {
-    await setTheme("active", scheme);
-    for (const chosen of [4, 0]) {
-      await click(`[aria-label='Predict ${chosen}']`);
-      await click("h1");
-      await expectStandsOut(chosen, `In ${scheme} forced colors`);
+  for (const forcedColors of ["none", "active"]) {
+    for (const scheme of ["light", "dark"]) {
+      await setTheme(forcedColors, scheme);
+      const theme = `In the ${scheme} theme with forced-colors: ${forcedColors}`;
+      for (const chosen of [6, 5, 4, 3, 2, 1, 0]) {
+        await click(`[aria-label='Predict ${chosen}']`);
+        await expectStandsOut(chosen, `${theme}, with the focus`);
+        await click("h1");
+        await expectStandsOut(chosen, `${theme}, without the focus`);
+      }
     }
   }
 
