@@ -62,15 +62,17 @@ async function waitFor(what, ask) {
   throw new Error(`Gave up waiting for ${what}`, { cause: failure });
 }
 
-// Returns the middle of an element that's ready for a click, once it's been scrolled into view.
+// Returns the middle of an element, once it's in view and would get a click there. A screen that
+// the server has drawn may be hidden until the page's script takes it over.
 function find(selector, text) {
   return waitFor(`${selector} ${text ?? ""}`, () => inPage((selector, text) => {
     const found = [...document.querySelectorAll(selector)]
       .find(it => !it.disabled && (text === null || it.textContent.trim() === text));
-    if (!found) return false;
+    if (!found || document.readyState !== "complete") return false;
     found.scrollIntoView({ block: "center", behavior: "instant" });
     const { x, y, width, height } = found.getBoundingClientRect();
-    return { x: x + width / 2, y: y + height / 2 };
+    const middle = { x: x + width / 2, y: y + height / 2 };
+    return found.contains(document.elementFromPoint(middle.x, middle.y)) && middle;
   }, selector, text));
 }
 
@@ -108,8 +110,8 @@ function setTheme(forcedColors, scheme) {
   });
 }
 
-// How much of each number's box is much lighter or darker than the card, from 0 to 1. This goes by
-// a picture, since two styles can differ and still be painted alike.
+// How much of each number's box has WCAG's 3:1 contrast with the card, from 0 to 1. This goes by a
+// picture, since two styles can differ and still be painted alike.
 async function inkShares() {
   await find(".numbers");
   const { data } = await send("Page.captureScreenshot");
@@ -117,16 +119,20 @@ async function inkShares() {
     const bytes = Uint8Array.from(atob(png), char => char.charCodeAt(0));
     const picture = await createImageBitmap(new Blob([bytes]));
     const canvas = new OffscreenCanvas(picture.width, picture.height).getContext("2d");
-    canvas.filter = "grayscale(1)";
     canvas.drawImage(picture, 0, 0);
-    const grays = ({ x, y, width, height }) =>
-      canvas.getImageData(x, y, width, height).data.filter((_, i) => i % 4 === 0);
+    const luminances = ({ x, y, width, height }) => {
+      const rgba = [...canvas.getImageData(x, y, width, height).data].map(it => (it / 255) ** 2.2);
+      return Array.from({ length: rgba.length / 4 }, (_, i) => {
+        return 0.2126 * rgba[4 * i] + 0.7152 * rgba[4 * i + 1] + 0.0722 * rgba[4 * i + 2];
+      });
+    };
 
     const grid = document.querySelector(".numbers").getBoundingClientRect();
-    const [card] = grays({ x: grid.x - 8, y: grid.y, width: 1, height: 1 });
+    const [card] = luminances({ x: grid.x - 8, y: grid.y, width: 1, height: 1 });
+    const contrast = pixel => (Math.max(pixel, card) + 0.05) / (Math.min(pixel, card) + 0.05);
     return [...document.querySelectorAll(".numbers label")].map(number => {
-      const box = grays(number.getBoundingClientRect());
-      return box.filter(gray => Math.abs(gray - card) > 48).length / box.length;
+      const box = luminances(number.getBoundingClientRect());
+      return box.filter(pixel => contrast(pixel) >= 3).length / box.length;
     });
   }, data);
 }
