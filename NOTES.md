@@ -44,6 +44,7 @@ The game:
 - Wherever the tongue says "5 still fizzing from rivals", a line under it says how many of those are sure to pop in the open round, unless that's 0. In the last round it's all of them. Before that it's those that are fizzing, less all that rivals added in the latest round, since the rest must have waited two rounds. It stays the same until the round pops. Robots and others' stand-ins are rivals, and your own stand-in's grains are yours.
 - That number goes by the totals, even where a grain has really waited two rounds, since counting it would give away a timer. Say Bo plants a grain in round 1 for the round after, and Cy plants one in round 2 to pop now. The totals are just as if Bo's had popped in round 2, and Cy's were waiting for round 4. So Ann has no line in round 3, though Bo's grain does pop.
 - In the move form, the predictions below your own share plus that number are faint, and can still be chosen. "Your own share" counts only yours.
+- The chosen prediction is a filled square with a larger number, among round ones. That's so in every theme and in forced colors, even if it's faint or has lost the focus.
 - Too high and too low are equally far off.
 - Everyone who is tied for the most points wins the game.
 - A round that nobody has locked in for waits for ever. Robots and stand-ins lock in along with the first person.

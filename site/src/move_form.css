@@ -32,5 +32,19 @@ legend { padding: 0; font: 800 1.15rem var(--font-heading) }
 }
 .numbers .too-low span { border-style: dashed; color: var(--muted-foreground); font-weight: 400 }
 .numbers input:hover + span { border-color: var(--primary) }
-.numbers input:checked + span { border-color: var(--primary); background: var(--primary); color: var(--primary-foreground) }
+
+/* The chosen number is square and large, so that it doesn't depend on its color to be seen. */
+.numbers input:checked + span {
+  border: 2px solid var(--primary);
+  border-radius: .4rem;
+  background: var(--primary);
+  color: var(--primary-foreground);
+  font-size: 1.3rem;
+  font-weight: 800;
+}
 .numbers input:focus-visible + span { outline: 2px solid var(--ring); outline-offset: 2px }
+
+/* Forced colors would take away its fill, and put a plate of the page's color behind its digits. */
+@media (forced-colors: active) {
+  .numbers input:checked + span { forced-color-adjust: none; border-color: Highlight; outline-color: CanvasText; background: Highlight; color: HighlightText }
+}
