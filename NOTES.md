@@ -62,6 +62,7 @@ The game:
 - The countdown and the list of games go by the server's clock, which they check every 30 seconds. Both round down, and the list gives seconds in a round's last minute.
 - On a phone the countdown has a strip under the top bar, which stays in view. It's there before the clock starts, so nothing moves or gets covered when it does.
 - The tables of rounds never scroll sideways. On a phone each round is a block with a cell for each player. A name that doesn't fit is shortened, and keeps its number. In a phone's scores, a line sets that apart from the points.
+- From 320 wide up, each row of the People screen shows its name, address, role and any "invited" in full, with its buttons under them. In a game's lists only a long name is shortened, and a small phone leaves out the avatars to make room.
 - An account can make 20 calls a second, which keeps codes from being guessed quickly.
 - A code's case, spaces and punctuation don't matter, whether it's typed in the form or in a link. But an address that's opened in the browser needn't work with a slash or a stray % in its code.
 - The host confirms before removing a person. A robot goes at once. A guest who leaves while the host is confirming is removed all the same.

@@ -81,7 +81,7 @@ The helpers that the code shares with these rules have claims of their own, such
 - That the random numbers which a robot or a stand-in is given owe nothing to anyone's secrets.
 - That no other route gives anything away, and that visitors are refused. Two runs with different secret moves are compared on every route, with a robot, with a stand-in, on the clock, in the last round and after the end (src/access.tests).
 - That the waiting room accepts its other calls, that leaving doesn't dodge a removal, what a removed guest is told, who is seated in a rematch and under what name, each person's record, the order of their games and what each says, how well robots play, accounts, and what happens with races, lost replies and crashes. Random games are also compared with a simple model, which checks too that the number sure to pop is as high as the totals allow (src/board.tests).
-- Everything on the page (src/scenes/), including which predictions are faint, and the countdown and the list of games on a device whose clock is wrong (site/src/countdown.tests). The countdown's strip, the tables, the scores, stand-ins' marks, the line about what's sure to pop and long names are measured in Chromium, from 320 to 1280 pixels wide (src/scenes/phone.tests).
+- Everything on the page (src/scenes/), including which predictions are faint, and the countdown and the list of games on a device whose clock is wrong (site/src/countdown.tests). The countdown's strip, the tables, the scores, stand-ins' marks, the line about what's sure to pop and long names are measured in Chromium, from 320 to 1280 pixels wide (src/scenes/phone.tests). So are the rows of the People screen and the other lists (src/scenes/lists.tests).
 - That the chosen prediction stands out, in light, dark and forced colors (test/high_contrast.mjs). That needs `--scripts`, and `chromium` on the PATH.
 
 ## Finding your way

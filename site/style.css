@@ -33,7 +33,16 @@ main.flow > section { border-top: 2px dotted color-mix(in srgb, var(--primary) 4
 .player-name > :first-child { overflow: hidden; text-overflow: ellipsis }
 .name-number { flex: none; white-space: pre }
 .list > li > div { min-width: 0 }
+.list > li > div > small { white-space: normal }
 .field-pair { display: grid; grid-template-columns: 1fr 1fr; gap: 1rem }
+
+/* An account's text has the whole width of its row, and its buttons go under that. */
+.people > li > div { flex-basis: 100% }
+
+/* On a small phone, a player's name needs their avatar's room. */
+@media (max-width: 24rem) {
+  .list > li > .avatar { display: none }
+}
 
 /* The dark panel that the candy is shown on, in light mode too. */
 .stage {
@@ -47,6 +56,7 @@ main.flow > section { border-top: 2px dotted color-mix(in srgb, var(--primary) 4
 .stage p { margin: 0 }
 .stage button { background: #fff; color: var(--plum) }
 
+.columns:has(> .invitation) { --column-width: 21rem }
 .invitation { display: grid; gap: 1rem; place-content: center; justify-items: center; min-height: 16rem }
 .invitation .code {
   font: 800 clamp(2.25rem, 6vw, 3.5rem) / 1 var(--font-heading);

@@ -11,7 +11,7 @@ view PeopleScreen() at "/people" in FormLayout {
   <title>"People"</title>
   <nav><a href="/account">"Back"</a></nav>
   <h1>"People"</h1>
-  <ul class="list">
+  <ul class="list people">
     for person in @everyone { <PersonRow person={person} is_admin={@is_admin}/> }
   </ul>
   <h2>"Invite someone"</h2>
