@@ -129,3 +129,47 @@ test "robots are rivals, and the line is there while you're away and yet to move
       == ["{fizzing} still fizzing from rivals", "At least {fizzing} of them pop in round 3"]
   })
 }
+
+test "a stand-in counts the grains that are sure to pop, though a person needn't" {
+  play(() => {
+    players = friends()
+    [ann, bo, cy] = players else panic("there are three")
+    three = List.filled(3, Timer.round_after)
+    for _ in 0..5 {
+      code = started(players, rounds: 12)
+      play_round(players, code, 1, [[], three, three])
+      play_round(players, code, 2, [[], [], []])
+      ann.send(step_away(code))
+      bo.send(lock(code, 3, [], 0))
+      anns = ann.send(Server.board.show(code))
+      prediction = anns.your_prediction else panic("her stand-in has moved")
+      expect prediction >= anns.grains.count(grain => grain.pops_in == 3) + 6
+
+      tab = cy.open_tab("/games/{code}")
+      tab.click("On to round 3")
+      expect tab.texts(css(".too-low")) == ["0", "1", "2", "3", "4", "5"]
+      tab.click("Predict 0")
+      tab.click("Lock it in")
+      expect cy.send(Server.board.show(code)).history[2].outcomes[2].prediction == 0
+      tab.close()
+    }
+  })
+}
+
+test "a robot counts the grains that are sure to pop" {
+  play(() => {
+    players = [joined("ann"), joined("bo")]
+    three = List.filled(3, Timer.round_after)
+    for _ in 0..5 {
+      code = gathered(players, rounds: 12)
+      players[0].send(Server.lobby.add_robot(code))
+      players[0].send(starting(players[0], code))
+      play_round(players, code, 1, [three, three])
+      for round in 2..=12 { play_round(players, code, round, [[], []]) }
+      over = players[0].send(Server.board.show(code))
+      robots = over.history[2].outcomes[2]
+      own_share = over.grains.count(it => it.player_id == robots.player_id and it.pops_in == 3)
+      expect (robots.prediction else panic("a robot predicts")) >= own_share + 6
+    }
+  })
+}
