@@ -10,6 +10,7 @@ import ../share/setup { Setup }
 import ./access
 import ./account
 import ./game { Game, Seat, is_robot }
+import ./hint { rivals_fizzing, rivals_sure_to_pop }
 import ./state { State }
 
 // Players who are tied share a `place`, which counts from 1.
@@ -96,24 +97,6 @@ fn draw(code: Str, game: Game, your_id: Str, moves: [Move], take rematch: Rematc
     is_locked_by_stand_in: your_move?.by_stand_in == true,
     rematch,
   }
-}
-
-// What's fizzing, less your share of it. The open round's grains aren't in any total yet.
-fn rivals_fizzing(game: Game, own_moves: [Move]) -> Int {
-  round = game.round()
-  scoring.fizzing(game.tallies) - own_moves.sum(move => {
-    move.timers.count(timer => move.round < round <= timer.pops_in(move.round))
-  })
-}
-
-// This goes by the totals, since counting the rivals' grains would give their timers away. Only
-// those that were added in the latest round can wait any longer, and none outlasts the game.
-fn rivals_sure_to_pop(game: Game, own_moves: [Move]) -> Int {
-  latest = game.tallies.last() else return 0
-  fizzing = rivals_fizzing(game, own_moves)
-  if game.round() == game.setup.rounds { return fizzing }
-  rivals_added = latest.added - candy.planted_in(own_moves, game.tallies.size)
-  max(0, fizzing - rivals_added)
 }
 
 fn rematch_for(db: State, user: User, game: Game) -> Rematch {

@@ -1,0 +1,22 @@
+// What a player can work out about their rivals' grains, from the totals and their own moves.
+import ../share/candy { Move }
+import ../share/scoring
+import ./game { Game }
+
+// What's fizzing, less your share of it. The open round's grains aren't in any total yet.
+pub fn rivals_fizzing(game: Game, own_moves: [Move]) -> Int {
+  round = game.round()
+  scoring.fizzing(game.tallies) - own_moves.sum(move => {
+    move.timers.count(timer => move.round < round <= timer.pops_in(move.round))
+  })
+}
+
+// This goes by the totals, since counting the rivals' grains would give their timers away. Only
+// those that were added in the latest round can wait any longer, and none outlasts the game.
+pub fn rivals_sure_to_pop(game: Game, own_moves: [Move]) -> Int {
+  latest = game.tallies.last() else return 0
+  fizzing = rivals_fizzing(game, own_moves)
+  if game.round() == game.setup.rounds { return fizzing }
+  rivals_added = latest.added - candy.planted_in(own_moves, game.tallies.size)
+  max(0, fizzing - rivals_added)
+}
