@@ -156,6 +156,8 @@ test "whole games, with missed rounds, stand-ins and restarts, match a simple mo
         planted.extend(grains.map(grain => Planting { seat: i, round, pops_in: grain.pops_in }))
         packets[i] -= grains.size
         expect grains.size <= 3 and packets[i] >= 0 and predictions[i] <= most
+        own_share = planted.count(it => it.seat == i and it.pops_in == round)
+        expect predictions[i] >= own_share + model_hint(planted, i, round, rounds).1
       }
 
       // The round is still open if someone hasn't moved, and the moves in it change no hint.

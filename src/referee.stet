@@ -10,8 +10,10 @@ import ../share/candy { Move, grains_left, has_moved }
 import ../share/scoring
 import ./agreement { movers_in }
 import ./announcements { shows_lock, shows_step_in, shows_time_up, with_robots }
+import ./board
 import ./chance
 import ./game { Game, is_robot }
+import ./hint
 import ./robots
 import ./round_rules { pops_truly }
 import ./state { State, database }
@@ -39,6 +41,10 @@ pub fn lock_in(edit db: State, edit tx: Tx, code: Str, take saved: Game, move: M
     } and robots.choose_move.calls.size == db.secret_moves(code).size - earlier.size - 1
   }
 
+  claim if succeeds and agreement.holds(before, earlier) and before.has_player(move.player_id) {
+    none_is_faint(before, earlier + [move], db.secret_moves(code)[earlier.size + 1..])
+  }
+
   claim if succeeds {
     pops_truly(before, db.games.row(code), db.secret_moves(code), now)
   }
@@ -55,6 +61,7 @@ pub fn lock_in(edit db: State, edit tx: Tx, code: Str, take saved: Game, move: M
   check_move(game, own_moves(moves, move.player_id), move, tx.now)
   var rng = chance.new_rng(edit tx)
   moves.push(move)
+  proof agreement.past_stays_true(game, earlier, moves)
   move_robots(game, edit moves, edit rng, tx.now)
   proof agreement.past_stays_true(game, earlier, moves)
   prove moves[earlier.size] == move
@@ -80,6 +87,10 @@ pub fn step_in(edit db: State, edit tx: Tx, code: Str, take saved: Game) {
   claim every added in db.secret_moves(code)[earlier.size..] {
     robots.choose_move(game: before) returned added
   } and robots.choose_move.calls.size == db.secret_moves(code).size - earlier.size
+
+  claim if agreement.holds(before, earlier) {
+    none_is_faint(before, earlier, db.secret_moves(code)[earlier.size..])
+  }
 
   claim pops_truly(before, db.games.row(code), db.secret_moves(code), now)
   claim if agreement.holds(before, earlier) {
@@ -164,12 +175,27 @@ pub spec fn only_robots_follow(game: Game, earlier: [Move], moves: [Move]) -> Bo
     }
 }
 
+// Whether none of these predictions would be faint for a person who made that move after `earlier`.
+spec fn none_is_faint(game: Game, earlier: [Move], added: [Move]) -> Bool {
+  every move in added {
+    move.prediction >= hint.least_possible(
+      game,
+      earlier.filter(it => it.player_id == move.player_id),
+      move.timers,
+    )
+  }
+}
+
 // Robots and stand-ins move along with the first person, so that they never start the clock.
 fn move_robots(game: Game, edit moves: List<Move>, edit rng: Rng, now: Moment) {
   // A robot's move is always legal. If it were refused, the person would be told why.
   claim if game.is_started and not game.is_over() and not game.is_out_of_time(now) { succeeds }
 
   claim if succeeds { only_robots_follow(game, old moves, moves) }
+  claim if succeeds and agreement.has_true_past(game, old moves) {
+    none_is_faint(game, old moves, moves[(old moves).size..])
+  }
+
   claim if succeeds {
     every added in moves[(old moves).size..] { robots.choose_move(game: game) returned added }
       and robots.choose_move.calls.size == moves.size - (old moves).size
@@ -184,6 +210,10 @@ fn move_robots(game: Game, edit moves: List<Move>, edit rng: Rng, now: Moment) {
     invariant movers_in(moves, game.round())
       == with_robots(movers_in(old moves, game.round()), game.seats[..done], game.away_ids)
     invariant only_robots_follow(game, old moves, moves)
+    invariant if agreement.has_true_past(game, old moves) {
+      none_is_faint(game, old moves, moves[(old moves).size..])
+    }
+
     invariant every added in moves[(old moves).size..] {
       robots.choose_move(game: game) returned added
     }
@@ -196,7 +226,10 @@ fn move_robots(game: Game, edit moves: List<Move>, edit rng: Rng, now: Moment) {
     }
 
     own = own_moves(moves, id)
+    prove every added in moves[(old moves).size..] { added.player_id != id }
+    prove own == (old moves).filter(it => it.player_id == id)
     move = robots.choose_move(game, id, own, edit rng)
+    proof board.some_number_is_not_faint(game, old moves, own, move)
     check_move(game, own, move, now)
     moves.push(move)
   }

@@ -4,6 +4,7 @@ import random { Rng }
 import ../share/candy { Move, Timer, Timers, max_per_round, packet_size }
 import ../share/scoring
 import ./game { Game, Seat, is_robot, robot_prefix }
+import ./hint
 
 const names: [Str] = ["Fizzbot", "Zapbot", "Snapbot", "Sourbot", "Mintbot", "Gumbot", "Popbot"]
 
@@ -30,6 +31,10 @@ pub fn choose_move(game: Game, player_id: Str, own_moves: [Move], edit rng: Rng)
   claim result.is_spent_by(game.setup.rounds)
   claim result.prediction <= game.most_that_could_pop()
   claim result.by_stand_in == not is_robot(player_id)
+
+  // Its prediction isn't faint, unless they all are, which true_board.stet rules out.
+  claim result.prediction
+    >= min(hint.least_possible(game, own_moves, result.timers), game.most_that_could_pop())
 
   round = game.round()
   timers = choose_timers(game, candy.grains_left(own_moves, player_id), edit rng)

@@ -190,7 +190,7 @@ pub proof fn hint_is_true(db: State, user: User, code: Text, game: Game, shown: 
 }
 
 proof fn hint_follows_from_totals(game: Game, moves: [Move], your_id: Str, own: [Move]) {
-  require agreement.holds(game, moves)
+  require agreement.has_true_past(game, moves)
   require own == moves.filter(move => move.player_id == your_id)
 
   spec round = game.tallies.size + 1
@@ -213,6 +213,23 @@ proof fn hint_follows_from_totals(game: Game, moves: [Move], your_id: Str, own: 
 
   prove candy.planted_in(own, round - 1) == true_added(own, round - 1)
   prove every move in moves { move.is_spent_by(game.setup.rounds) }
+}
+
+// Whatever someone who is still to move plants, they may predict a number that isn't faint.
+pub proof fn some_number_is_not_faint(game: Game, moves: [Move], own: [Move], move: Move) {
+  require own == moves.filter(it => it.player_id == move.player_id)
+  require game.has_player(move.player_id) and not has_moved(moves, move.player_id, game.round())
+  claim if agreement.has_true_past(game, moves) {
+    hint.least_possible(game, own, move.timers) <= game.most_that_could_pop()
+  }
+
+  if not agreement.has_true_past(game, moves) { return }
+  round = game.round()
+  hint_follows_from_totals(game, moves, move.player_id, own)
+  rivals_share_of_totals(moves, move.player_id, round)
+  grains_add_up.fizzing_is_what_waits(game.tallies, moves)
+  prove every it in own { it.round < round }
+  prove true_popped(own, round) <= waiting_after(own, round - 1)
 }
 
 // Your rivals' part of the totals before `round`, grain by grain.
