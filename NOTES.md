@@ -32,6 +32,7 @@ The game:
 - A round's clock runs exactly when someone has locked in for it.
 - Everyone who is tied for the closest prediction gets one point, and nobody else does.
 - The number in "At least 3 of them pop" is never more than how many of the rivals' fizzing grains really pop in that round. It's only a hint, and changes neither which moves are allowed nor how they score.
+- A robot or a stand-in never predicts fewer than its own share plus the rivals' grains that are sure to pop.
 - A robot or a stand-in knows only what a person in its seat would.
 - Packets, totals, points and secrets follow the same rules, whoever made a move.
 - A stand-in never starts a clock, so a game never plays itself out.
@@ -43,7 +44,7 @@ The game:
 - A prediction runs from 0 to the most that could pop as far as everyone knows: what's still fizzing, and three more for each player.
 - Wherever the tongue says "5 still fizzing from rivals", a line under it says how many of those are sure to pop in the open round, unless that's 0. In the last round it's all of them. Before that it's those that are fizzing, less all that rivals added in the latest round, since the rest must have waited two rounds. It stays the same until the round pops. Robots and others' stand-ins are rivals, and your own stand-in's grains are yours.
 - That number goes by the totals, even where a grain has really waited two rounds, since counting it would give away a timer. Say Bo plants a grain in round 1 for the round after, and Cy plants one in round 2 to pop now. The totals are just as if Bo's had popped in round 2, and Cy's were waiting for round 4. So Ann has no line in round 3, though Bo's grain does pop.
-- In the move form, the predictions below your own share plus that number are faint, and can still be chosen. "Your own share" counts only yours.
+- In the move form, the predictions below your own share plus that number are faint, and a person can still choose them. "Your own share" counts only yours.
 - The chosen prediction is a filled square with a larger number, among round ones. That's so in every theme and in forced colors, even if it's faint or has lost the focus.
 - Too high and too low are equally far off.
 - Everyone who is tied for the most points wins the game.

@@ -41,6 +41,7 @@ Anyone can join. Staff can invite people and disable them, and admins give roles
 **Of making a move** (src/play.stet):
 - It's accepted exactly when you have a seat and it's legal, which includes fitting in your twelve grains. It's saved just as you sent it, and brings you back if you were away. Only robots and stand-ins move along with you, and their moves are legal too.
 - A robot or a stand-in is shown only what a person in its seat would see. It chooses once, and its move is saved as it chose it (src/referee.stet).
+- It never predicts fewer than its own share plus the rivals' grains that are sure to pop. That the move form makes just the lower numbers faint is only tested.
 - The number that will really pop is always one that you may predict. Until time is up, anyone who is still to move may pass, even with an empty packet (src/fair_chance.stet).
 
 **Of being away** (src/play.stet):

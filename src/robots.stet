@@ -42,7 +42,8 @@ pub fn choose_move(game: Game, player_id: Str, own_moves: [Move], edit rng: Rng)
 
   // Without the noise, robots would nearly always agree about the rest.
   rest = max(0.0, rivals_share(game, own_moves) + rng.float() - 0.5).round()
-  prediction = min(own_share + rest.to_int_clamped(0, 99), game.most_that_could_pop())
+  from_rivals = max(rest.to_int_clamped(0, 99), hint.rivals_sure_to_pop(game, own_moves))
+  prediction = min(own_share + from_rivals, game.most_that_could_pop())
   Move { player_id, round, timers, prediction, by_stand_in: not is_robot(player_id) }
 }
 
