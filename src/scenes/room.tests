@@ -1,5 +1,5 @@
 // The waiting room, through the page.
-import test_tabs { css, open_tab }
+import test_tabs { BrowserTab, css, open_tab }
 import server/scenarios { becomes_true, wait }
 import ../account { join_by_form, joined }
 import ../lobby
@@ -184,5 +184,44 @@ test "a code's case, spaces and hyphens don't matter, whichever way it's given" 
     }
 
     expect becomes_true(2s, () => tab.is_visible("Round 1 of 3"))
+  })
+}
+
+fn paste_and_find(tab: BrowserTab, text: Str) {
+  tab.visit("/")
+  tab.type("Game code", "")
+  tab.paste("Game code", text)
+  tab.click("Find the game")
+}
+
+test "a link that's pasted in place of a code leads to its room, until the game starts" {
+  play(() => {
+    ann = joined("ann")
+    code = gathered([ann])
+    (anns, bos) = (ann.open_tab("/join/{code}"), joined("bo").open_tab("/"))
+    anns.click("Copy the link")
+    link = anns.copied() else panic("it was copied")
+    for text in [
+      copy link,
+      "https://example.com/join/{code.lower_ascii()}/",
+      " HTTPS://EXAMPLE.COM/JOIN/{code[..3]}-{code[3..]}. ",
+      "https://example.com/join/{code}?from=chat#top",
+      "{code[..3]} {code[3..]}".lower_ascii(),
+    ] {
+      paste_and_find(bos, text)
+      expect bos.address() == "/join/{code}" and bos.is_visible("Take a seat")
+    }
+
+    not_there = "There's no game with that code, or it has started without you."
+    paste_and_find(bos, "https://example.com/join/")
+    expect bos.is_visible(not_there)
+
+    ann.send(Server.lobby.add_robot(code))
+    ann.send(starting(ann, code))
+    paste_and_find(bos, link)
+    expect bos.is_visible(not_there) and bos.address() == "/"
+    paste_and_find(anns, link)
+    expect becomes_true(2s, () => anns.address() == "/games/{code}")
+    expect anns.is_visible("Round 1 of 3")
   })
 }
