@@ -208,3 +208,44 @@ test "a host can't fill the server by removing made-up people, or one person aga
   for id in ["bo", "nobody", "bo"] { remove(fake_user("ann"), edit db, code, id) }
   expect db.games.get(code)?.removed_ids == ["bo"]
 }
+
+fn found_by(user_id: Str, db: State, typed: Str) -> Text {
+  find(fake_user(user_id), db, typed) catch calls.CallError(refused) { refused.message }
+}
+
+type Stage = waiting | started | cancelled
+type LinkEnd = nothing | query(Text) | fragment(Text)
+
+// Ann's game is at `stage`. Cy's is always open, and a link may name it anywhere but in its code.
+test "any link gets everyone just as far as the code in it" (
+  stage: Stage,
+  before: Text,
+  are_capitals: [Bool; 4],
+  slip: Text?,
+  end: LinkEnd,
+) {
+  var db = State {}
+  (code, other) = (add_finished_game(edit db), open_as("cy", edit db, Moment.epoch()))
+  match stage {
+    :waiting => _ = db.games.update(code, game => { game.is_started = false })
+    :started => {}
+    :cancelled => _ = db.games.remove(code)
+  }
+
+  typed = "{code[..3].lower_ascii()}{slip else "-"}{code[3..]}".replace("?", "").replace("#", "")
+  site = "{before.replace("/", "")} https://{other}.example:8080/crackle"
+  join = List.filled_by(4, i => Text((if are_capitals[i] { "JOIN" } else { "join" })[i..i + 1]))
+  rest: Text = match end {
+    :nothing => ""
+    :query(text) => "?{text}/join/{other}"
+    :fragment(text) => "#{text}/join/{other}"
+  }
+
+  for user_id in ["ann", "stranger"] {
+    answer = found_by(user_id, db, "{site}/{join.join("")}/{typed}{rest}")
+    expect answer == found_by(user_id, db, typed)
+    if slip is none {
+      expect (answer == code) == (stage is :waiting or (stage is :started and user_id == "ann"))
+    }
+  }
+}
