@@ -7,6 +7,7 @@ None.
 Who may see what:
 - A visitor who isn't signed in sees no game.
 - Anyone who is signed in and has a game's code can see its waiting room and take a seat, until it starts. From then on only its players can see it. Staff and admins look after accounts, and see no more of a game than anyone else.
+- A pasted link gets nobody further than its code would.
 - Nobody sees a rival's timers, or how many grains a rival has planted, before the game ends, beyond what follows from the totals. Then its players see them all.
 - Nobody sees a round's totals, or a rival's prediction for it, while anyone can still lock in for that round.
 
@@ -66,6 +67,7 @@ The game:
 - From 320 wide up, each row of the People screen shows its name, address, role and any "invited" in full, with its buttons under them. In a game's lists only a long name is shortened, and a small phone leaves out the avatars to make room.
 - An account can make 20 calls a second, which keeps codes from being guessed quickly.
 - A code's case, spaces and punctuation don't matter, whether it's typed in the form or in a link. But an address that's opened in the browser needn't work with a slash or a stray % in its code.
+- "Game code" takes a pasted link too. If the text has "/join/" in it, in any capitals, the code is what follows the first of those, up to any "?" or "#". It's then treated like any typed code.
 - The host confirms before removing a person. A robot goes at once. A guest who leaves while the host is confirming is removed all the same.
 - Someone who was removed still sees the waiting room. It says "The host removed you from this game.", as do a try to sit and the rematch button that leads there. Once that game has started, they're told what any stranger is.
 - A person or a robot who sits under a name that the game has gets a space and the lowest free number from 2, as in "Sam 2", in place of any spaces that the name ended with. The game uses that name everywhere, including the button that joins their rematch. A rematch numbers afresh: its host, then its robots, then whoever joins.

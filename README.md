@@ -34,6 +34,7 @@ Anyone can join. Staff can invite people and disable them, and admins give roles
 
 **Of the waiting room** (src/lobby.stet):
 - A game opens with the name, length and clock that its host chose. Its room lists just those who have a seat, and it only starts with the players that the host was shown.
+- Whatever is typed or pasted in "Game code" only finds a game that you could enter by its code. Picking the code out of a link is only tested.
 - You can take a seat unless the game has started or is full, or the host has removed you. A removal that's accepted leaves that player with no seat.
 - The room shows each seat's name, and marks just the robots as robots.
 - You sit under your own name if it's free, and otherwise with the lowest free number. Only the search for that name and number is proved (src/seat_names.stet). That your seat then gets them is tested.

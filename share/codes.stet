@@ -18,3 +18,14 @@ pub fn tidy(typed: Str) -> Text {
 }
 
 expect tidy(" k7q-m2X ") == "K7QM2X"
+
+// Returns the code in what someone typed or pasted, which may be a whole invitation link.
+pub fn in_text(text: Str) -> Text {
+  upper = text.upper_ascii()
+  after_join = upper.cut_text("/JOIN/").1 else return tidy(text)
+  tidy(after_join.cut_in(ascii_set("?#")).0)
+}
+
+expect in_text(" HTTPS://EXAMPLE.COM/JOIN/K7Q-M2X. ") == "K7QM2X"
+expect in_text("https://example.com/join/k7qm2x/?from=chat#top") == "K7QM2X"
+expect in_text("#k7q?m2x") == "K7QM2X"

@@ -34,11 +34,12 @@ export mutation open(user: User, edit db: State, edit tx: Tx, setup: Setup) -> T
   add_game(edit db, edit tx, user, setup, [])
 }
 
-// Returns the code of the game that someone has typed, as it's properly written.
+// Returns the code of the game that someone has typed or pasted, as it's properly written.
 export query find(user: User, db: State, typed: Text) -> Text {
-  claim succeeds == access.may_enter(db, user, codes.tidy(typed))
+  claim succeeds == access.may_enter(db, user, codes.in_text(typed))
+  claim if succeeds { result == codes.in_text(typed) }
 
-  code = codes.tidy(typed)
+  code = codes.in_text(typed)
   _ = access.waiting_room(db, user, code)
   code
 }
