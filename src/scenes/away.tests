@@ -132,3 +132,27 @@ test "a stand-in's move stays marked, and its point is counted as yours and as i
     expect not ann.open_tab("/").has_text(css(".past-games"), "stand-in")
   })
 }
+
+const hint_warning = "never bluffs, so its predictions can hint at your timers."
+
+test "before you step away, you read that a stand-in can hint at your timers, even on a phone" {
+  play(() => {
+    (ann, bo) = (joined("ann"), joined("bo"))
+    code = started([ann, bo])
+    tab = bo.open_tab("/games/{code}")
+    tab.resize(320, 568)
+    tab.click("Step away")
+    expect tab.has_text(css("dialog"), "will spend your grains")
+    expect tab.has_text(css("dialog"), hint_warning)
+    expect not tab.overflows_horizontally(css("html, dialog, dialog *"))
+    for box in tab.bounding_boxes(css("dialog, dialog *")) {
+      expect box.x >= 0.0 and box.x + box.width <= 320.0
+      expect box.y >= 0.0 and box.y + box.height <= 568.0
+    }
+
+    tab.click("Keep playing")
+    expect not bo.send(Server.board.show(code)).players[1].is_away
+    tab.click("How to play")
+    expect tab.has_text(css("dialog"), hint_warning)
+  })
+}
