@@ -1,10 +1,10 @@
 // Stepping away and coming back, through the page.
-import test_tabs { BrowserTab, css }
+import test_tabs { BrowserTab, css, open_tab }
 import server/scenarios { becomes_true, wait }
 import ../account { joined }
 import ../board
 import ../main { play }
-import ../party { come_back, finished, lock, started, step_away }
+import ../party { come_back, finished, gathered, lock, started, step_away }
 
 with scenarios, test_tabs
 
@@ -154,5 +154,23 @@ test "before you step away, you read that a stand-in can hint at your timers, ev
     expect not bo.send(Server.board.show(code)).players[1].is_away
     tab.click("How to play")
     expect tab.has_text(css("dialog"), hint_warning)
+  })
+}
+
+// Missing the clock sends you away with nothing to confirm, so the rules have to warn you too.
+test "wherever the rules are shown, they say that a stand-in can hint at your timers" {
+  play(() => {
+    ann = joined("ann")
+    board_tab = ann.open_tab("/games/{started([ann, joined("bo")])}")
+    board_tab.click("How to play")
+    for tab in [
+      open_tab("/"),
+      ann.open_tab("/"),
+      ann.open_tab("/join/{gathered([ann])}"),
+      board_tab,
+    ] {
+      expect tab.has_text(css(".steps + p"), "a stand-in plays for you")
+      expect tab.has_text(css(".steps + p"), hint_warning)
+    }
   })
 }
