@@ -8,7 +8,7 @@ Who may see what:
 - A visitor who isn't signed in sees no game.
 - Anyone who is signed in and has a game's code can see its waiting room and take a seat, until it starts. From then on only its players can see it. Staff and admins look after accounts, and see no more of a game than anyone else.
 - A pasted link gets nobody further than its code would.
-- Nobody sees a rival's timers, or how many grains a rival has planted, before the game ends, beyond what follows from the totals. Then its players see them all.
+- Nobody sees a rival's timers, or how many grains a rival has planted, before the game ends, beyond what they can reason from the totals and the predictions that are shown. Once it has ended, its players see them all.
 - Nobody sees a round's totals, or a rival's prediction for it, while anyone can still lock in for that round.
 
 Who may do what:
@@ -55,6 +55,7 @@ The game:
 - Any person can step away from a game that's being played, once they've confirmed. It's refused before the start and after the end, and doing it twice changes nothing. It covers that one game, and nobody is away in a finished game or its rematch.
 - Whoever misses the clock in two rounds in a row is away once the second pops, and both stay missed. After a miss their board warns them, until they lock in. In a game from before stand-ins, a miss in the latest round counts as the first of two.
 - A stand-in plants and predicts as a robot does, from its player's packet. If the clock is running when someone steps away without having moved, it locks in at once, which may pop the round. If the time is already up, that round is missed. A move that's been made stands, whoever made it.
+- A stand-in plays to win and never bluffs, so its predictions can hint at its player's timers. "How to play" says so, as does the question before you step away.
 - "I'm back" or a legal move of your own brings you back at once, however often you go. Looking doesn't, and nor does a move that's refused. "I'm back" changes nothing if you aren't away.
 - Coming back doesn't wipe out a miss. Someone who misses two rounds, comes back and misses the very next is away again. Their board warns them when they come back.
 - While you're away, your board has "A stand-in is playing for you" and "I'm back" in place of the move form, or above a round's result. You see your stand-in's move as soon as it's made.

@@ -42,7 +42,7 @@ Anyone can join. Staff can invite people and disable them, and admins give roles
 **Of making a move** (src/play.stet):
 - It's accepted exactly when you have a seat and it's legal, which includes fitting in your twelve grains. It's saved just as you sent it, and brings you back if you were away. Only robots and stand-ins move along with you, and their moves are legal too.
 - A robot or a stand-in is shown only what a person in its seat would see. It chooses once, and its move is saved as it chose it (src/referee.stet).
-- It never predicts fewer than its own share plus the rivals' grains that are sure to pop. That the move form makes just the lower numbers faint is only tested.
+- A robot or a stand-in never predicts fewer than its own share plus the rivals' grains that are sure to pop. That the move form makes just the lower numbers faint is only tested.
 - The number that will really pop is always one that you may predict. Until time is up, anyone who is still to move may pass, even with an empty packet (src/fair_chance.stet).
 
 **Of being away** (src/play.stet):
@@ -62,7 +62,7 @@ Anyone can join. Staff can invite people and disable them, and admins give roles
 **Of secrets:**
 - Until a game ends, your board tells you nothing of your rivals' moves beyond what's public. Nor does the server's reason for refusing your move (src/secrecy.stet).
 - During play, all that becomes public is who has locked in, who is away and the deadline. When a round pops, so do its totals, its predictions and which moves were a stand-in's (src/announcements.stet).
-- That doesn't prove that a timer can't be worked out from what's public. With few players, the totals can show a rival's whole move. A robot or a stand-in never bluffs, so its prediction can give away its seat's timers, including those that you chose before you went away.
+- That doesn't prove that a timer can't be worked out from what's public. With few players, the totals can show a rival's whole move. A robot or a stand-in never bluffs, so its prediction can give away its seat's timers, including those that you chose before you went away. The page warns players of that.
 - No code can read the saved moves, except to make your board, referee a round or check a save (src/main.stet).
 - A board is sent to just its players, and a waiting room to whoever has its code until the game starts, whatever their role. The search for your games finds just those that you have a seat in. What the home screen makes of them is only tested.
 

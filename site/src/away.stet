@@ -2,12 +2,13 @@
 import widgets/dialog
 import ../../src/board { Board }
 import ../../src/play
+import ./how_to_play { bluff_warning }
 
 pub view StepAwayButton(code: Str) {
   fn step_away() {
     if await dialog.confirm(
       "Step away from this game?",
-      detail: "A stand-in will play for you, and will spend your grains. You can come back at any time.",
+      detail: "A stand-in will play for you, and will spend your grains. {bluff_warning} You can come back at any time.",
       accept: "Yes, step away",
       decline: "Keep playing",
     ) {

@@ -3,6 +3,8 @@ import icons { Icon }
 import widgets/dialog
 import ./mouth { Chip }
 
+pub const bluff_warning = "A stand-in never bluffs, so its predictions can hint at your timers."
+
 pub view Steps() {
   <ol class="steps">
     <li>
@@ -35,7 +37,7 @@ pub view Steps() {
   </ol>
   <p class="muted">
     <strong>"Need to go?"</strong>
-    " Step away, and a stand-in plays for you as a robot would. It takes over too if you miss the clock in two rounds in a row. It spends your grains, its points are yours, and its moves are marked. Come back whenever you like, but a move that it has made stands. If everyone is away, the game waits."
+    " Step away, and a stand-in plays for you as a robot would. It takes over too if you miss the clock in two rounds in a row. It spends your grains, its points are yours, and its moves are marked. {bluff_warning} Come back whenever you like, but a move that it has made stands. If everyone is away, the game waits."
   </p>
 }
 
