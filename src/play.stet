@@ -40,6 +40,11 @@ export mutation lock_in(
       and announcements.shows_lock(before.with_back(user.id), after, user.id, (old tx).now)
   }
 
+  // The game still agrees with its moves, as `State.rules` asks.
+  claim if succeeds and agreement.holds((old db).games.row(code), earlier) {
+    agreement.holds(db.games.row(code), db.secret_moves(code))
+  }
+
   claim if succeeds {
     identical(db, State { ..old db, games: db.games, tongues: db.tongues })
       and db.games.differs_only_at((old db).games, code)

@@ -231,6 +231,7 @@ fn move_robots(game: Game, edit moves: List<Move>, edit rng: Rng, now: Moment) {
     move = robots.choose_move(game, id, own, edit rng)
     proof board.some_number_is_not_faint(game, old moves, own, move)
     check_move(game, own, move, now)
+    prove movers_in(moves + [move], game.round()) == movers_in(moves, game.round()) + [id]
     moves.push(move)
   }
 }
