@@ -2,12 +2,13 @@ import server/access_test { Customer }
 import server/scenarios { Reply, TestClient, anonymous, move_clock, wait }
 import server/two_worlds
 import ../share/candy { Timers }
-import ../share/setup { Length, Setup }
+import ../share/setup { Setup }
 import ./account { joined, signed_in }
 import ./main { play }
-import ./party { come_back, finished, gathered, id_of, lock, refusal, started, starting, step_away }
+import ./party {
+  board_of, come_back, finished, gathered, id_of, lock, refusal, started, starting, step_away,
+}
 import ./people { invited }
-import ./board
 import ./lobby
 
 // This fails if a user can see or change what's another's, or use what's only for staff. It finds
@@ -79,7 +80,7 @@ test "neither a robot nor the clock gives your timers away, late in a game" with
   two_worlds.run(play, worlds => {
     (ann, (bo, _), cy) = (joined("ann"), invited("bo"), joined("cy"))
     visit_a_game(cy, bo)
-    code = started_with_robot([ann, bo, cy], 6)
+    code = started([ann, bo, cy], rounds: 6, pace: :slow, robots: 1)
     for round in 1..=2 {
       for player in [copy bo, copy ann, copy cy] {
         player.send(lock(code, round, [:next_round], 2))
@@ -94,7 +95,7 @@ test "neither a robot nor the clock gives your timers away, late in a game" with
     )
     bo.send(lock(code, 3, [:now], 3))
     let_the_clock_run_out()
-    expect bo.send(Server.board.show(code)).history.size == 3
+    expect board_of(bo, code).history.size == 3
     try_illegal_moves(bo, code, 4)
     bo.send(lock(code, 4, [], 0))
   })
@@ -114,7 +115,7 @@ test "your stand-in can't tell a rival's move, and nor can stepping away" with s
       () => ann.post_call(lock(code, 1, [], 0)),
     )
     bo.send(step_away(code))
-    expect bo.send(Server.board.show(code)).is_locked_by_stand_in
+    expect board_of(bo, code).is_locked_by_stand_in
     bo.send(come_back(code))
   })
 }
@@ -125,14 +126,14 @@ test "a rival can't tell any of your moves while the last round is open" with sc
   two_worlds.run(play, worlds => {
     (ann, (bo, _), cy) = (joined("ann"), invited("bo"), joined("cy"))
     visit_a_game(cy, bo)
-    code = started_with_robot([ann, bo, cy], 3)
+    code = started([ann, bo, cy], pace: :slow, robots: 1)
     _ = worlds.secretly_either(
       owner: ann,
       outsiders: [bo, anonymous()],
       () => play_alone(ann, [bo, cy], code, [[:round_after], [:now], [:now, :now, :now]], 5),
       () => play_alone(ann, [bo, cy], code, [[:next_round], [:next_round], []], 0),
     )
-    expect bo.send(Server.board.show(code)).history.size == 2
+    expect board_of(bo, code).history.size == 2
     try_illegal_moves(bo, code, 3)
     bo.send(lock(code, 3, [:now], 1))
   })
@@ -146,7 +147,7 @@ test "strangers and staff can't tell how a game went, even once it's over" with 
     bo.send(Server.people.invite("Di", "di@example.com", :member))
     invitee = bo.send(Server.people.list()).first_where(it => it.name == "Di") else panic("invited")
     bo.send(Server.people.withdraw(invitee.id))
-    code = started_with_robot([ann, cy], 3)
+    code = started([ann, cy], pace: :slow, robots: 1)
     _ = worlds.secretly_either(
       owner: ann,
       outsiders: [bo, anonymous()],
@@ -154,15 +155,8 @@ test "strangers and staff can't tell how a game went, even once it's over" with 
       () => play_alone(ann, [cy], code, [[], [], []], 0),
     )
     cy.send(lock(code, 3, [], 0))
-    expect ann.send(Server.board.show(code)).is_over
+    expect board_of(ann, code).is_over
   })
-}
-
-fn started_with_robot(players: [TestClient], rounds: Length) -> Text {
-  code = gathered(players, rounds, pace: :slow)
-  players[0].send(Server.lobby.add_robot(code))
-  players[0].send(starting(players[0], code))
-  code
 }
 
 fn let_the_clock_run_out() {

@@ -5,7 +5,7 @@ import ../share/candy { Timer }
 import ./account { joined, signed_in }
 import ./home
 import ./main { play }
-import ./party { come_back, gathered, lock, refusal, started, step_away }
+import ./party { board_of, come_back, gathered, lock, pass_round, refusal, started, step_away }
 
 with scenarios
 
@@ -15,7 +15,7 @@ test "you see only your own grains until the game ends, and then everyone's" {
     code = started([ann, bo])
     for round in 1..=3 {
       ann.send(lock(code, round, [:now], 1))
-      board = bo.send(Server.board.show(code))
+      board = board_of(bo, code)
       expect board.history.size == round - 1 and board.grains.size == round - 1
       expect board.grains.all(grain => grain.player_id == board.your_id)
       expect board.players.map(it => it.has_locked) == [true, false]
@@ -23,12 +23,12 @@ test "you see only your own grains until the game ends, and then everyone's" {
       bo.send(lock(code, round, [:now], 0))
     }
 
-    expect bo.send(Server.board.show(code)).grains.size == 6
+    expect board_of(bo, code).grains.size == 6
     for stranger in [joined("cy"), signed_in("admin")] {
-      expect stranger.send(Server.board.show(code)) fails e and e.kind is :not_found
+      expect board_of(stranger, code) fails e and e.kind is :not_found
     }
 
-    expect anonymous().send(Server.board.show(code)) fails e and e.kind is :signed_out
+    expect board_of(anonymous(), code) fails e and e.kind is :signed_out
     expect refusal(ann, Server.board.show(gathered([ann]))) == "This game hasn't started yet."
   })
 }
@@ -39,8 +39,7 @@ test "four players lock in at once, and the round pops once with all their grain
     code = started(players)
     simulate(only: [], () => {
       _ = tasks.map_index(4, i => players[i].send(lock(code, 1, [:now, :next_round], i + 2)))
-      [round] =
-        players[0].send(Server.board.show(code)).history else panic("one should have popped")
+      [round] = board_of(players[0], code).history else panic("one should have popped")
       expect (round.added, round.popped) == (8, 4)
       expect round.outcomes.map(it => it.has_point) == [false, false, true, false]
     })
@@ -55,7 +54,7 @@ test "a round's last move counts once, even if the server crashes or its disk fa
     same_call = bo.with_header("idempotency-key", "last-move")
     _ = simulate(() => same_call.post_call(lock(code, 1, [:now, :next_round], 2)))
     same_call.send(lock(code, 1, [:now, :next_round], 2))
-    board = bo.send(Server.board.show(code))
+    board = board_of(bo, code)
     expect board.history.map(it => (it.added, it.popped)) == [(3, 2)] and board.grains_left == 10
     expect board.players.map(it => it.points) == [0, 1]
   })
@@ -64,7 +63,7 @@ test "a round's last move counts once, even if the server crashes or its disk fa
 // For each player, how many of their rivals' grains are fizzing, and how many are sure to pop.
 fn hints(players: [TestClient], code: Str) -> List<(Int, Int)> {
   players.map(player => {
-    board = player.send(Server.board.show(code))
+    board = board_of(player, code)
     (board.rivals_fizzing, board.rivals_sure_to_pop)
   })
 }
@@ -76,11 +75,10 @@ test "a grain that has waited two rounds isn't counted if the totals don't show 
     (ann, bo, cy) = (joined("ann"), joined("bo"), joined("cy"))
     code = started([ann, bo, cy], rounds: 6)
     bo.send(lock(code, 1, [bos], 0))
-    for player in [copy ann, copy cy] { player.send(lock(code, 1, [], 0)) }
+    pass_round([ann, cy], code, 1)
     cy.send(lock(code, 2, [cys], 0))
-    for player in [copy ann, copy bo] { player.send(lock(code, 2, [], 0)) }
-    expect ann.send(Server.board.show(code)).history.map(it => (it.added, it.popped))
-      == [(1, 0), (1, 1)]
+    pass_round([ann, bo], code, 2)
+    expect board_of(ann, code).history.map(it => (it.added, it.popped)) == [(1, 0), (1, 1)]
     expect hints([ann, bo, cy], code)
       == if cys is :now { [(1, 0), (0, 0), (1, 1)] } else { [(1, 0), (1, 0), (0, 0)] }
   })
@@ -112,7 +110,7 @@ test "whole games, with missed rounds, stand-ins and restarts, match a simple mo
     var stand_in_points = List.filled(size, 0), planted = List<Planting>()
     for round in 1..=rounds {
       (before, most) = (fuses.size, fuses.size + 3 * size)
-      expect players[0].send(Server.board.show(code)).most_that_could_pop == most
+      expect board_of(players[0], code).most_that_could_pop == most
       var predictions = Map<Int, Int>(), stood_in = List.filled(size, false)
 
       // Each takes a turn to be first, and moves then even if they're away.
@@ -147,7 +145,7 @@ test "whole games, with missed rounds, stand-ins and restarts, match a simple mo
         misses[i] = if predictions.has(i) or stood_in[i] { 0 } else { misses[i] + 1 }
         if misses[i] >= 2 { away[i] = true }
         if not stood_in[i] { continue }
-        own = client.send(Server.board.show(code))
+        own = board_of(client, code)
         predictions[i] = own.your_prediction
           else own.history[round - 1].outcomes[i].prediction
           else panic("a stand-in predicts")
@@ -180,7 +178,7 @@ test "whole games, with missed rounds, stand-ins and restarts, match a simple mo
         }
       }
 
-      board = players[0].send(Server.board.show(code))
+      board = board_of(players[0], code)
       shown = board.history[round - 1]
       expect (shown.added, shown.popped, shown.fizzing) == (added, popped, fuses.size)
       expect shown.outcomes.map(it => it.prediction)
@@ -218,7 +216,7 @@ test "eight players empty their packets, and the biggest possible pop can be pre
       }
     }
 
-    board = players[7].send(Server.board.show(code))
+    board = board_of(players[7], code)
     expect board.history.map(it => (it.added, it.popped, it.fizzing))
       == [(24, 0, 24), (24, 0, 48), (24, 72, 0), (24, 24, 0)]
     expect board.players.map(it => it.points) == [4, 3, 3, 3, 3, 3, 3, 3]

@@ -6,7 +6,7 @@ import server/scenarios { TestClient, anonymous }
 import ../share/scoring
 import ./account { joined }
 import ./main { play }
-import ./party { finished, gathered, id_of, lock, names, refusal, started, starting }
+import ./party { finished, gathered, id_of, names, pass_round, refusal, started, starting }
 
 with scenarios
 
@@ -102,14 +102,11 @@ test "friends who ask for a rematch at the same moment end up in the same one" {
 test "a rematch is only for a finished game's players, and keeps its setup and its robots" {
   play(() => {
     (ann, bo) = (joined("ann"), joined("bo"))
-    code = gathered([ann, bo], rounds: 4, pace: :slow)
-    ann.send(Server.lobby.add_robot(code))
-    ann.send(starting(ann, code))
+    code = started([ann, bo], rounds: 4, pace: :slow, robots: 1)
     asking = Server.lobby.rematch(code)
     for round in 1..=4 {
       expect refusal(bo, asking) == "This game isn't over yet."
-      ann.send(lock(code, round, [], 0))
-      bo.send(lock(code, round, [], 0))
+      pass_round([ann, bo], code, round)
     }
 
     expect joined("cy").send(asking) fails e and e.kind is :not_found

@@ -4,9 +4,8 @@ import server/scenarios { anonymous, kill, start, wait }
 import ../share/candy { Timer }
 import ../share/setup { Pace }
 import ./account { joined, signed_in }
-import ./board
 import ./main { play }
-import ./party { gathered, lock, refusal, started }
+import ./party { board_of, gathered, lock, pass_whole_game, refusal, started }
 
 with scenarios
 
@@ -34,10 +33,7 @@ test "nobody moves before the start, after the end, or in a game that isn't thei
     }
 
     expect anonymous().send(lock(code, 1, [], 0)) fails e and e.kind is :signed_out
-    for round in 1..=3 {
-      for player in [copy ann, copy bo] { player.send(lock(code, round, [], 0)) }
-    }
-
+    pass_whole_game([ann, bo], code)
     expect refusal(ann, lock(code, 4, [], 0)) == "This game is over."
   })
 }
@@ -152,7 +148,7 @@ test "a last move that races the clock counts exactly if it was accepted" {
     simulate(only: [], () => {
       is_accepted = refusal(bo, lock(code, 1, [:now, :now], 3)) is none
       wait(3s)
-      board = bo.send(Server.board.show(code))
+      board = board_of(bo, code)
       expect board.history.map(it => it.popped) == [if is_accepted { 3 } else { 1 }]
       expect board.players.map(it => it.points) == if is_accepted { [0, 1] } else { [1, 0] }
       expect board.deadline is none

@@ -1,10 +1,9 @@
 import server/scenarios
 import ../share/setup { Setup }
 import ./account { joined }
-import ./board
 import ./lobby
 import ./main { play }
-import ./party { gathered, lock, refusal, starting }
+import ./party { board_of, gathered, lock, refusal, started, starting }
 
 // Plays a whole game among robots, and returns it with all its moves.
 fn robots_play(size: Int, rounds: Int, edit rng: Rng) -> (Game, List<Move>) {
@@ -70,18 +69,16 @@ test "only the host adds robots, until the seats are full or the game starts" wi
 test "robots lock in with the first person, and their grains are secret too" with scenarios {
   play(() => {
     (ann, bo) = (joined("ann"), joined("bo"))
-    code = gathered([ann, bo])
-    ann.send(Server.lobby.add_robot(code))
-    ann.send(starting(ann, code))
+    code = started([ann, bo], robots: 1)
     for round in 1..=3 {
       bo.send(lock(code, round, [], 0))
-      board = ann.send(Server.board.show(code))
+      board = board_of(ann, code)
       expect board.players.map(it => it.has_locked) == [false, true, true]
       expect board.grains.is_empty()
       ann.send(lock(code, round, [], 0))
     }
 
-    board = ann.send(Server.board.show(code))
+    board = board_of(ann, code)
     expect board.grains.size == board.history.sum(it => it.popped) >= 6
   })
 }

@@ -6,11 +6,11 @@ import ./account { joined, signed_in }
 import ./board { Board }
 import ./lobby
 import ./main { play }
-import ./party { come_back, gathered, lock, refusal, started, starting, step_away }
+import ./party {
+  board_of, come_back, lock, pass_round, pass_whole_game, refusal, started, starting, step_away,
+}
 
 with scenarios
-
-fn board_of(client: TestClient, code: Str) -> Board { client.send(Server.board.show(code)) }
 
 fn away(shown: Board) -> List<Bool> { shown.players.map(it => it.is_away) }
 
@@ -102,7 +102,7 @@ test "a stand-in has just what's left of your packet, and times none of it past 
     for _ in 0..5 {
       code = started([ann, bo, cy], rounds: 6)
       for round in 1..=6 {
-        for player in [copy ann, copy cy] { player.send(lock(code, round, [], 0)) }
+        pass_round([ann, cy], code, round)
         if round <= 4 {
           bo.send(lock(code, round, List.filled(if round == 4 { 2 } else { 3 }, Timer.now), 0))
         }
@@ -137,7 +137,7 @@ test "a stand-in's move stands when you come back, and you play from the next ro
     expect board_of(cy, code).your_prediction is none and board_of(cy, code).history.is_empty()
 
     cy.send(lock(code, 1, [], 0))
-    for player in [copy ann, cy] { player.send(lock(code, 2, [], 0)) }
+    pass_round([ann, cy], code, 2)
     expect locks(board_of(ann, code)) == [true, false, true]
     bo.send(lock(code, 2, [], 0))
     expect marks(board_of(ann, code)) == [["bo"], []]
@@ -148,9 +148,7 @@ test "a stand-in's move stands when you come back, and you play from the next ro
 test "a game that everyone has left waits, until a move from an old tab brings someone back" {
   play(() => {
     (ann, bo) = (joined("ann"), joined("bo"))
-    code = gathered([ann, bo])
-    ann.send(Server.lobby.add_robot(code))
-    ann.send(starting(ann, code))
+    code = started([ann, bo], robots: 1)
     ann.send(lock(code, 1, [], 0))
     ann.send(step_away(code))
     bo.send(step_away(code))
@@ -178,7 +176,7 @@ test "nobody is away in a finished game or its rematch, and a stranger can't go 
 
     expect anonymous().send(call) fails e and e.kind is :signed_out
     ann.send(come_back(code))
-    for round in 1..=3 { ann.send(lock(code, round, [], 0)) }
+    pass_whole_game([ann], code)
     expect board_of(bo, code).is_over and away(board_of(bo, code)) == [false, false]
     expect refusal(bo, step_away(code)) == "This game is over."
 

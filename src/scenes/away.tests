@@ -2,9 +2,8 @@
 import test_tabs { BrowserTab, css, open_tab }
 import server/scenarios { becomes_true, wait }
 import ../account { joined }
-import ../board
 import ../main { play }
-import ../party { come_back, finished, gathered, lock, started, step_away }
+import ../party { board_of, come_back, finished, gathered, lock, pass_round, started, step_away }
 
 with scenarios, test_tabs
 
@@ -53,7 +52,7 @@ test "a player who comes back sees their stand-in's move, and plays from the nex
     expect not tab.is_visible("Away") and not tab.is_visible("A stand-in is playing for you")
     expect tab.is_visible("Your stand-in has locked in") and not tab.is_visible("Lock it in")
 
-    own = bo.send(Server.board.show(code))
+    own = board_of(bo, code)
     expect tab.texts(css(".big-number")) == ["{own.your_prediction else panic("it moved")}"]
     expect tab.texts(css(".locked-in .planted text"))
       == own.grains.map(grain => "{grain.pops_in}").sorted()
@@ -107,7 +106,7 @@ test "a stand-in's move stays marked, and its point is counted as yours and as i
     (ann, bo) = (joined("ann"), joined("bo"))
     _ = finished([ann, bo])
     code = started([ann, bo])
-    for player in [copy ann, copy bo] { player.send(lock(code, 1, [], 0)) }
+    pass_round([ann, bo], code, 1)
     bo.send(step_away(code))
     ann.send(lock(code, 2, [], 6))
     bo.send(come_back(code))
@@ -115,7 +114,7 @@ test "a stand-in's move stays marked, and its point is counted as yours and as i
     expect tab.texts(css(".outcomes li:has(.stand-in) .name")) == ["bo"]
     expect tab.is_visible("Your stand-in won you a point!")
 
-    due = bo.send(Server.board.show(code)).grains.count(grain => grain.pops_in == 3)
+    due = board_of(bo, code).grains.count(grain => grain.pops_in == 3)
     ann.send(lock(code, 3, [], 6))
     bo.send(lock(code, 3, [], due))
     tab.reload()
@@ -151,7 +150,7 @@ test "before you step away, you read that a stand-in can hint at your timers, ev
     }
 
     tab.click("Keep playing")
-    expect not bo.send(Server.board.show(code)).players[1].is_away
+    expect not board_of(bo, code).players[1].is_away
     tab.click("How to play")
     expect tab.has_text(css("dialog"), hint_warning)
   })

@@ -4,7 +4,7 @@ import server/scenarios { becomes_true, wait }
 import ../account { joined }
 import ../lobby
 import ../main { play }
-import ../party { finished, gathered, lock, started, step_away }
+import ../party { finished, gathered, lock, pass_round, started, step_away }
 
 with scenarios, test_tabs
 
@@ -68,7 +68,7 @@ test "your record counts finished games, newest first, and a shared win as a win
       bo.send(lock(lost, round, [], 0))
     }
 
-    for player in [copy ann, cy] { player.send(lock(unfinished, 1, [], 0)) }
+    pass_round([ann, cy], unfinished, 1)
 
     tab = ann.open_tab("/")
     expect tab.texts(css(".stats dd")) == ["2", "1", "4"]

@@ -2,7 +2,6 @@
 import test_tabs { BrowserTab, css }
 import server/scenarios
 import ../account { joined, joined_as, signed_in }
-import ../lobby
 import ../main { play }
 import ../party { gathered, lock, starting, step_away }
 import ../people { invited }
@@ -71,8 +70,7 @@ test "the waiting room, a round's result and the standings have whole rows" {
   set_time_limit(2m)
   play(() => {
     (ann, bo) = (joined("Annie"), joined("Bonnie"))
-    code = gathered([ann, bo])
-    ann.send(Server.lobby.add_robot(code))
+    code = gathered([ann, bo], robots: 1)
     tab = ann.open_tab("/join/{code}")
     expect_whole_rows(tab)
 

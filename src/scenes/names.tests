@@ -5,7 +5,7 @@ import server/scenarios
 import ../account { joined, joined_as }
 import ../lobby
 import ../main { play }
-import ../party { finished, gathered, lock, names, starting }
+import ../party { finished, gathered, names, pass_whole_game, starting }
 
 with scenarios, test_tabs
 
@@ -55,15 +55,11 @@ test "a rematch numbers afresh, host first, and the finished game keeps its name
 test "a rematch numbers its robots afresh too" {
   play(() => {
     (ann, fizz, zap) = (joined("ann"), joined("Fizzbot"), joined("Zapbot"))
-    code = gathered([ann, fizz])
-    for _ in 0..2 { ann.send(Server.lobby.add_robot(code)) }
+    code = gathered([ann, fizz], robots: 2)
     zap.send(Server.lobby.sit_down(code))
     expect names(ann, code) == ["ann", "Fizzbot", "Fizzbot 2", "Zapbot", "Zapbot 2"]
     ann.send(starting(ann, code))
-    for round in 1..=3 {
-      for player in [copy ann, copy fizz, copy zap] { player.send(lock(code, round, [], 0)) }
-    }
-
+    pass_whole_game([ann, fizz, zap], code)
     next = zap.send(Server.lobby.rematch(code))
     _ = fizz.send(Server.lobby.rematch(code))
     expect names(zap, next) == ["Zapbot", "Fizzbot", "Zapbot 2", "Fizzbot 2"]
@@ -85,7 +81,7 @@ test "a robot is marked in the room, the scores and the standings, and its names
     expect marks(tab, ".guests") == expected and tab.is_visible("Robot")
     tab.click("Start the game")
     expect marks(tab, ".scores") == expected and tab.is_visible("Robot")
-    for round in 1..=3 { host.send(lock(code, round, [], 0)) }
+    pass_whole_game([host], code)
     tab.reload()
     (everyone, marked) = marks(tab, ".standings")
     expect (everyone.sorted(), marked) == expected and tab.is_visible("Robot")

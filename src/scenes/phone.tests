@@ -3,9 +3,8 @@ import test_tabs { BoundingBox, BrowserTab, css }
 import server/scenarios { TestClient, becomes_true, wait }
 import ../../share/candy { Timer }
 import ../account { joined, joined_as }
-import ../board
 import ../main { play }
-import ../party { gathered, lock, play_round, started, step_away }
+import ../party { board_of, gathered, lock, pass_round, play_round, started, step_away }
 
 with scenarios, test_tabs
 
@@ -142,7 +141,7 @@ test "a long name keeps its number in the waiting room, the scores and a round's
     tab.resize(390, 800)
     expect shows_numbers(tab)
     tab.click("Start the game")
-    for player in players { player.send(lock(code, 1, [], 0)) }
+    pass_round(players, code, 1)
     expect becomes_true(2s, () => tab.is_visible("0 popped"))
     expect tab.texts(css(".scores .name-number, .outcomes .name-number")) == ["2", "2"]
     expect shows_numbers(tab)
@@ -158,7 +157,7 @@ test "in a phone's scores, a shortened name's number is set apart from its point
       for seat, player in players { player.send(lock(code, round, [], seat % 2)) }
     }
 
-    for player in players[1..] { player.send(lock(code, 11, [], 0)) }
+    pass_round(players[1..], code, 11)
     tab = players[0].open_tab("/games/{code}")
     expect tab.texts(css(".scores strong"))[..2] == ["10", "0"]
     for width in [320, 375, 390, 600] {
@@ -205,8 +204,7 @@ test "stand-ins' notices, marks and points fit with eight players" {
     tab.resize(390, 800)
     expect shows_numbers(tab) and not tab.overflows_horizontally(css(".standings small"))
 
-    winner =
-      players[0].send(Server.board.show(code)).players.find_where(it => it.stand_in_points > 0)
+    winner = board_of(players[0], code).players.find_where(it => it.stand_in_points > 0)
     record = players[winner else panic("a stand-in scored")].open_tab("/")
     expect_fits(record)
   })

@@ -5,7 +5,7 @@ import server/scenarios { becomes_true, kill, start, wait }
 import ../account { joined }
 import ../lobby
 import ../main { play }
-import ../party { finished, gathered, id_of, lock, names, refusal, starting }
+import ../party { finished, gathered, id_of, names, pass_whole_game, refusal, starting }
 
 with scenarios, test_tabs
 
@@ -118,10 +118,7 @@ test "a removal doesn't carry over to the game's rematch" {
     code = gathered([ann, bo, cy])
     ann.send(Server.lobby.remove(code, id_of(ann, code, 1)))
     ann.send(starting(ann, code))
-    for round in 1..=3 {
-      for player in [copy ann, copy cy] { player.send(lock(code, round, [], 0)) }
-    }
-
+    pass_whole_game([ann, cy], code)
     next = ann.send(Server.lobby.rematch(code))
     bo.send(Server.lobby.sit_down(next))
     expect names(ann, next) == ["ann", "bo"]

@@ -96,8 +96,7 @@ test "the link that a host copies leads to the waiting room" {
 test "a full game offers no seat and no robot" {
   play(() => {
     ann = joined("ann")
-    code = gathered([ann])
-    for _ in 0..7 { ann.send(Server.lobby.add_robot(code)) }
+    code = gathered([ann], robots: 7)
     expect not ann.open_tab("/join/{code}").is_visible("Add a robot")
     latecomer = joined("bo").open_tab("/join/{code}")
     expect latecomer.is_visible("All 8 seats are taken.")

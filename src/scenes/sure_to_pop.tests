@@ -3,10 +3,8 @@ import test_tabs { BrowserTab, css }
 import server/scenarios { TestClient, becomes_true, kill, start, wait }
 import ../../share/candy { Timer }
 import ../account { joined }
-import ../board
-import ../lobby
 import ../main { play }
-import ../party { gathered, lock, play_round, started, starting, step_away }
+import ../party { board_of, lock, pass_round, play_round, started, step_away }
 
 with scenarios, test_tabs
 
@@ -28,7 +26,7 @@ test "grains that have waited two rounds are sure to pop, on every screen until 
     play_round(players, code, 1, [[], [:round_after, :round_after], []])
     expect seen_by(ann, code) == ["2 still fizzing from rivals"]
 
-    play_round(players, code, 2, [[], [], []])
+    pass_round(players, code, 2)
     lines: List<Text> = ["2 still fizzing from rivals", "At least 2 of them pop in round 3"]
     tabs = players.map(player => player.open_tab("/games/{code}"))
     expect tabs.map(about_rivals) == [lines, [], lines]
@@ -80,8 +78,7 @@ test "each player has their own number, which makes more predictions faint but r
 
     // A faint prediction scores like any other, if it's the closest.
     for player in [copy bo, copy cy] { player.send(lock(code, 3, [], 9)) }
-    expect ann.send(Server.board.show(code)).history[2].outcomes.map(it => it.has_point)
-      == [true, false, false]
+    expect board_of(ann, code).history[2].outcomes.map(it => it.has_point) == [true, false, false]
 
     lines: List<Text> = ["2 still fizzing from rivals", "At least 2 of them pop in round 4"]
     expect seen_by(ann, code) == lines and seen_by(bo, code) == lines
@@ -104,7 +101,7 @@ test "in the last round all of the rivals' grains are sure to pop, and its resul
       ["1 still fizzing from rivals", "At least 1 of them pops in round 3"],
     ]
 
-    play_round(players, code, 3, [[], [], []])
+    pass_round(players, code, 3)
     expect becomes_true(2s, () => tabs.all(tab => tab.is_visible("3 popped")))
     expect tabs.all(tab => about_rivals(tab).is_empty())
   })
@@ -113,13 +110,11 @@ test "in the last round all of the rivals' grains are sure to pop, and its resul
 test "robots are rivals, and the line is there while you're away and yet to move" {
   play(() => {
     players = [joined("ann"), joined("bo")]
-    code = gathered(players, rounds: 3)
-    for _ in 0..6 { players[0].send(Server.lobby.add_robot(code)) }
-    players[0].send(starting(players[0], code))
+    code = started(players, rounds: 3, robots: 6)
     play_round(players, code, 1, [[], [:round_after, :round_after]])
-    play_round(players, code, 2, [[], []])
+    pass_round(players, code, 2)
     players[0].send(step_away(code))
-    fizzing = players[0].send(Server.board.show(code)).history[1].fizzing
+    fizzing = board_of(players[0], code).history[1].fizzing
     expect fizzing > 2
 
     tab = players[0].open_tab("/games/{code}")
@@ -138,10 +133,10 @@ test "a stand-in counts the grains that are sure to pop, though a person needn't
     for _ in 0..5 {
       code = started(players, rounds: 12)
       play_round(players, code, 1, [[], three, three])
-      play_round(players, code, 2, [[], [], []])
+      pass_round(players, code, 2)
       ann.send(step_away(code))
       bo.send(lock(code, 3, [], 0))
-      anns = ann.send(Server.board.show(code))
+      anns = board_of(ann, code)
       prediction = anns.your_prediction else panic("her stand-in has moved")
       expect prediction >= anns.grains.count(grain => grain.pops_in == 3) + 6
 
@@ -150,7 +145,7 @@ test "a stand-in counts the grains that are sure to pop, though a person needn't
       expect tab.texts(css(".too-low")) == ["0", "1", "2", "3", "4", "5"]
       tab.click("Predict 0")
       tab.click("Lock it in")
-      expect cy.send(Server.board.show(code)).history[2].outcomes[2].prediction == 0
+      expect board_of(cy, code).history[2].outcomes[2].prediction == 0
       tab.close()
     }
   })
@@ -161,12 +156,10 @@ test "a robot counts the grains that are sure to pop" {
     players = [joined("ann"), joined("bo")]
     three = List.filled(3, Timer.round_after)
     for _ in 0..5 {
-      code = gathered(players, rounds: 12)
-      players[0].send(Server.lobby.add_robot(code))
-      players[0].send(starting(players[0], code))
+      code = started(players, rounds: 12, robots: 1)
       play_round(players, code, 1, [three, three])
-      for round in 2..=12 { play_round(players, code, round, [[], []]) }
-      over = players[0].send(Server.board.show(code))
+      for round in 2..=12 { pass_round(players, code, round) }
+      over = board_of(players[0], code)
       robots = over.history[2].outcomes[2]
       own_share = over.grains.count(it => it.player_id == robots.player_id and it.pops_in == 3)
       expect (robots.prediction else panic("a robot predicts")) >= own_share + 6

@@ -3,9 +3,8 @@ import test_tabs { BrowserTab, css }
 import server/scenarios { becomes_true, wait }
 import ../../share/candy { Timers }
 import ../account { joined }
-import ../board
 import ../main { play }
-import ../party { gathered, lock, started }
+import ../party { board_of, gathered, lock, started }
 
 with scenarios, test_tabs
 
@@ -81,7 +80,7 @@ test "a move is made once, whatever the network does" {
     tab.click("Lock it in")
     wait(45s)
     expect tab.is_visible("You're locked in") and not tab.has_text(css("body"), "already locked")
-    expect ann.send(Server.board.show(code)).grains_left == 11
+    expect board_of(ann, code).grains_left == 11
   })
 }
 
@@ -99,7 +98,7 @@ test "a move that arrives after its round has popped is refused, and doesn't lan
     wait(5s)
     tab.set_network(:ok)
     expect becomes_true(15s, () => tab.has_text(css("body"), "Round 1 has already popped."))
-    board = ann.send(Server.board.show(code))
+    board = board_of(ann, code)
     expect board.grains_left == 12 and board.your_prediction is none
   })
 }
