@@ -6,7 +6,7 @@ import ../share/setup { Setup }
 import ./account { joined, signed_in }
 import ./main { play }
 import ./party {
-  board_of, come_back, finished, gathered, id_of, lock, refusal, started, starting, step_away,
+  board_of, come_back, finished, gathered, id_in_seat, lock, refusal, started, starting, step_away,
 }
 import ./people { invited }
 import ./lobby
@@ -225,7 +225,7 @@ fn set_up_games(name: Str, host: TestClient, friend: TestClient) {
   for code in codes { friend.send(Server.lobby.sit_down(code)) }
   friend.send(Server.lobby.leave(codes[1]))
   friend.send(Server.lobby.sit_down(codes[1]))
-  host.send(Server.lobby.remove(codes[2], id_of(host, codes[2], 1)))
+  host.send(Server.lobby.remove(codes[2], id_in_seat(host, codes[2], 1)))
   host.send(starting(host, codes[0]))
   host.send(lock(codes[0], 1, [:next_round], 1))
   host.send(step_away(codes[0]))

@@ -3,10 +3,10 @@ import tasks
 import server/backend { fake_user }
 import server/saved_state { fake_tx }
 import server/scenarios { TestClient, anonymous }
-import ../share/scoring
 import ./account { joined }
 import ./main { play }
-import ./party { finished, gathered, id_of, names, pass_round, refusal, started, starting }
+import ./party { finished, gathered, id_in_seat, names, pass_round, refusal, started, starting }
+import ./sample_games { after_rounds }
 
 with scenarios
 
@@ -34,12 +34,12 @@ test "only the host starts, cancels or removes, and the host can't leave" {
   play(() => {
     (ann, bo, cy) = (joined("ann"), joined("bo"), joined("cy"))
     code = gathered([ann, bo, cy])
-    removing_cy = Server.lobby.remove(code, id_of(ann, code, 2))
+    removing_cy = Server.lobby.remove(code, id_in_seat(ann, code, 2))
     for call in [starting(bo, code), Server.lobby.cancel(code), copy removing_cy] {
       expect refusal(bo, call) == "Only the host can do that."
     }
 
-    for call in [Server.lobby.leave(code), Server.lobby.remove(code, id_of(ann, code, 0))] {
+    for call in [Server.lobby.leave(code), Server.lobby.remove(code, id_in_seat(ann, code, 0))] {
       expect refusal(ann, call) == "The host can't leave, but can cancel the game."
     }
 
@@ -61,7 +61,7 @@ test "once a game has started, nobody comes or goes, and a stranger can't find i
   play(() => {
     (ann, bo, cy) = (joined("ann"), joined("bo"), joined("cy"))
     code = started([ann, bo])
-    removing_bo = Server.lobby.remove(code, id_of(ann, code, 1))
+    removing_bo = Server.lobby.remove(code, id_in_seat(ann, code, 1))
     for call in [starting(ann, code), Server.lobby.cancel(code), removing_bo] {
       expect refusal(ann, call) == "This game has already started."
     }
@@ -150,8 +150,10 @@ test "one account can't fill the server with games, and others can still open th
 fn add_finished_game(edit db: State) -> Text {
   code = open_as("ann", edit db, Moment.epoch())
   sit_down(fake_user("bo"), edit db, code)
-  tallies = List.filled_by(3, i => scoring.tally([], i + 1))
-  _ = db.games.update(code, game => { game = Game { ..game, is_started: true, tallies } })
+  _ = db.games.update(code, game => {
+    game = Game { ..after_rounds(game, [], 3), is_started: true }
+  })
+
   code
 }
 

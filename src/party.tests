@@ -41,7 +41,7 @@ pub fn names(client: TestClient, code: Str) -> List<Text> {
   client.send(Server.lobby.room(code)).guests.map(guest => guest.name)
 }
 
-pub fn id_of(client: TestClient, code: Str, seat: Int) -> Text {
+pub fn id_in_seat(client: TestClient, code: Str, seat: Int) -> Text {
   copy client.send(Server.lobby.room(code)).guests[seat].id
 }
 

@@ -1,19 +1,10 @@
 import server/saved_state
-import ../share/setup { Setup }
-import ./game { Seat }
+import ./sample_games { after_rounds, playing }
 
 // The job that pops a round can run late, and no scene can send a move in just that gap.
 test "a move is refused from the instant of the deadline, even if the round hasn't popped" {
   deadline = Moment.epoch() + 1m
-  game = Game {
-    setup: Setup { title: "Friday fizz", rounds: 3, pace: :brisk },
-    host_id: "ann",
-    opened: Moment.epoch(),
-    seats: [Seat { player_id: "ann", name: "Ann" }, Seat { player_id: "bo", name: "Bo" }],
-    is_started: true,
-    deadline,
-  }
-
+  game = Game { ..playing(["ann", "bo"]), deadline }
   move = Move { player_id: "bo", round: 1, timers: [], prediction: 0 }
   check_move(game, [], move, deadline - 1ms)
   expect check_move(game, [], move, deadline) fails e and e.message == "Time ran out for round 1."
@@ -25,17 +16,8 @@ fn third_round() -> State {
   moves = List.filled_by(3, i => Move { player_id: "ann", round: i + 1, timers: [], prediction: 0 })
   var db = State {}
   db.tongues.put("ABC234", Private<Tongue>("ABC234", moves))
-  db.games.put("ABC234", Game {
-    setup: Setup { title: "Friday fizz", rounds: 6, pace: :brisk },
-    host_id: "ann",
-    opened: Moment.epoch(),
-    seats: [Seat { player_id: "ann", name: "Ann" }, Seat { player_id: "bo", name: "Bo" }],
-    is_started: true,
-    tallies: List.filled_by(2, i => scoring.tally(moves, i + 1)),
-    locked_ids: ["ann"],
-    deadline: Moment.epoch(),
-  })
-
+  game = after_rounds(playing(["ann", "bo"], rounds: 6), moves, 2)
+  db.games.put("ABC234", Game { ..game, locked_ids: ["ann"], deadline: Moment.epoch() })
   db
 }
 

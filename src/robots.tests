@@ -1,24 +1,17 @@
 import server/scenarios
-import ../share/setup { Setup }
 import ./account { joined }
 import ./lobby
 import ./main { play }
-import ./party { board_of, gathered, lock, refusal, started, starting }
+import ./party { board_of, gathered, id_in_seat, lock, refusal, started, starting }
+import ./sample_games { playing }
 
 // Plays a whole game among robots, and returns it with all its moves.
 fn robots_play(size: Int, rounds: Int, edit rng: Rng) -> (Game, List<Move>) {
-  var moves = List<Move>()
-  var game = Game {
-    setup: Setup { title: "Robots", rounds, pace: :brisk },
-    host_id: "0",
-    opened: Moment.epoch(),
-    seats: List.filled_by(size, i => Seat { player_id: "{i}", name: "{i}" }),
-    is_started: true,
-  }
-
+  ids = List.filled_by(size, i => Text("{i}"))
+  var game = playing(ids.map(id => id[..]), rounds), moves = List<Move>()
   for round in 1..=rounds {
-    for i in 0..size {
-      move = choose_move(game, "{i}", moves.filter(it => it.player_id == "{i}"), edit rng)
+    for id in ids {
+      move = choose_move(game, id, moves.filter(it => it.player_id == id), edit rng)
       expect move.prediction <= game.most_that_could_pop()
       moves.push(move)
     }
@@ -60,7 +53,7 @@ test "only the host adds robots, until the seats are full or the game starts" wi
     for _ in 0..7 { ann.send(adding) }
     expect refusal(ann, adding) == "All 8 seats are taken."
 
-    ann.send(Server.lobby.remove(code, ann.send(Server.lobby.room(code)).guests[1].id))
+    ann.send(Server.lobby.remove(code, id_in_seat(ann, code, 1)))
     ann.send(starting(ann, code))
     expect refusal(ann, adding) == "This game has already started."
   })

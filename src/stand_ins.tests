@@ -17,7 +17,7 @@ fn away(shown: Board) -> List<Bool> { shown.players.map(it => it.is_away) }
 fn locks(shown: Board) -> List<Bool> { shown.players.map(it => it.has_locked) }
 
 // Whose predictions are marked as a stand-in's, in each round that has popped.
-fn marks(shown: Board) -> List<List<Text>> {
+fn stood_in_for(shown: Board) -> List<List<Text>> {
   shown.history.map(round => round.outcomes.filter(it => it.by_stand_in).map(it => it.name))
 }
 
@@ -40,7 +40,7 @@ test "a stand-in locks in with the first person, and never starts the clock" {
     expect locks(board_of(ann, code)) == [true, true, false]
     expect board_of(ann, code).deadline is not none
     cy.send(lock(code, 1, [], 0))
-    expect marks(board_of(ann, code)) == [["bo"]]
+    expect stood_in_for(board_of(ann, code)) == [["bo"]]
   })
 }
 
@@ -55,10 +55,10 @@ test "a move that you've made stands, and a stand-in makes one at once if the cl
     expect Board { ..board_of(bo, code), players: before.players } == before
 
     cy.send(step_away(code))
-    expect marks(board_of(bo, code)) == [["cy"]]
+    expect stood_in_for(board_of(bo, code)) == [["cy"]]
     expect board_of(bo, code).history[0].outcomes[1].prediction == 9
     ann.send(lock(code, 2, [], 0))
-    expect marks(board_of(bo, code)) == [["cy"], ["bo", "cy"]]
+    expect stood_in_for(board_of(bo, code)) == [["cy"], ["bo", "cy"]]
   })
 }
 
@@ -79,7 +79,7 @@ test "two missed clocks in a row make you away, and both rounds stay missed" {
     ann.send(lock(code, 5, [], 0))
     expect board_of(bo, code).history.map(it => it.outcomes[1].prediction is none)
       == [true, false, true, true, false]
-    expect marks(board_of(bo, code)) == [[], [], [], [], ["bo"]]
+    expect stood_in_for(board_of(bo, code)) == [[], [], [], [], ["bo"]]
   })
 }
 
@@ -111,7 +111,7 @@ test "a stand-in has just what's left of your packet, and times none of it past 
       }
 
       over = board_of(bo, code)
-      expect marks(over)[3..] == [[], ["bo"], ["bo"]]
+      expect stood_in_for(over)[3..] == [[], ["bo"], ["bo"]]
       expect over.grains.count(it => it.planted_in > 4) <= 1
       expect over.grains.all(it => it.pops_in <= 6)
     }
@@ -140,7 +140,7 @@ test "a stand-in's move stands when you come back, and you play from the next ro
     pass_round([ann, cy], code, 2)
     expect locks(board_of(ann, code)) == [true, false, true]
     bo.send(lock(code, 2, [], 0))
-    expect marks(board_of(ann, code)) == [["bo"], []]
+    expect stood_in_for(board_of(ann, code)) == [["bo"], []]
     expect board_of(ann, code).history[0].outcomes[1].prediction == back.your_prediction
   })
 }
@@ -154,12 +154,12 @@ test "a game that everyone has left waits, until a move from an old tab brings s
     bo.send(step_away(code))
     wait(24h * 7)
     idle = board_of(ann, code)
-    expect marks(idle) == [["bo"]] and idle.deadline is none
+    expect stood_in_for(idle) == [["bo"]] and idle.deadline is none
     expect locks(idle) == [false, false, false] and away(idle) == [true, true, false]
 
     bo.send(lock(code, 2, [], 0))
     expect away(board_of(ann, code)) == [true, false, false]
-    expect marks(board_of(ann, code)) == [["bo"], ["ann"]]
+    expect stood_in_for(board_of(ann, code)) == [["bo"], ["ann"]]
   })
 }
 
@@ -206,7 +206,8 @@ test "players who move and step away all at once get one move each" {
       // Bo's move is refused just if his stand-in got there first.
       shown = board_of(ann, code)
       expect refusals.count(it => it is not none) == if refusals[1] is none { 0 } else { 1 }
-      expect marks(shown) == if refusals[1] is none { [["cy", "di"]] } else { [["bo", "cy", "di"]] }
+      expect stood_in_for(shown)
+        == if refusals[1] is none { [["cy", "di"]] } else { [["bo", "cy", "di"]] }
       expect (shown.history[0].outcomes[1].prediction == 12) == (refusals[1] is none)
       expect shown.deadline is none and locks(shown) == [false, false, false, false]
     })
@@ -227,7 +228,7 @@ test "coming back as the first person locks in leaves you either your move or yo
 
       expect away(board_of(bo, code)) == [false, false]
       is_accepted = refusal(bo, lock(code, 1, [], 0)) is none
-      expect marks(board_of(bo, code)) == if is_accepted { [[]] } else { [["bo"]] }
+      expect stood_in_for(board_of(bo, code)) == if is_accepted { [[]] } else { [["bo"]] }
     })
   })
 }
@@ -240,7 +241,9 @@ test "stepping away pops a round once, even if the server crashes or its disk fa
     _ = simulate(() => bo.post_call(step_away(code)))
     bo.send(step_away(code))
     shown = board_of(bo, code)
-    expect marks(shown) == [["bo"]] and away(shown) == [false, true] and shown.deadline is none
+    expect stood_in_for(shown) == [["bo"]]
+      and away(shown) == [false, true]
+      and shown.deadline is none
     expect shown.grains_left == 12 - shown.history[0].added
   })
 }

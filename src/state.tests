@@ -4,6 +4,7 @@ import ../share/candy { Timers }
 import ../share/scoring { Tally }
 import ../share/setup { Setup }
 import ./game { Seat }
+import ./sample_games { after_rounds, playing, waiting }
 
 const game_disagrees = "a game agrees with its moves"
 const moves_disagree = "moves agree with their game"
@@ -44,18 +45,6 @@ fn state_with(saved: Game?, moves: [Move] = []) -> State {
 
   state
 }
-
-// The first player is the host.
-fn waiting(player_ids: [Str]) -> Game {
-  Game {
-    setup: Setup { title: "Friday fizz", rounds: 3, pace: :brisk },
-    host_id: player_ids[0],
-    opened: Moment.epoch(),
-    seats: player_ids.map(id => Seat { player_id: id, name: id }),
-  }
-}
-
-fn playing(player_ids: [Str]) -> Game { Game { ..waiting(player_ids), is_started: true } }
 
 test "only its host opens, sets up, starts or cancels a game" {
   (user_id, game) = (each("ann", "bo"), waiting(["ann", "bo"]))
@@ -167,7 +156,7 @@ fn with_next(game: Game, next: Game?) -> State {
 
 test "a game leads only to a rematch that one of its players opened" {
   unfinished = playing(["ann", "bo"])
-  over = Game { ..unfinished, tallies: List.filled_by(3, i => scoring.tally([], i + 1)) }
+  over = after_rounds(unfinished, [], 3)
   linked = Game { ..over, rematch_code: "NEXT23" }
   (bos, cys) = (waiting(["bo"]), waiting(["cy"]))
   expect is_allowed("bo", state_with(over), with_next(linked, bos))
@@ -207,32 +196,27 @@ test "you make only your own move, in the open round, and it pops in time" {
   expect not may_move("ann", game, [], [move("ann", round: 2)])
   expect not may_move("ann", waiting(["ann", "bo"]), [], [move("ann")])
 
-  later = Game { ..game, tallies: [scoring.tally([], 1)] }
+  later = after_rounds(game, [], 1)
   expect not may_move("ann", later, [], [move("ann", round: 1)])
   expect not may_move("ann", later, [], [move("ann", round: 2, timers: [:round_after])])
 }
 
-fn without(game: Game, away_ids: List<Text>) -> Game { Game { ..game, away_ids } }
+fn with_people_away(game: Game, away_ids: List<Text>) -> Game { Game { ..game, away_ids } }
 
 test "nobody else sends you away, or brings you back" {
   (user_id, game) = (each("ann", "bo", ""), playing(["ann", "bo"]))
-  expect may_change(user_id, game, without(game, ["bo"])) == (user_id == "bo")
-  expect may_change(user_id, without(game, ["bo"]), game) == (user_id == "bo")
+  expect may_change(user_id, game, with_people_away(game, ["bo"])) == (user_id == "bo")
+  expect may_change(user_id, with_people_away(game, ["bo"]), game) == (user_id == "bo")
 }
 
 test "you only step away from a game that you're playing" {
   game = playing(["ann", "bo"])
-  over = Game { ..game, tallies: List.filled_by(3, i => scoring.tally([], i + 1)) }
+  over = after_rounds(game, [], 3)
   for other in [waiting(["ann", "bo"]), over, playing(["ann", "cy"])] {
-    expect not may_change("bo", other, without(other, ["bo"]))
+    expect not may_change("bo", other, with_people_away(other, ["bo"]))
   }
 
-  expect not may_change("bo", none, without(waiting(["bo"]), ["bo"]))
-}
-
-// Returns the game once that many of its rounds have popped.
-fn after_rounds(game: Game, moves: [Move], rounds: Int) -> Game {
-  Game { ..game, tallies: List.filled_by(rounds, i => scoring.tally(moves, i + 1)) }
+  expect not may_change("bo", none, with_people_away(waiting(["bo"]), ["bo"]))
 }
 
 test "the clock sends away only a person who has just missed a second round in a row" {
@@ -241,16 +225,16 @@ test "the clock sends away only a person who has just missed a second round in a
   (id, round) = (each("ann", "bo", "cy", "di", "robot-Zap", "stranger"), each(1, 2))
   due = Game { ..after_rounds(game, moves, round - 1), deadline: Moment.epoch() }
   popped = after_rounds(game, moves, round)
-  expect is_allowed("", state_with(due, moves), state_with(without(popped, [id]), moves))
+  expect is_allowed("", state_with(due, moves), state_with(with_people_away(popped, [id]), moves))
     == (id == "bo" and round == 2)
-  expect not may_change("", popped, without(popped, [id]))
+  expect not may_change("", popped, with_people_away(popped, [id]))
 }
 
 fn stand_in(player_id: Str) -> Move { Move { ..move(player_id), by_stand_in: true } }
 
 test "a stand-in moves only for someone who is away, is marked, and never starts a clock" {
   game = playing(["ann", "bo", "robot-Zap"])
-  bo_away = without(game, ["bo"])
+  bo_away = with_people_away(game, ["bo"])
   expect may_move("ann", bo_away, [], [move("ann"), stand_in("bo")])
   expect not may_move("ann", game, [], [move("ann"), stand_in(each("bo", "robot-Zap"))])
   expect not may_move("ann", bo_away, [], [move("ann"), move("bo")])
@@ -282,7 +266,7 @@ test "a round pops only when it's due, and its totals are true and final" {
     expect not is_allowed("bo", state_with(each(game, popped), both), falsified)
   }
 
-  early = Game { ..game, tallies: [scoring.tally(both[..1], 1)] }
+  early = after_rounds(game, both[..1], 1)
   expect not is_allowed("ann", state_with(game, both[..1]), state_with(early, both[..1]))
 }
 
@@ -293,7 +277,7 @@ test "a deadline stops moves and lets the round pop, from its first instant" {
   moves = [move("ann")]
   expect may_move("bo", game, moves, moves + [move("bo")]) == (time_left > 0ms)
 
-  popped = Game { ..game, tallies: [scoring.tally(moves, 1)], deadline: none }
+  popped = Game { ..after_rounds(game, moves, 1), deadline: none }
   expect is_allowed("", state_with(game, moves), state_with(popped, moves)) == (time_left == 0ms)
 }
 
@@ -332,7 +316,7 @@ test "a first move is saved with its lock and its clock, and neither comes witho
 test "a round's last move pops it, and clears its locks" {
   (game, both) = (playing(["ann", "bo"]), [move("ann"), move("bo")])
   before = state_with(locked(game, ["ann"]), both[..1])
-  popped = Game { ..game, tallies: [scoring.tally(both, 1)] }
+  popped = after_rounds(game, both, 1)
   expect broken_rule("bo", before, state_with(popped, both)) is none
 
   for wrong in [locked(game, ["ann", "bo"]), Game { ..popped, locked_ids: ["ann", "bo"] }] {
@@ -343,7 +327,7 @@ test "a round's last move pops it, and clears its locks" {
 // No change can make these, but a release checks the rows that it starts with in the same way.
 test "saved rows with a false total or a stray move don't agree" {
   (game, both) = (playing(["ann", "bo"]), [move("ann"), move("bo")])
-  popped = Game { ..game, tallies: [scoring.tally(both, 1)] }
+  popped = after_rounds(game, both, 1)
   expect agreement.is_kept(popped, both)
   expect not agreement.is_kept(popped, both[..1])
   expect not agreement.is_kept(popped, both + [move("ann", round: 3)])

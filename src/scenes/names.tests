@@ -67,7 +67,7 @@ test "a rematch numbers its robots afresh too" {
 }
 
 // Returns everyone's name in `list`, and then those of the players who are marked as robots.
-fn marks(tab: BrowserTab, list: Str) -> (List<Text>, List<Text>) {
+fn names_and_robots(tab: BrowserTab, list: Str) -> (List<Text>, List<Text>) {
   (tab.texts(css("{list} .name")), tab.texts(css("{list} li:has(.robot) .name")))
 }
 
@@ -78,12 +78,12 @@ test "a robot is marked in the room, the scores and the standings, and its names
     tab = host.open_tab("/join/{code}")
     tab.click("Add a robot")
     expected: (List<Text>, List<Text>) = (["Fizzbot", "Fizzbot 2"], ["Fizzbot 2"])
-    expect marks(tab, ".guests") == expected and tab.is_visible("Robot")
+    expect names_and_robots(tab, ".guests") == expected and tab.is_visible("Robot")
     tab.click("Start the game")
-    expect marks(tab, ".scores") == expected and tab.is_visible("Robot")
+    expect names_and_robots(tab, ".scores") == expected and tab.is_visible("Robot")
     pass_whole_game([host], code)
     tab.reload()
-    (everyone, marked) = marks(tab, ".standings")
+    (everyone, marked) = names_and_robots(tab, ".standings")
     expect (everyone.sorted(), marked) == expected and tab.is_visible("Robot")
   })
 }

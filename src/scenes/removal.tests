@@ -5,7 +5,7 @@ import server/scenarios { becomes_true, kill, start, wait }
 import ../account { joined }
 import ../lobby
 import ../main { play }
-import ../party { finished, gathered, id_of, names, pass_whole_game, refusal, starting }
+import ../party { finished, gathered, id_in_seat, names, pass_whole_game, refusal, starting }
 
 with scenarios, test_tabs
 
@@ -15,7 +15,7 @@ test "a guest who was removed stays out of that game, and one who left may come 
   play(() => {
     (ann, bo, cy) = (joined("ann"), joined("bo"), joined("cy"))
     code = gathered([ann, bo, cy])
-    ann.send(Server.lobby.remove(code, id_of(ann, code, 1)))
+    ann.send(Server.lobby.remove(code, id_in_seat(ann, code, 1)))
     cy.send(Server.lobby.leave(code))
     expect refusal(bo, Server.lobby.sit_down(code)) == removed
     kill()
@@ -71,7 +71,7 @@ test "a guest who comes and goes as he's being removed ends up outside" {
     code = gathered([ann, bo])
     calls = [
       (copy bo, Server.lobby.leave(code)),
-      (copy ann, Server.lobby.remove(code, id_of(ann, code, 1))),
+      (copy ann, Server.lobby.remove(code, id_in_seat(ann, code, 1))),
       (copy bo, Server.lobby.sit_down(code)),
     ]
 
@@ -101,7 +101,7 @@ test "someone who is removed from a rematch is told so, and can host one if it's
     (asking, tab) = (Server.lobby.rematch(code), bo.open_tab("/games/{code}"))
     next = ann.send(asking)
     expect bo.send(asking) == next
-    ann.send(Server.lobby.remove(next, id_of(ann, next, 1)))
+    ann.send(Server.lobby.remove(next, id_in_seat(ann, next, 1)))
     expect becomes_true(2s, () => tab.is_visible(removed))
     expect tab.is_disabled(removed) and refusal(bo, asking) == removed
 
@@ -116,7 +116,7 @@ test "a removal doesn't carry over to the game's rematch" {
   play(() => {
     (ann, bo, cy) = (joined("ann"), joined("bo"), joined("cy"))
     code = gathered([ann, bo, cy])
-    ann.send(Server.lobby.remove(code, id_of(ann, code, 1)))
+    ann.send(Server.lobby.remove(code, id_in_seat(ann, code, 1)))
     ann.send(starting(ann, code))
     pass_whole_game([ann, cy], code)
     next = ann.send(Server.lobby.rematch(code))
