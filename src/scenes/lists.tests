@@ -6,6 +6,7 @@ import ../main { play }
 import ../party { gathered, lock, starting, step_away }
 import ../people { invited }
 import ../roles { Role }
+import ./fitting { expect_fits }
 
 with scenarios, test_tabs
 
@@ -28,14 +29,7 @@ test "an admin can read each name and role on a phone, even beside a very long n
 }
 
 const widths = [320, 340, 360, 375, 390, 414, 480, 600, 705, 1280]
-
-// Nothing in any list is cut off or spills out, at any width.
-fn expect_whole_rows(tab: BrowserTab) {
-  for width in widths {
-    tab.resize(width, 800)
-    expect not tab.overflows_horizontally(css("html, .list > li, .list > li :not(svg, svg *)"))
-  }
-}
+const whole_rows = "html, .list > li, .list > li :not(svg, svg *)"
 
 test "every kind of account has a whole row, with its own buttons under its text" {
   set_time_limit(2m)
@@ -51,7 +45,7 @@ test "every kind of account has a whole row, with its own buttons under its text
 
     tab = invited("ann", viewer).0.open_tab("/people")
     expect tab.count(css(".list > li")) == 8
-    expect_whole_rows(tab)
+    expect_fits(tab, whole_rows, widths)
     for width in widths {
       tab.resize(width, 800)
       rows = tab.bounding_boxes(css(".list > li"))
@@ -72,7 +66,7 @@ test "the waiting room, a round's result and the standings have whole rows" {
     (ann, bo) = (joined("Annie"), joined("Bonnie"))
     code = gathered([ann, bo], robots: 1)
     tab = ann.open_tab("/join/{code}")
-    expect_whole_rows(tab)
+    expect_fits(tab, whole_rows, widths)
 
     ann.send(starting(ann, code))
     bo.send(step_away(code))
@@ -80,7 +74,7 @@ test "the waiting room, a round's result and the standings have whole rows" {
       ann.send(lock(code, round, [:now], 0))
       tab.visit("/games/{code}")
       expect tab.is_visible(css(if round < 3 { ".outcomes .stand-in" } else { ".standings" }))
-      expect_whole_rows(tab)
+      expect_fits(tab, whole_rows, widths)
     }
   })
 }

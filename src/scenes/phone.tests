@@ -5,6 +5,7 @@ import ../../share/candy { Timer }
 import ../account { joined, joined_as }
 import ../main { play }
 import ../party { board_of, gathered, lock, pass_round, play_round, started, step_away }
+import ./fitting { expect_fits }
 
 with scenarios, test_tabs
 
@@ -170,17 +171,10 @@ test "in a phone's scores, a shortened name's number is set apart from its point
   })
 }
 
-fn expect_fits(tab: BrowserTab) {
-  for width in [320, 390, 705, 1280] {
-    tab.resize(width, 800)
-    expect not tab.overflows_horizontally(
-      css("html, .board-header, .card, .scores li, .list > li, td, *:has(> .stand-in)")
-    )
-  }
-}
-
 test "stand-ins' notices, marks and points fit with eight players" {
   set_time_limit(2m)
+  parts = "html, .board-header, .card, .scores li, .list > li, td, *:has(> .stand-in)"
+  widths = [320, 390, 705, 1280]
   play(() => {
     players = List.filled_by(8, i => joined_as("player{i}", "Wolfeschlegelsteinhausen"))
     code = started(players)
@@ -189,24 +183,24 @@ test "stand-ins' notices, marks and points fit with eight players" {
     wait(5m + 1s)
     tab = players[1].open_tab("/games/{code}")
     expect tab.count(css(".miss-warning")) == 1 and tab.count(css(".outcomes .stand-in")) == 6
-    expect_fits(tab)
+    expect_fits(tab, parts, widths)
 
     players[1].send(step_away(code))
     expect becomes_true(2s, () => tab.count(css(".scores .away")) == 7)
-    expect_fits(tab)
+    expect_fits(tab, parts, widths)
     tab.click("On to round 2")
-    expect_fits(tab)
+    expect_fits(tab, parts, widths)
 
     for round in 2..=3 { players[0].send(lock(code, round, [], 24)) }
     tab.reload()
     expect tab.has_text(css(".standings"), "by stand-in")
-    expect_fits(tab)
+    expect_fits(tab, parts, widths)
     tab.resize(390, 800)
     expect shows_numbers(tab) and not tab.overflows_horizontally(css(".standings small"))
 
     winner = board_of(players[0], code).players.find_where(it => it.stand_in_points > 0)
     record = players[winner else panic("a stand-in scored")].open_tab("/")
-    expect_fits(record)
+    expect_fits(record, parts, widths)
   })
 }
 
