@@ -1,6 +1,6 @@
 // Stepping away and coming back, through the page.
 import test_tabs { BrowserTab, css, open_tab }
-import server/scenarios { becomes_true, wait }
+import server/scenarios { TestClient, becomes_true, wait }
 import ../account { joined }
 import ../main { play }
 import ../party { board_of, come_back, finished, gathered, lock, pass_round, started, step_away }
@@ -171,5 +171,45 @@ test "wherever the rules are shown, they say that a stand-in can hint at your ti
       expect tab.has_text(css(".steps + p"), "a stand-in plays for you")
       expect tab.has_text(css(".steps + p"), hint_warning)
     }
+  })
+}
+
+// Returns the code of a game whose fifth round of six is open. `leaver` has planted three grains
+// and predicted 3 in each so far, and has then stepped away.
+fn left_with_empty_packet(players: [TestClient], leaver: Int) -> Text {
+  code = started(players, rounds: 6)
+  for round in 1..=4 {
+    players[leaver].send(lock(code, round, [:now, :now, :now], 3))
+    pass_round(players[..leaver] + players[leaver + 1..], code, round)
+  }
+
+  players[leaver].send(step_away(code))
+  code
+}
+
+test "your board shows your stand-in's move, even if it had nothing to plant" {
+  play(() => {
+    (ann, bo, cy) = (joined("Ann"), joined("Bo"), joined("Cy"))
+    code = left_with_empty_packet([ann, bo, cy], 1)
+    ann.send(lock(code, 5, [], 0))
+    tab = bo.open_tab("/games/{code}")
+    expect is_shown_away(tab) and tab.is_visible("Your stand-in has locked in")
+    expect tab.texts(css("p:has(> .planted)")) == ["It planted none"]
+    expect tab.is_visible("Waiting for Cy")
+    expect tab.is_visible("You have 0 grains left in your packet.")
+  })
+}
+
+test "a stand-in that planted nothing is still marked at the end, and its points are counted" {
+  play(() => {
+    (ann, bo) = (joined("Ann"), joined("Bo"))
+    code = left_with_empty_packet([ann, bo], 1)
+    for round in 5..=6 { ann.send(lock(code, round, [], 6)) }
+    tab = bo.open_tab("/games/{code}")
+    expect tab.texts(css(".plantings td:last-child:has(.stand-in) .planted")) == ["none", "none"]
+    expect tab.texts(css(".plantings tr:nth-child(n+5) .stand-in")) == ["stand-in", "stand-in"]
+    expect tab.texts(css(".standings .name")) == ["Bo", "Ann"]
+    expect tab.texts(css(".standings small"))[0] == "12 planted, 4 spot on"
+    expect tab.texts(css(".standings strong"))[0] == "6 points, 2 by stand-in"
   })
 }

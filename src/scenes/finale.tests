@@ -3,7 +3,7 @@ import test_tabs { css }
 import server/scenarios { TestClient, becomes_true, wait }
 import ../account { joined }
 import ../main { play }
-import ../party { finished, lock, started }
+import ../party { finished, lock, pass_round, started }
 
 with scenarios, test_tabs
 
@@ -74,5 +74,21 @@ test "one player opens a rematch, a second joins it, and a third is too late" {
     anns.visit(address)
     anns.click("Go to the rematch")
     expect anns.is_visible("Round 1 of 3")
+  })
+}
+
+test "three players share first place, and the next is fourth" {
+  play(() => {
+    players = ["Ann", "Bo", "Cy", "Di"].map(name => joined(name))
+    code = started(players)
+    for round in 1..=3 {
+      pass_round(players[..3], code, round)
+      players[3].send(lock(code, round, [], 1))
+    }
+
+    (anns, dis) = (players[0].open_tab("/games/{code}"), players[3].open_tab("/games/{code}"))
+    expect anns.is_visible("You share the win with Bo and Cy!")
+    expect dis.is_visible("Ann, Bo and Cy share the win!")
+    expect dis.texts(css(".place")) == ["1", "1", "1", "4"]
   })
 }

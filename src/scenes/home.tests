@@ -89,3 +89,45 @@ test "on the 1-minute clock, your list gives the seconds that you have left" {
     expect tab.texts(css(".progress")) == ["Round 1 of 3, pops in 39 seconds"]
   })
 }
+
+test "on the 1-day clock, the countdown gives hours and minutes, and your list whole hours" {
+  play(() => {
+    (ann, bo) = (joined("Ann"), joined("Bo"))
+    code = started([ann, bo], pace: :slow)
+    ann.send(lock(code, 1, [], 0))
+    wait(90m + 30s)
+    expect bo.open_tab("/games/{code}").texts(css(".countdown")) == ["22 h 29 min left"]
+    tab = bo.open_tab("/")
+    expect tab.texts(css(".game-card .badge")) == ["Your move"]
+    expect tab.texts(css(".progress")) == ["Round 1 of 3, pops in 22 hours"]
+  })
+}
+
+test "your record counts all your finished games, and lists 25 to a page" {
+  play(() => {
+    (ann, bo) = (joined("Ann"), joined("Bo"))
+    for _ in 0..26 {
+      _ = finished([ann, bo])
+      wait(1s)  // An account can only make 20 calls a second.
+    }
+
+    tab = ann.open_tab("/")
+    expect tab.texts(css(".stats dd")) == ["26", "26", "78"]
+    expect tab.count(css(".past-games tbody tr")) == 25
+    tab.click("Next page")
+    expect tab.count(css(".past-games tbody tr")) == 1
+  })
+}
+
+test "a wrong address, or one that's for staff, leads back to your games" {
+  (address, reason) = each(
+    ("/nowhere", "There's nothing at this address."),
+    ("/people", "You don't have permission to do that."),
+  )
+  play(() => {
+    tab = joined("Ann").open_tab(address)
+    expect tab.is_visible(reason)
+    tab.click("Back to your games")
+    expect tab.is_visible("Your games")
+  })
+}

@@ -94,6 +94,16 @@ test "a robot is removed without a question, and may be added again" {
   })
 }
 
+test "a robot that's added again takes the last seat" {
+  play(() => {
+    ann = joined("Ann")
+    tab = ann.open_tab("/join/{gathered([ann], robots: 3)}")
+    tab.click("Remove Fizzbot")
+    tab.click("Add a robot")
+    expect tab.texts(css(".guests .name")) == ["Ann", "Zapbot", "Snapbot", "Fizzbot"]
+  })
+}
+
 test "someone who is removed from a rematch is told so, and can host one if it's cancelled" {
   play(() => {
     (ann, bo) = (joined("ann"), joined("bo"))

@@ -39,6 +39,18 @@ test "a blank name and a wrong code are explained" {
   })
 }
 
+test "a game's name can have 40 characters, however many bytes they take" {
+  play(() => {
+    tab = joined("ann").open_tab("/")
+    tab.type("Name of the game", "a".repeat(41))
+    tab.click("Open a game")
+    expect tab.is_visible("Enter a name of up to 40 characters.")
+    tab.type("Name of the game", "語".repeat(40))
+    tab.click("Open a game")
+    expect tab.texts(css("h1")) == ["語".repeat(40)] and tab.is_visible("Add a robot")
+  })
+}
+
 test "a newcomer follows a link, creates an account, and lands in the waiting room" {
   play(() => {
     tab = open_tab("/join/{gathered([joined("ann")])}")

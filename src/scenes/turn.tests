@@ -1,8 +1,8 @@
 // Making a move, through the page.
-import test_tabs { BrowserTab, css }
+import test_tabs { BrowserTab, css, open_tab }
 import server/scenarios { becomes_true, wait }
 import ../../share/candy { Timers }
-import ../account { joined }
+import ../account { joined, sign_in_by_form, signed_in }
 import ../main { play }
 import ../party { board_of, gathered, lock, started }
 
@@ -132,5 +132,22 @@ test "a player with one grain left can plant just that, and sees which numbers a
     expect tab.is_visible("Plant up to 1 grain") and tab.texts(css(".too-low")) == ["0"]
     tab.click("One more to pop now")
     expect tab.is_disabled("One more to pop now") and tab.texts(css(".too-low")) == ["0", "1"]
+  })
+}
+
+test "a player who is disabled and then enabled is still locked in" {
+  play(() => {
+    (ann, bo) = (joined("ann"), joined("bo"))
+    code = started([ann, bo])
+    bo.send(lock(code, 1, [:next_round], 2))
+    (office, tab) = (signed_in("admin").open_tab("/people"), open_tab("/games/{code}"))
+    office.click("Disable bo@example.com")
+    sign_in_by_form(tab, "bo", "a-password")
+    expect tab.is_visible("That account has been disabled.")
+
+    office.click("Enable bo@example.com")
+    sign_in_by_form(tab, "bo", "a-password")
+    expect tab.is_visible("You're locked in") and tab.texts(css(".big-number")) == ["2"]
+    expect tab.is_visible("You have 11 grains left in your packet.")
   })
 }
