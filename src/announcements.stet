@@ -4,14 +4,19 @@ import ./game { Game, Seat, is_robot }
 
 // `after` is what `before` has to become when `player_id` locks in.
 pub spec fn shows_lock(before: Game, after: Game, player_id: Text, now: Moment) -> Bool {
-  locked_ids = with_robots(before.locked_ids + [player_id], before.seats, before.away_ids)
+  locked_ids = with_automatic_locks(before.locked_ids + [player_id], before.seats, before.away_ids)
   shows_locks(before, after, locked_ids, now)
 }
 
 // `after` is what `before`, which lists someone as newly away, has to become as they go.
-pub spec fn shows_step_in(before: Game, after: Game, now: Moment) -> Bool {
+pub spec fn shows_step_away(before: Game, after: Game, now: Moment) -> Bool {
   if before.deadline is none or before.is_out_of_time(now) { return identical(after, before) }
-  shows_locks(before, after, with_robots(before.locked_ids, before.seats, before.away_ids), now)
+  shows_locks(
+    before,
+    after,
+    with_automatic_locks(before.locked_ids, before.seats, before.away_ids),
+    now,
+  )
 }
 
 pub spec fn shows_locks(before: Game, after: Game, locked_ids: [Text], now: Moment) -> Bool {
@@ -44,9 +49,9 @@ pub spec fn shows_time_up(before: Game, after: Game) -> Bool {
 }
 
 // Adds the robots and stand-ins that aren't in `locked_ids` yet, in the order of their seats.
-pub spec fn with_robots(locked_ids: [Text], seats: [Seat], away_ids: [Text]) -> [Text] {
+pub spec fn with_automatic_locks(locked_ids: [Text], seats: [Seat], away_ids: [Text]) -> [Text] {
   last = seats.last() else return locked_ids
-  others = with_robots(locked_ids, seats[..seats.size - 1], away_ids)
+  others = with_automatic_locks(locked_ids, seats[..seats.size - 1], away_ids)
   if (is_robot(last.player_id) or away_ids.has(last.player_id)) and not others.has(last.player_id) {
     others + [last.player_id]
   } else {
@@ -57,7 +62,7 @@ pub spec fn with_robots(locked_ids: [Text], seats: [Seat], away_ids: [Text]) -> 
 // These rules leave the referee no freedom in which to hide a message, apart from the new tally.
 pub proof fn leave_no_choice(before: Game, one: Game, other: Game, player_id: Text, now: Moment) {
   require (shows_lock(before, one, player_id, now) and shows_lock(before, other, player_id, now))
-    or (shows_step_in(before, one, now) and shows_step_in(before, other, now))
+    or (shows_step_away(before, one, now) and shows_step_away(before, other, now))
     or (shows_time_up(before, one) and shows_time_up(before, other))
   claim one.tallies.size == other.tallies.size
   claim if one.tallies.last() == other.tallies.last() { one == other }

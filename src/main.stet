@@ -26,16 +26,18 @@ import ./state { database }
 claim never uses private_rows.read_as except [
   access.moves_shown_to,
   referee.lock_in,
-  referee.step_in,
+  referee.step_away,
   referee.watch_clocks,
   state.State.invariants,
   state.State.rules,
 ]
 
-// Those first three are only reached from the exports whose replies src/secrecy.stet is about.
+// These two are only reached from the exports whose replies src/secrecy.stet is about.
 claim never uses access.moves_shown_to except [board.show]
 claim never uses referee.lock_in except [playing.lock_in]
-claim never uses referee.step_in except [playing.step_away]
+
+// This one returns nothing and claims that it never fails, so its export's reply holds no secret.
+claim never uses referee.step_away except [playing.step_away]
 
 fn main() {
   system.private_file_modes()  // so that this machine's other users can't read what it saves

@@ -28,7 +28,11 @@ export mutation lock_in(
 
   // It's saved just as it was sent, and only robots' and stand-ins' moves are saved along with it.
   claim if succeeds and (old db).games.row(code) is some(saved) {
-    referee.only_robots_follow(saved.with_back(user.id), earlier + [sent], db.secret_moves(code))
+    referee.only_automatic_moves_follow(
+      saved.with_back(user.id),
+      earlier + [sent],
+      db.secret_moves(code),
+    )
   }
 
   // All that the others are told is that you're back, who has locked in, and the round's tally if
@@ -75,8 +79,12 @@ export mutation step_away(user: User, edit db: State, edit tx: Tx, code: Text) {
       and not before.away_ids.has(user.id)
       and agreement.holds(before, earlier) {
     db.games.row(code) is some(after)
-      and announcements.shows_step_in(before.with_away(user.id), after, (old tx).now)
-      and referee.only_robots_follow(before.with_away(user.id), earlier, db.secret_moves(code))
+      and announcements.shows_step_away(before.with_away(user.id), after, (old tx).now)
+      and referee.only_automatic_moves_follow(
+        before.with_away(user.id),
+        earlier,
+        db.secret_moves(code),
+      )
   }
 
   claim if succeeds {
@@ -90,7 +98,7 @@ export mutation step_away(user: User, edit db: State, edit tx: Tx, code: Text) {
   if not game.is_started { fail calls.invalid("This game hasn't started yet.") }
   if game.is_over() { fail calls.invalid("This game is over.") }
   if game.is_away(user.id) { return }
-  referee.step_in(edit db, edit tx, code, game.with_away(user.id))
+  referee.step_away(edit db, edit tx, code, game.with_away(user.id))
 }
 
 export mutation come_back(user: User, edit db: State, code: Text) {

@@ -1,6 +1,8 @@
 // The referee takes each move, and pops the round once they're all in or time is up. It reads
 // everyone's secrets, so its entry points return nothing, and all that it tells the players is in
 // the saved Game. announcements.stet says just what that may be.
+//
+// A move is "automatic" if a robot makes it, or a stand-in for someone who is away.
 import calls
 import random { Rng }
 import server/jobs
@@ -9,7 +11,7 @@ import server/saved_state { Tx }
 import ../share/candy { Move, grains_left, has_moved }
 import ../share/scoring
 import ./agreement { movers_in }
-import ./announcements { shows_lock, shows_step_in, shows_time_up, with_robots }
+import ./announcements { shows_lock, shows_step_away, shows_time_up, with_automatic_locks }
 import ./board
 import ./chance
 import ./game { Game, is_robot }
@@ -31,10 +33,10 @@ pub fn lock_in(edit db: State, edit tx: Tx, code: Str, take saved: Game, move: M
   }
 
   claim if succeeds {
-    only_robots_follow(before, earlier + [move], db.secret_moves(code))
+    only_automatic_moves_follow(before, earlier + [move], db.secret_moves(code))
   }
 
-  // Each robot's move is saved as the robot chose it, and it's asked just once.
+  // Each automatic move is saved as it was chosen, and is chosen just once.
   claim if succeeds {
     every added in db.secret_moves(code)[earlier.size + 1..] {
       robots.choose_move(game: before) returned added
@@ -62,11 +64,14 @@ pub fn lock_in(edit db: State, edit tx: Tx, code: Str, take saved: Game, move: M
   var rng = chance.new_rng(edit tx)
   moves.push(move)
   proof agreement.past_stays_true(game, earlier, moves)
-  move_robots(game, edit moves, edit rng, tx.now)
+  add_automatic_moves(game, edit moves, edit rng, tx.now)
   proof agreement.past_stays_true(game, earlier, moves)
   prove moves[earlier.size] == move
-  prove movers_in(moves, game.round())
-    == with_robots(movers_in(earlier, game.round()) + [move.player_id], game.seats, game.away_ids)
+  prove movers_in(moves, game.round()) == with_automatic_locks(
+    movers_in(earlier, game.round()) + [move.player_id],
+    game.seats,
+    game.away_ids,
+  )
   announce(edit game, moves, tx.now)
   spec all_moves = moves
   db.tongues.put(code, Private<Tongue>(code, moves))
@@ -76,14 +81,14 @@ pub fn lock_in(edit db: State, edit tx: Tx, code: Str, take saved: Game, move: M
 
 // Saves a game that someone has just stepped away from. If the clock is running, their stand-in
 // locks in, unless they've moved. play.step_away says what these claims come to.
-pub fn step_in(edit db: State, edit tx: Tx, code: Str, take saved: Game) {
+pub fn step_away(edit db: State, edit tx: Tx, code: Str, take saved: Game) {
   proved require saved.is_started and not saved.is_over()
 
   spec before = old saved
   spec earlier = (old db).secret_moves(code)
   spec now = (old tx).now
   claim succeeds
-  claim only_robots_follow(before, earlier, db.secret_moves(code))
+  claim only_automatic_moves_follow(before, earlier, db.secret_moves(code))
   claim every added in db.secret_moves(code)[earlier.size..] {
     robots.choose_move(game: before) returned added
   } and robots.choose_move.calls.size == db.secret_moves(code).size - earlier.size
@@ -96,13 +101,13 @@ pub fn step_in(edit db: State, edit tx: Tx, code: Str, take saved: Game) {
   claim if agreement.holds(before, earlier) {
     agreement.holds(db.games.row(code), db.secret_moves(code))
       and db.games.row(code) is some(after)
-      and shows_step_in(before, after, now)
+      and shows_step_away(before, after, now)
   }
 
   var game = saved
   if game.deadline is not none and not game.is_out_of_time(tx.now) {
     var moves = db.secret_moves(code), rng = chance.new_rng(edit tx)
-    move_robots(game, edit moves, edit rng, tx.now)
+    add_automatic_moves(game, edit moves, edit rng, tx.now)
     proof agreement.past_stays_true(game, earlier, moves)
     announce(edit game, moves, tx.now)
     db.tongues.put(code, Private<Tongue>(code, moves))
@@ -163,8 +168,8 @@ fn announce(edit game: Game, moves: [Move], now: Moment) {
   if game.seats.all(seat => has_moved(moves, seat.player_id, round)) { pop_round(edit game, moves) }
 }
 
-// Whether `moves` is `earlier`, and then just robots' and stand-ins' moves that fit the open round.
-pub spec fn only_robots_follow(game: Game, earlier: [Move], moves: [Move]) -> Bool {
+// Whether `moves` is `earlier`, and then just automatic moves that fit the open round.
+pub spec fn only_automatic_moves_follow(game: Game, earlier: [Move], moves: [Move]) -> Bool {
   earlier.size <= moves.size
     and moves[..earlier.size] == earlier
     and every added in moves[earlier.size..] {
@@ -187,11 +192,11 @@ spec fn none_is_faint(game: Game, earlier: [Move], added: [Move]) -> Bool {
 }
 
 // Robots and stand-ins move along with the first person, so that they never start the clock.
-fn move_robots(game: Game, edit moves: List<Move>, edit rng: Rng, now: Moment) {
-  // A robot's move is always legal. If it were refused, the person would be told why.
+fn add_automatic_moves(game: Game, edit moves: List<Move>, edit rng: Rng, now: Moment) {
+  // An automatic move is always legal. If it were refused, the person would be told why.
   claim if game.is_started and not game.is_over() and not game.is_out_of_time(now) { succeeds }
 
-  claim if succeeds { only_robots_follow(game, old moves, moves) }
+  claim if succeeds { only_automatic_moves_follow(game, old moves, moves) }
   claim if succeeds and agreement.has_true_past(game, old moves) {
     none_is_faint(game, old moves, moves[(old moves).size..])
   }
@@ -203,13 +208,13 @@ fn move_robots(game: Game, edit moves: List<Move>, edit rng: Rng, now: Moment) {
 
   claim if succeeds {
     movers_in(moves, game.round())
-      == with_robots(movers_in(old moves, game.round()), game.seats, game.away_ids)
+      == with_automatic_locks(movers_in(old moves, game.round()), game.seats, game.away_ids)
   }
 
   for done, seat in game.seats {
     invariant movers_in(moves, game.round())
-      == with_robots(movers_in(old moves, game.round()), game.seats[..done], game.away_ids)
-    invariant only_robots_follow(game, old moves, moves)
+      == with_automatic_locks(movers_in(old moves, game.round()), game.seats[..done], game.away_ids)
+    invariant only_automatic_moves_follow(game, old moves, moves)
     invariant if agreement.has_true_past(game, old moves) {
       none_is_faint(game, old moves, moves[(old moves).size..])
     }

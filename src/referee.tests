@@ -31,7 +31,7 @@ test "a stand-in is too late from the instant of the deadline, and its player is
   time_left = each(0ms, 1ms)
   var db = third_round(), tx = saved_state.fake_tx("bo", Moment.epoch() - time_left, 0)
   game = db.games.get("ABC234") else panic("it was saved")
-  step_in(edit db, edit tx, "ABC234", game.with_away("bo"))
+  step_away(edit db, edit tx, "ABC234", game.with_away("bo"))
   expect db.secret_moves("ABC234").any(it => it.by_stand_in) == (time_left > 0ms)
   expect db.games.get("ABC234")?.away_ids == ["bo"]
 }
