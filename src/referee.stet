@@ -21,7 +21,8 @@ import ./round_rules { pops_truly }
 import ./state { State, database }
 import ./tongue { Tongue }
 
-// play.lock_in says what these claims come to.
+// Saves a person's move, with the automatic moves that go along with it. play.lock_in says what
+// these claims come to.
 pub fn lock_in(edit db: State, edit tx: Tx, code: Str, take saved: Game, move: Move) {
   spec before = old saved
   spec earlier = (old db).secret_moves(code)
@@ -33,26 +34,11 @@ pub fn lock_in(edit db: State, edit tx: Tx, code: Str, take saved: Game, move: M
   }
 
   claim if succeeds {
-    only_automatic_moves_follow(before, earlier + [move], db.secret_moves(code))
-  }
-
-  // Each automatic move is saved as it was chosen, and is chosen just once.
-  claim if succeeds {
-    every added in db.secret_moves(code)[earlier.size + 1..] {
-      robots.choose_move(game: before) returned added
-    } and robots.choose_move.calls.size == db.secret_moves(code).size - earlier.size - 1
+    is_fair_turn(before, earlier + [move], db.games.row(code), db.secret_moves(code), now)
   }
 
   claim if succeeds and agreement.holds(before, earlier) and before.has_player(move.player_id) {
-    none_is_faint(before, earlier + [move], db.secret_moves(code)[earlier.size + 1..])
-  }
-
-  claim if succeeds {
-    pops_truly(before, db.games.row(code), db.secret_moves(code), now)
-  }
-
-  claim if succeeds and agreement.holds(before, earlier) and before.has_player(move.player_id) {
-    agreement.holds(db.games.row(code), db.secret_moves(code))
+    is_sound_turn(before, earlier + [move], db.games.row(code), db.secret_moves(code))
   }
 
   claim if succeeds and agreement.holds(before, earlier) {
@@ -63,10 +49,18 @@ pub fn lock_in(edit db: State, edit tx: Tx, code: Str, take saved: Game, move: M
   check_move(game, own_moves(moves, move.player_id), move, tx.now)
   var rng = chance.new_rng(edit tx)
   moves.push(move)
+
+  // The automatic moves' predictions rest on the earlier totals, which this move leaves true.
   proof agreement.past_stays_true(game, earlier, moves)
   add_automatic_moves(game, edit moves, edit rng, tx.now)
+
+  // They're still true, as `announce` needs for the game to agree with its moves.
   proof agreement.past_stays_true(game, earlier, moves)
+
+  // The person's move is still there, so the round has a move and its clock should run.
   prove moves[earlier.size] == move
+
+  // The locks that are about to be announced are those that `shows_lock` asks for.
   prove movers_in(moves, game.round()) == with_automatic_locks(
     movers_in(earlier, game.round()) + [move.player_id],
     game.seats,
@@ -76,6 +70,8 @@ pub fn lock_in(edit db: State, edit tx: Tx, code: Str, take saved: Game, move: M
   spec all_moves = moves
   db.tongues.put(code, Private<Tongue>(code, moves))
   db.games.put(code, game)
+
+  // The claims are about the moves as they're read back from the store.
   prove identical(db.secret_moves(code), all_moves)
 }
 
@@ -88,32 +84,40 @@ pub fn step_away(edit db: State, edit tx: Tx, code: Str, take saved: Game) {
   spec earlier = (old db).secret_moves(code)
   spec now = (old tx).now
   claim succeeds
-  claim only_automatic_moves_follow(before, earlier, db.secret_moves(code))
-  claim every added in db.secret_moves(code)[earlier.size..] {
-    robots.choose_move(game: before) returned added
-  } and robots.choose_move.calls.size == db.secret_moves(code).size - earlier.size
-
+  claim is_fair_turn(before, earlier, db.games.row(code), db.secret_moves(code), now)
   claim if agreement.holds(before, earlier) {
-    none_is_faint(before, earlier, db.secret_moves(code)[earlier.size..])
+    is_sound_turn(before, earlier, db.games.row(code), db.secret_moves(code))
   }
 
-  claim pops_truly(before, db.games.row(code), db.secret_moves(code), now)
   claim if agreement.holds(before, earlier) {
-    agreement.holds(db.games.row(code), db.secret_moves(code))
-      and db.games.row(code) is some(after)
-      and shows_step_away(before, after, now)
+    db.games.row(code) is some(after) and shows_step_away(before, after, now)
   }
 
   var game = saved
   if game.deadline is not none and not game.is_out_of_time(tx.now) {
     var moves = db.secret_moves(code), rng = chance.new_rng(edit tx)
     add_automatic_moves(game, edit moves, edit rng, tx.now)
+
+    // The earlier totals are still true, as `announce` needs for the game to agree with its moves.
     proof agreement.past_stays_true(game, earlier, moves)
     announce(edit game, moves, tx.now)
     db.tongues.put(code, Private<Tongue>(code, moves))
   }
 
   db.games.put(code, game)
+}
+
+// What both `lock_in` and `step_away` promise of the game `after` and the `moves` that they save.
+// `made` is the moves before the automatic ones, so it ends with the person's if they've sent one.
+spec fn is_fair_turn(before: Game, made: [Move], after: Game?, moves: [Move], now: Moment) -> Bool {
+  only_automatic_moves_follow(before, made, moves)
+    and are_as_chosen(before, moves[made.size..])
+    and pops_truly(before, after, moves, now)
+}
+
+// What else they both promise, if the game agreed with its moves beforehand.
+spec fn is_sound_turn(before: Game, made: [Move], after: Game?, moves: [Move]) -> Bool {
+  agreement.holds(after, moves) and none_is_faint(before, made, moves[made.size..])
 }
 
 // Pops each round whose clock runs out, for as long as the server runs.
@@ -159,6 +163,8 @@ fn announce(edit game: Game, moves: [Move], now: Moment) {
   claim announcements.shows_locks(old game, game, movers_in(moves, (old game).round()), now)
 
   round = game.round()
+
+  // The code asks who has moved, and `shows_locks` asks who is listed as locked in.
   prove every seat in game.seats {
     has_moved(moves, seat.player_id, round) == movers_in(moves, round).has(seat.player_id)
   }
@@ -178,6 +184,12 @@ pub spec fn only_automatic_moves_follow(game: Game, earlier: [Move], moves: [Mov
         and added.round == game.round()
         and agreement.fits(game, added)
     }
+}
+
+// Whether each of these automatic moves is just as it was chosen, with no second try.
+spec fn are_as_chosen(game: Game, added: [Move]) -> Bool {
+  every move in added { robots.choose_move(game: game) returned move }
+    and robots.choose_move.calls.size == added.size
 }
 
 // Whether none of these predictions would be faint for a person who made that move after `earlier`.
@@ -201,11 +213,7 @@ fn add_automatic_moves(game: Game, edit moves: List<Move>, edit rng: Rng, now: M
     none_is_faint(game, old moves, moves[(old moves).size..])
   }
 
-  claim if succeeds {
-    every added in moves[(old moves).size..] { robots.choose_move(game: game) returned added }
-      and robots.choose_move.calls.size == moves.size - (old moves).size
-  }
-
+  claim if succeeds { are_as_chosen(game, moves[(old moves).size..]) }
   claim if succeeds {
     movers_in(moves, game.round())
       == with_automatic_locks(movers_in(old moves, game.round()), game.seats, game.away_ids)
@@ -219,11 +227,7 @@ fn add_automatic_moves(game: Game, edit moves: List<Move>, edit rng: Rng, now: M
       none_is_faint(game, old moves, moves[(old moves).size..])
     }
 
-    invariant every added in moves[(old moves).size..] {
-      robots.choose_move(game: game) returned added
-    }
-
-    invariant robots.choose_move.calls.size == moves.size - (old moves).size
+    invariant are_as_chosen(game, moves[(old moves).size..])
 
     id = seat.player_id
     if not (is_robot(id) or game.away_ids.has(id)) or has_moved(moves, id, game.round()) {
@@ -231,11 +235,17 @@ fn add_automatic_moves(game: Game, edit moves: List<Move>, edit rng: Rng, now: M
     }
 
     own = own_moves(moves, id)
+
+    // This loop has added none of this seat's moves, so they're those that `none_is_faint` goes by.
     prove every added in moves[(old moves).size..] { added.player_id != id }
     prove own == (old moves).filter(it => it.player_id == id)
     move = robots.choose_move(game, id, own, edit rng)
+
+    // `choose_move` only promises a number that isn't faint if there is one.
     proof board.some_number_is_not_faint(game, old moves, own, move)
     check_move(game, own, move, now)
+
+    // This seat's lock comes next, as in `with_automatic_locks`.
     prove movers_in(moves + [move], game.round()) == movers_in(moves, game.round()) + [id]
     moves.push(move)
   }
