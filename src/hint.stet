@@ -1,4 +1,6 @@
 // What a player can work out about their rivals' grains, from the totals and their own moves.
+part true_hint
+
 import ../share/candy { Move, Timer }
 import ../share/scoring
 import ./game { Game }

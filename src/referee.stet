@@ -12,7 +12,6 @@ import ../share/candy { Move, grains_left, has_moved }
 import ../share/scoring
 import ./agreement { movers_in }
 import ./announcements { shows_lock, shows_step_away, shows_time_up, with_automatic_locks }
-import ./board
 import ./chance
 import ./game { Game, is_robot }
 import ./hint
@@ -242,7 +241,7 @@ fn add_automatic_moves(game: Game, edit moves: List<Move>, edit rng: Rng, now: M
     move = robots.choose_move(game, id, own, edit rng)
 
     // `choose_move` only promises a number that isn't faint if there is one.
-    proof board.some_number_is_not_faint(game, old moves, own, move)
+    proof hint.some_number_is_not_faint(game, old moves, own, move)
     check_move(game, own, move, now)
 
     // This seat's lock comes next, as in `with_automatic_locks`.

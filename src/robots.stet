@@ -32,7 +32,7 @@ pub fn choose_move(game: Game, player_id: Str, own_moves: [Move], edit rng: Rng)
   claim result.prediction <= game.most_that_could_pop()
   claim result.by_stand_in == not is_robot(player_id)
 
-  // Its prediction isn't faint, unless they all are, which true_board.stet rules out.
+  // Its prediction isn't faint, unless they all are, which true_hint.stet rules out.
   claim result.prediction
     >= min(hint.least_possible(game, own_moves, result.timers), game.most_that_could_pop())
 
