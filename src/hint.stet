@@ -1,9 +1,14 @@
-// What a player can work out about their rivals' grains, from the totals and their own moves.
+// What a player can work out about the open round, from the totals and their own moves.
 part true_hint
 
 import ../share/candy { Move, Timer }
 import ../share/scoring
 import ./game { Game }
+
+// How many of your own grains pop in the open round, if you plant `timers` in it.
+pub fn own_share(game: Game, own_moves: [Move], timers: [Timer]) -> Int {
+  candy.popping_in(own_moves, game.round()) + timers.count(timer => timer is :now)
+}
 
 // What's fizzing, less your share of it. The open round's grains aren't in any total yet.
 pub fn rivals_fizzing(game: Game, own_moves: [Move]) -> Int {

@@ -2,7 +2,6 @@
 // the seat of a person who is away.
 import random { Rng }
 import ../share/candy { Move, Timer, Timers, max_per_round, packet_size }
-import ../share/scoring
 import ./game { Game, Seat, is_robot, robot_prefix }
 import ./hint
 
@@ -38,7 +37,7 @@ pub fn choose_move(game: Game, player_id: Str, own_moves: [Move], edit rng: Rng)
 
   round = game.round()
   timers = choose_timers(game, candy.grains_left(own_moves, player_id), edit rng)
-  own_share = candy.popping_in(own_moves, round) + timers.count(timer => timer is :now)
+  own_share = hint.own_share(game, own_moves, timers)
 
   // Without the noise, robots would nearly always agree about the rest.
   rest = max(0.0, rivals_share(game, own_moves) + rng.float() - 0.5).round()
@@ -66,9 +65,7 @@ fn choose_timers(game: Game, grains_left: Int, edit rng: Rng) -> Timers {
 
 // How many of its rivals' grains a robot expects to pop, if they choose their timers at random.
 fn rivals_share(game: Game, own_moves: [Move]) -> F64 {
-  own_fizzing =
-    candy.popping_in(own_moves, game.round()) + candy.popping_in(own_moves, game.round() + 1)
-  fizzing = F64(scoring.fizzing(game.tallies) - own_fizzing)
+  fizzing = F64(hint.rivals_fizzing(game, own_moves))
   chance_of_due = if rounds_left(game) == 1 { 1.0 } else if game.round() == 2 { 0.5 } else { 0.67 }
   usual_move = min(F64(packet_size) / F64(game.setup.rounds), 2.5)
   expected_new = usual_move * F64(game.seats.size - 1)

@@ -1,4 +1,5 @@
 import server/scenarios
+import ../share/scoring
 import ./account { joined }
 import ./lobby
 import ./main { play }

@@ -11,7 +11,7 @@ pub view YourTurn(board: Board) {
   var timers = List<Timer>()
   var prediction: Int? = none
   live allowed = min(max_per_round, board.grains_left)
-  live certain = own_due(board, :now) + @timers.count(timer => timer is :now)
+  live own_share = own_due(board, :now) + @timers.count(timer => timer is :now)
 
   fn lock_in() {
     chosen = @prediction else return
@@ -39,10 +39,10 @@ pub view YourTurn(board: Board) {
     </fieldset>
     <fieldset>
       <legend>"How many will pop this round?"</legend>
-      <p class="muted">"Count everyone's. Your own share is {@certain}."</p>
+      <p class="muted">"Count everyone's. Your own share is {@own_share}."</p>
       <NumberPicker
         chosen={edit @prediction}
-        least={@certain + board.rivals_sure_to_pop}
+        least={@own_share + board.rivals_sure_to_pop}
         most={board.most_that_could_pop}
       />
     </fieldset>
