@@ -3,15 +3,16 @@ import icons { Icon }
 import ../../share/candy { Timer, max_per_round }
 import ../../src/board { Board }
 import ../../src/play
+import ./board_facts { open_round, own_due }
 import ./mouth { Chip }
-import ./tongue_panel { TonguePanel, open_round, own_due, own_piece, timer_label }
+import ./tongue_panel { TonguePanel, own_piece, timer_label }
 
 // Give this the round as its key, so that each round starts with an empty move.
 pub view YourTurn(board: Board) {
   var timers = List<Timer>()
   var prediction: Int? = none
   live allowed = min(max_per_round, board.grains_left)
-  live own_share = own_due(board, :now) + @timers.count(timer => timer is :now)
+  live own_share = own_due(board, @timers, :now)
 
   fn lock_in() {
     chosen = @prediction else return

@@ -1,6 +1,7 @@
 // The tongue as one player knows it, with a legend that gives the same counts in words.
 import ../../share/candy { Timer }
 import ../../src/board { Board }
+import ./board_facts { open_round, own_due }
 import ./mouth { Chip, Mouth, Piece }
 
 pub table timer_label(timer: Timer) -> Str {
@@ -9,17 +10,9 @@ pub table timer_label(timer: Timer) -> Str {
   :round_after => "the round after"
 }
 
-pub fn open_round(board: Board) -> Int { board.history.size + 1 }
-
-// How many of your saved grains pop that long after the open round.
-pub fn own_due(board: Board, due: Timer) -> Int {
-  round = open_round(board) + due.delay
-  board.grains.count(grain => grain.player_id == board.your_id and grain.pops_in == round)
-}
-
 // `draft` is the grains that you've chosen and not yet locked in.
 pub view TonguePanel(board: Board, draft: List<Timer> = [], bursts: Int = 0) {
-  live own = Timer.all.map(due => (due, own_due(board, due) + draft.count(it => it == due)))
+  live own = Timer.all.map(due => (due, own_due(board, draft, due)))
   live pieces = List.filled(bursts, Piece.burst)
     + List.filled(board.rivals_fizzing, Piece.hidden)
     + @own.flat_map(((due, count)) => List.filled(count, own_piece(board, due)))

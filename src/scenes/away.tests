@@ -14,6 +14,11 @@ fn is_shown_away(tab: BrowserTab) -> Bool {
     and not tab.is_visible("Step away")
 }
 
+// How many are above the play area, and how many are in it.
+fn away_notices(tab: BrowserTab) -> (Int, Int) {
+  (tab.count(css("main > .card > .away-notice")), tab.count(css(".play-area .away-notice")))
+}
+
 test "a player confirms before stepping away, and then the scores mark them" {
   play(() => {
     (ann, bo, cy) = (joined("ann"), joined("bo"), joined("cy"))
@@ -62,6 +67,23 @@ test "a player who comes back sees their stand-in's move, and plays from the nex
     wait(2s)
     tab.click("On to round 2")
     expect tab.is_visible("Lock it in") and tab.is_visible("Step away")
+  })
+}
+
+test "while you're away, there's one notice, above a round's result or else in your card" {
+  play(() => {
+    (ann, bo, cy) = (joined("ann"), joined("bo"), joined("cy"))
+    code = started([ann, bo, cy])
+    bo.send(step_away(code))
+    tab = bo.open_tab("/games/{code}")
+    expect away_notices(tab) == (0, 1)
+    ann.send(lock(code, 1, [], 0))
+    expect becomes_true(2s, () => tab.is_visible("It predicted")) and away_notices(tab) == (0, 1)
+    cy.send(lock(code, 1, [], 0))
+    expect becomes_true(2s, () => tab.is_visible("On to round 2")) and away_notices(tab) == (1, 0)
+
+    for round in 2..=3 { pass_round([ann, cy], code, round) }
+    expect becomes_true(2s, () => tab.is_visible("See who won")) and away_notices(tab) == (0, 0)
   })
 }
 
