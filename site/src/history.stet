@@ -1,43 +1,19 @@
 // The totals and predictions of every round so far, newest first.
 import extra/data_table { Column }
 import ../../src/board { Board, Outcome }
-import ./players { PlayerName, StandInMark }
+import ./players { StandInMark }
+import ./rounds_table { CellLabel, ColumnHeader, rounds_columns }
 
 fn total_columns() -> List<Column> {
   [
-    data_table.column("number", "Round", sortable: false),
     data_table.column("added", "Added", sortable: false),
     data_table.column("popped", "Popped", sortable: false),
     data_table.column("fizzing", "Fizzing", sortable: false),
   ]
 }
 
-// Each column's field is the player's id.
-pub fn player_columns(board: Board) -> List<Column> {
-  board.players.map(
-    player => data_table.column(
-      player.id,
-      player.name,
-      numeric: true,
-      cell_class: "player",
-      has_data: false,
-    )
-  )
-}
-
-pub view PlayerHeader(column: Column) {
-  <th scope="col" class="player"><PlayerName name={column.label}/></th>
-}
-
-// On a phone this takes the place of the column's header.
-pub view CellLabel(column: Column?) {
-  if column is some(shown) {
-    <span class="cell-label"><PlayerName name={shown.label}/></span>
-  }
-}
-
 pub view History(board: Board) {
-  live columns = total_columns() + player_columns(board)
+  live columns = rounds_columns(board, total_columns())
   live table = data_table.table(board.history.reversed(), round => "{round.number}", @columns)
 
   <section class="history">
@@ -51,11 +27,7 @@ pub view History(board: Board) {
       empty="The totals appear once everyone has locked in."
     >
       view header(index, column) {
-        if column.has_data {
-          <data_table.Header table={@table} index={index} column={column}/>
-        } else {
-          <PlayerHeader column={column}/>
-        }
+        <ColumnHeader table={@table} index={index} column={column}/>
       }
       view cell(round, field) {
         <CellLabel column={@table.column_for(field)}/>

@@ -1,13 +1,12 @@
 // Everyone's timers, which are only known once the game is over.
 import extra/data_table
 import ../../src/board { Board }
-import ./history { CellLabel, PlayerHeader, player_columns }
 import ./mouth { Chip }
 import ./players { StandInMark }
+import ./rounds_table { CellLabel, ColumnHeader, rounds_columns }
 
 pub view Plantings(board: Board) {
-  live columns =
-    [data_table.column("number", "Round", sortable: false)].list() + player_columns(board)
+  live columns = rounds_columns(board)
   live table = data_table.table(board.history, round => "{round.number}", @columns)
 
   <section class="plantings">
@@ -17,11 +16,7 @@ pub view Plantings(board: Board) {
     </p>
     <data_table.Table table={@table} label="Who planted what" cards={false} class="rounds">
       view header(index, column) {
-        if column.has_data {
-          <data_table.Header table={@table} index={index} column={column}/>
-        } else {
-          <PlayerHeader column={column}/>
-        }
+        <ColumnHeader table={@table} index={index} column={column}/>
       }
       view cell(round, field) {
         <CellLabel column={@table.column_for(field)}/>
