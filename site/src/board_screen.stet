@@ -4,7 +4,7 @@ import ../../share/codes
 import ../../src/board { Board, PoppedRound }
 import ./away { AwayNotice, MissWarning, StepAwayButton }
 import ./board_facts { are_you_away, open_round }
-import ./countdown { Countdown }
+import ./countdown { Countdown, NoCountdown }
 import ./finale { Finale }
 import ./history { History }
 import ./how_to_play { HowToPlayButton }
@@ -98,7 +98,7 @@ view BoardHeader(board: Board) {
     if board.deadline is some(deadline) {
       <Countdown deadline={deadline}/>
     } else if not board.is_over {
-      <p class="no-countdown">"The clock starts when someone locks in"</p>
+      <NoCountdown/>
     }
     if not board.is_over and not are_you_away(board) { <StepAwayButton code={board.code}/> }
     <HowToPlayButton/>

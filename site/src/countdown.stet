@@ -12,6 +12,11 @@ pub view Countdown(deadline: Moment) {
   </p>
 }
 
+// On a phone, this keeps the countdown's place until the clock starts.
+pub view NoCountdown() {
+  <p class="no-countdown">"The clock starts when someone locks in"</p>
+}
+
 fn clock_text(left: Duration) -> Text {
   seconds = left.ms() / 1000
   if seconds >= 3600 { return "{seconds / 3600} h {seconds % 3600 / 60} min" }
