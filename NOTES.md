@@ -14,7 +14,7 @@ Hosting and seats:
 - Only the host sets a game's length and clock, starts or cancels it, adds a robot or removes someone else.
 - Only you can take a seat in your name. The host always has a seat, and no person has two.
 - Once the host has removed a person from a game, they never have a seat in it again. Nobody else is kept out: someone who left may come back, a robot may be added again, and a rematch starts with nobody removed.
-- Nobody gets a seat under a name that another seat in that game has, and a seat's name never changes. Games from before this rule keep their namesakes.
+- Nobody gets a seat under a name that another seat in that game has, and a seat's name never changes. Names are the same if they differ only in capitals, spaces or zero-width spaces. Games from before this rule keep their namesakes.
 - A game starts with just the players that its host was shown, or else the host is asked to look again. From then on its players, its length and its clock never change, and it can't be cancelled.
 - A game's rematch is always one that its own players opened.
 
@@ -40,7 +40,7 @@ Getting into a game:
 - The host can't leave a waiting room, but can cancel the game.
 
 Playing:
-- A game has 2 to 8 players, robots included, and lasts 3 to 12 rounds. Nobody can end it early, not even its host. Everyone who is tied for the most points wins it.
+- Robots count among a game's players. A game lasts 3 to 12 rounds, and nobody can end it early, not even its host. Everyone who is tied for the most points wins it.
 - Grains that stay in the packet never pop, and cost nothing.
 - **Predictions.** They run from 0 to the most that could pop as far as everyone knows: what's still fizzing, and three more for each player. Too high and too low are equally far off. They're shown once their round has popped.
 - **The clock.** It's 1 minute, 5 minutes or 1 day. A round waits for ever for its first person to lock in, and robots and stand-ins lock in along with them. The clock then runs even if nobody else is looking, or the server is down, and only those who are looking at the app are told. Whoever misses it plants nothing and scores nothing in that round, and their earlier grains still pop.
